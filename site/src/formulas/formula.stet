@@ -1,0 +1,84 @@
+// A formula is a tree. Its variable has no name, so renaming it can't change anything: the letter
+// is put aside when text is read, and only comes back when the formula is drawn.
+
+// `trig` is for patterns, where it stands for any of the six functions before it.
+pub type Function = sin | cos | tan | sec | csc | cot | trig | arcsin | arccos | arctan | ln | sqrt
+
+// These are typed as `_`, `#` and `?name`.
+pub type Blank = anything | constant | named(Text)
+
+pub type Formula =
+  | number(Int)
+  | pi
+  | e
+  | variable
+  // A sign is a factor, so -2x is the product of minus, 2 and x, and a - b is a + -b.
+  | minus
+  | sum(List<Formula>)
+  | product(List<Formula>)
+  | quotient(Formula, Formula)
+  | power(Formula, Formula)
+  | call(Function, Formula)
+  | blank(Blank)
+
+pub fn Function.is_trig(self) -> Bool { self is :sin | :cos | :tan | :sec | :csc | :cot | :trig }
+
+// Joins terms into one flat sum, so that the way they were bracketed doesn't matter.
+pub fn sum_of(terms: [Formula]) -> Formula {
+  flat = terms.flat_map(term => term.terms())
+  match flat {
+    [] => :number(0)
+    [only] => only
+    else => :sum(flat)
+  }
+}
+
+// Joins factors into one flat product, with at most one sign and one fraction bar. So wherever a
+// sign or a divisor is written among the factors, the result has the same parts.
+pub fn product_of(factors: [Formula]) -> Formula {
+  var gathered = Gathered {}
+  for factor in factors { gathered.add(factor) }
+
+  top = plain_product(gathered.above)
+  bottom = plain_product(gathered.below)
+  whole: Formula = if bottom == :number(1) { top } else { :quotient(top, bottom) }
+  if gathered.is_negative { :product([Formula.minus] + whole.factors()) } else { whole }
+}
+
+pub fn quotient_of(top: Formula, bottom: Formula) -> Formula {
+  product_of([:quotient(top, bottom)])
+}
+
+pub fn negative_of(formula: Formula) -> Formula { product_of([:minus, formula]) }
+
+// The factors on each side of a fraction bar.
+type Gathered { is_negative: Bool = false, above: List<Formula> = [], below: List<Formula> = [] }
+
+fn Gathered.add(edit self, factor: Formula, is_above: Bool = true) {
+  match factor {
+    :number(1) => {}
+    :minus => @is_negative = not @is_negative
+    :product(factors) => for inner in factors { @add(inner, is_above: is_above) }
+    :quotient(top, bottom) => {
+      @add(top, is_above: is_above)
+      @add(bottom, is_above: not is_above)
+    }
+    else => if is_above { @above.push(factor) } else { @below.push(factor) }
+  }
+}
+
+fn plain_product(factors: [Formula]) -> Formula {
+  match factors {
+    [] => :number(1)
+    [only] => only
+    else => :product(factors)
+  }
+}
+
+pub fn Formula.terms(self) -> List<Formula> {
+  if self is :sum(terms) { terms } else { [self] }
+}
+
+pub fn Formula.factors(self) -> List<Formula> {
+  if self is :product(factors) { factors } else { [self] }
+}

@@ -1,0 +1,21 @@
+const x = Formula.variable
+const two = Formula.number(2)
+
+test "sums and products are flat" {
+  expect sum_of([sum_of([x, two]), :pi]) == :sum([x, two, :pi])
+  expect product_of([x, product_of([two, :pi])]) == :product([x, two, :pi])
+  expect sum_of([]) == :number(0) and product_of([]) == :number(1)
+}
+
+test "a product has one sign, at the front" {
+  expect product_of([x, negative_of(two)]) == :product([:minus, x, two])
+  expect negative_of(negative_of(x)) == x
+  expect negative_of(:number(1)) == :product([:minus, :number(1)])
+  expect quotient_of(x, negative_of(two)) == :product([:minus, :quotient(x, two)])
+}
+
+test "a product has one fraction bar" {
+  expect product_of([quotient_of(:number(1), x), :pi]) == :quotient(:pi, x)
+  expect quotient_of(quotient_of(:pi, two), x) == :quotient(:pi, :product([two, x]))
+  expect quotient_of(:pi, quotient_of(two, x)) == :quotient(:product([:pi, x]), two)
+}
