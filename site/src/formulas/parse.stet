@@ -1,0 +1,138 @@
+// Reads a formula as a tutor would type it: 3x^2 sin x, e^(-x)/(1 + x), sin²(?a).
+import ./formula { Formula, Function, negative_of, product_of, quotient_of, sum_of }
+import ./tokens { Mistake, Token, tokenize }
+
+// A formula, and what its variable is called.
+pub data Lettered { formula: Formula, letter: Char }
+
+// This also limits how deep a formula can be, and so the time that its worked answer takes.
+const max_characters = 120
+
+pub fn parse(text: Str) -> Lettered fails Mistake {
+  if text.char_count() > max_characters {
+    fail Mistake { message: "A formula can have up to {max_characters} characters." }
+  }
+
+  found = tokenize(without_preamble(text))
+  var parser = Parser { tokens: found.list }
+  whole = parser.read_sum()
+  if parser.peek() is not none {
+    fail Mistake { message: "There’s a “)” with no “(” before it." }
+  }
+
+  Lettered { formula: whole, letter: found.letter else 'x' }
+}
+
+// Drops the "y =", "f(x) =" or "d/dx" that a textbook puts before a formula.
+fn without_preamble(text: Str) -> Str {
+  (before, after) = text.cut('=')
+  rest = (after else before).trim()
+  letter_onward = rest.strip_prefix("d/d") else return rest
+  if letter_onward.size > 2 and letter_onward[0] is 'a'..='z' { letter_onward[1..] } else { rest }
+}
+
+type Parser { tokens: [Token], at: Int = 0 }
+
+fn Parser.peek(self) -> Token? { @tokens.get(@at) }
+
+fn Parser.eat(edit self, sign: Char) -> Bool {
+  if @peek() != Token.sign(sign) { return false }
+  @at += 1
+  true
+}
+
+fn Parser.read_sum(edit self) -> Formula {
+  var terms: List<Formula> = [@read_product()]
+  while @peek() is some(:sign('+' | '-')) { terms.push(@read_product()) }
+  sum_of(terms)
+}
+
+fn Parser.read_product(edit self) -> Formula {
+  var product = @read_signed()
+  loop {
+    if @eat('/') {
+      product = quotient_of(product, @read_divisor())
+    } else if @eat('*') or @is_at_factor() {
+      product = product_of([product, @read_signed()])
+    } else {
+      return product
+    }
+  }
+}
+
+fn Parser.is_at_factor(self) -> Bool {
+  @peek() is some(:value(_) | :function(_) | :exp | :sign('('))
+}
+
+fn Parser.read_divisor(edit self) -> Formula {
+  divisor = @read_signed()
+  if divisor == :number(0) { fail Mistake { message: "That divides by zero." } }
+  divisor
+}
+
+fn Parser.read_signed(edit self) -> Formula {
+  if @eat('-') { return negative_of(@read_signed()) }
+  if @eat('+') { return @read_signed() }
+  base = @read_base()
+  if @eat('^') { raised(base, @read_signed()) } else { base }
+}
+
+fn raised(base: Formula, exponent: Formula) -> Formula {
+  if exponent == :quotient(:number(1), :number(2)) {
+    :call(:sqrt, base)
+  } else {
+    :power(base, exponent)
+  }
+}
+
+fn Parser.read_base(edit self) -> Formula {
+  token = @peek()
+    else fail Mistake { message: "Something is missing at the end. Type _ to leave it blank." }
+  @at += 1
+  match token {
+    :value(value) => value
+    :function(function) => @read_call(function)
+    :exp => :power(:e, @read_argument())
+    :sign('(') => @read_bracketed()
+    :sign(sign) => fail Mistake {
+      message: "Something is missing before “{sign}”. Type _ to leave it blank.",
+    }
+  }
+}
+
+fn Parser.read_bracketed(edit self) -> Formula {
+  inside = @read_sum()
+  if not @eat(')') { fail Mistake { message: "A “(” still needs its “)”." } }
+  inside
+}
+
+// By convention, sin^2 x is the square of sin x, but sin^-1 x is its inverse.
+fn Parser.read_call(edit self, function: Function) -> Formula {
+  if not @eat('^') { return :call(function, @read_argument()) }
+  exponent = @read_signed()
+  if exponent == negative_of(:number(1)) { return :call(inverse_of(function), @read_argument()) }
+  raised(:call(function, @read_argument()), exponent)
+}
+
+fn inverse_of(function: Function) -> Function {
+  match function {
+    :sin => :arcsin
+    :cos => :arccos
+    :tan => :arctan
+    else => fail Mistake { message: "I only know the inverses of sin, cos and tan." }
+  }
+}
+
+// Without brackets, an argument ends at its first factor that isn't a number, as in sin 2x cos x.
+fn Parser.read_argument(edit self) -> Formula {
+  if @eat('(') { return @read_bracketed() }
+  first = @read_signed()
+  is_coefficient = first.factors().all(
+    it => it is :minus | :number(_) | :pi | :blank(:constant) | :quotient(:number(_), :number(_))
+  )
+  if is_coefficient and @peek() is some(:value(_)) {
+    product_of([first, @read_argument()])
+  } else {
+    first
+  }
+}

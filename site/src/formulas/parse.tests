@@ -1,0 +1,84 @@
+import ./helpers { formula_of }
+
+const x = Formula.variable
+const square = Formula.power(x, :number(2))
+
+test "powers bind tightest, then products, then sums" {
+  expect parse("sin(x^2)").formula == :call(:sin, square)
+  expect parse("1 - 3x^2").formula == :sum([:number(1), :product([:minus, :number(3), square])])
+  expect parse("e^-x^2").formula == :power(:e, :product([:minus, square]))
+  expect parse("2x/3 + 1").formula
+    == :sum([:quotient(:product([:number(2), x]), :number(3)), :number(1)])
+}
+
+test "blanks are read" {
+  blanks: List<Formula> = [
+    :blank(:anything), :blank(:anything), :blank(:constant), :blank(:named("top")),
+  ]
+  expect parse("_ + ? + # + ?top").formula == :sum(blanks)
+}
+
+test "the variable's letter is kept apart from the formula" {
+  for letter in "abcdfghijklmnopqrstuvwxyzαθω".chars {
+    found = parse("xsin(x) + xcosx + xtan(x^2) + xlnx + xe^x + pix".replace("x", "{letter}"))
+    expect found.letter == letter
+    expect found.formula
+      == parse("x*sin(x) + x*cos(x) + x*tan(x^2) + x*ln(x) + x*e^x + pi*x").formula
+  }
+}
+
+test "other spellings mean the same" {
+  (typed, plain) = each(
+    ("sin x^2", "sin(x^2)"),
+    ("sin 2x cos x", "sin(2*x) * cos(x)"),
+    ("sin 2 pi x", "sin(2*pi*x)"),
+    ("sin -0.5x", "sin(-x/2)"),
+    ("sin x e^x", "e^x * sin(x)"),
+    ("sin^2 x", "(sin(x))^2"),
+    ("sin(x)^2", "(sin(x))^2"),
+    ("Sin²(3θ)", "(sin(3*theta))^2"),
+    ("tan^-1(x)", "arctan(x)"),
+    ("exp(2x)", "e^(2*x)"),
+    ("exp(x)^2", "(e^x)^2"),
+    ("exp 2x", "e^(2x)"),
+    ("√x · log x", "x^(1/2) * ln(x)"),
+    ("x**12 − 0.75", "x¹² - 3/4"),
+    ("1/x * sin(x)", "sin(x) * 1/x"),
+    ("f(t) = t^2", "x^2"),
+    ("d/dx [x^2 + 1]", "x^2 + 1"),
+  )
+  expect formula_of(typed) == formula_of(plain)
+}
+
+test "mistakes are explained" {
+  (typed, message) = each(
+    ("sin(x", "A “(” still needs its “)”."),
+    ("x)", "There’s a “)” with no “(” before it."),
+    ("x +", "Something is missing at the end. Type _ to leave it blank."),
+    ("sin()", "Something is missing before “)”. Type _ to leave it blank."),
+    (
+      "x + y",
+      "I found two variables, x and y. Check the names of your functions, or write ?y for a blank.",
+    ),
+    ("x!", "I can’t read “!”."),
+    ("1.2.3", "“1.2.3” isn’t a number."),
+    ("1234567890", "A number can have up to 9 digits."),
+    ("x/0", "That divides by zero."),
+    ("sec^-1 x", "I only know the inverses of sin, cos and tan."),
+  )
+  expect parse(typed) fails Mistake { message }
+}
+
+test "a formula has a longest length" {
+  expect parse("(".repeat(59) + "2x" + ")".repeat(59)).formula == :product([:number(2), x])
+  expect parse("x".repeat(121)) fails Mistake { .. }
+}
+
+test "no text makes the reader panic" (picks: List<u8>, other: Text) {
+  keys = [
+    "x", "2", ".", "(", ")", "+", "-", "*", "/", "^", "sin", "exp", "?", "_", "²", "=", "θ", "d/d",
+    " ",
+  ]
+  _ = parse(picks.map(pick => keys[pick % keys.size]).join("")) catch _ {}
+  _ = parse(other) catch _ {}
+}

@@ -1,0 +1,111 @@
+// Splits typed text into the numbers, names, blanks and signs that a formula is made of.
+import scan
+import ./formula { Formula, Function }
+
+// What's wrong with the text, in words for the person who typed it.
+pub data Mistake { message: Text }
+
+pub type Token = value(Formula) | function(Function) | exp | sign(Char)
+
+// `letter` is what the variable was called, if there was one.
+pub data Tokens { list: List<Token> = [], letter: Char? = none }
+
+const digits = ascii_set("0123456789.")
+const letters = ascii_set_where(c => c is 'a'..='z' | 'A'..='Z')
+const max_digits = 9
+
+// There's no "asin" here, since that's a times sin when the variable is called a.
+const function_names: List<(Text, Function)> =
+  Function.all.map(f => (Text(f.name), f)) + [("log", Function.ln), ("√", Function.sqrt)]
+
+table sign_for(character: Char) -> Char? {
+  '+'               => '+'
+  '-' or '−' or '–' => '-'
+  '*' or '·' or '×' => '*'
+  '/' or '÷'        => '/'
+  '^'               => '^'
+  '(' or '[' or '{' => '('
+  ')' or ']' or '}' => ')'
+  else              => none
+}
+
+pub fn tokenize(text: Str) -> Tokens {
+  lowered = text.lower_ascii().replace("**", "^").replace("theta", "θ")
+  var input = scan.new(lowered), tokens = Tokens {}
+  while input.skip_to_token() is not none { tokens.read_one(edit input) }
+  tokens
+}
+
+fn Tokens.read_one(edit self, edit input: scan.Scanner) {
+  for (name, function) in function_names {
+    if input.eat(name) { return @list.push(:function(function)) }
+  }
+
+  if input.eat("exp") { return @list.push(:exp) }
+  if input.eat("pi") or input.eat("π") { return @list.push(:value(:pi)) }
+  number = input.eat_while(digits)
+  if not number.is_empty() { return @list.push(:value(read_number(number))) }
+  raised = input.eat_chars_while(c => raised_digit(c) is not none)
+  if not raised.is_empty() {
+    return @list.extend([:sign('^'), :value(read_raised(raised))])
+  }
+
+  character = input.next() else return
+  @list.push(match character {
+    'e' => :value(:e)
+    '_' | '□' => :value(:blank(:anything))
+    '#' => :value(:blank(:constant))
+    '?' => :value(read_blank(input.eat_while(letters)))
+    'a'..='z' | 'α'..='ω' => @read_variable(character)
+    else => :sign(sign_for(character) else fail Mistake { message: "I can’t read “{character}”." })
+  })
+}
+
+fn Tokens.read_variable(edit self, letter: Char) -> Token {
+  if @letter is some(first) and first != letter {
+    fail Mistake {
+      message: "I found two variables, {first} and {letter}. "
+        + "Check the names of your functions, or write ?{letter} for a blank.",
+    }
+  }
+
+  @letter = letter
+  :value(:variable)
+}
+
+fn read_blank(name: Str) -> Formula {
+  :blank(if name.is_empty() { :anything } else { :named(name) })
+}
+
+// A decimal becomes a fraction in its lowest terms.
+fn read_number(text: Str) -> Formula {
+  (whole, after_point) = text.cut('.')
+  decimals = after_point else ""
+  if whole.size + decimals.size > max_digits {
+    fail Mistake { message: "A number can have up to {max_digits} digits." }
+  }
+
+  var top = "{whole}{decimals}".to_int() else fail Mistake { message: "“{text}” isn’t a number." }
+  var bottom = Int(10).pow(decimals.size)
+  for prime in [2, 5] {
+    while top % prime == 0 and bottom % prime == 0 {
+      top /= prime
+      bottom /= prime
+    }
+  }
+
+  formula.quotient_of(:number(top), :number(bottom))
+}
+
+fn read_raised(text: Str) -> Formula {
+  var lowered = ""
+  for character in text.chars {
+    if raised_digit(character) is some(digit) { lowered.add("{digit}") }
+  }
+
+  read_number(lowered)
+}
+
+fn raised_digit(character: Char) -> Int? {
+  ['⁰', '¹', '²', '³', '⁴', '⁵', '⁶', '⁷', '⁸', '⁹'].find(character)
+}
