@@ -20,6 +20,9 @@ pub type Formula =
   | power(Formula, Formula)
   | call(Function, Formula)
   | blank(Blank)
+  // These mark the part that matched a pattern, and the parts that filled its blanks.
+  | matched(Formula)
+  | filled(Blank, Formula)
 
 pub fn Function.is_trig(self) -> Bool { self is :sin | :cos | :tan | :sec | :csc | :cot | :trig }
 
@@ -81,4 +84,34 @@ pub fn Formula.terms(self) -> List<Formula> {
 
 pub fn Formula.factors(self) -> List<Formula> {
   if self is :product(factors) { factors } else { [self] }
+}
+
+pub fn Formula.parts(self) -> List<Formula> {
+  match self {
+    :sum(parts) | :product(parts) => parts
+    :quotient(a, b) | :power(a, b) => [a, b]
+    :call(_, inner) | :matched(inner) | :filled(_, inner) => [inner]
+    :number(_) | :pi | :e | :variable | :minus | :blank(_) => []
+  }
+}
+
+pub fn Formula.map_parts(self, change: fn(Formula) -> Formula) -> Formula {
+  match self {
+    :sum(terms) => :sum(terms.map(change))
+    :product(factors) => :product(factors.map(change))
+    :quotient(top, bottom) => :quotient(change(top), change(bottom))
+    :power(base, exponent) => :power(change(base), change(exponent))
+    :call(function, argument) => :call(function, change(argument))
+    :matched(inner) => :matched(change(inner))
+    :filled(blank, inner) => :filled(blank, change(inner))
+    :number(_) | :pi | :e | :variable | :minus | :blank(_) => self
+  }
+}
+
+pub fn Formula.is_constant(self) -> Bool {
+  match self {
+    :variable => false
+    :blank(blank) => blank == :constant
+    else => @parts().all(part => part.is_constant())
+  }
 }

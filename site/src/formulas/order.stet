@@ -68,7 +68,8 @@ fn is_before(a: Formula, b: Formula) -> Bool {
     } else {
       is_before(p, r)
     }
-    (:call(_, x), :call(_, y)) => is_before(x, y)
+    (:call(_, x), :call(_, y)) | (:matched(x), :matched(y)) | (:filled(_, x), :filled(_, y)) =>
+      is_before(x, y)
     else => false
   }
 }
@@ -92,6 +93,8 @@ fn head(formula: Formula) -> (Int, Int, Str) {
     :quotient(_, _) => (8, 0, "")
     :sum(_) => (9, 0, "")
     :blank(blank) => blank_head(10, blank)
+    :filled(blank, _) => blank_head(11, blank)
+    :matched(_) => (12, 0, "")
   }
 }
 

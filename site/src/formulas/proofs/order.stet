@@ -36,7 +36,8 @@ proof fn one_is_first(a: Formula, b: Formula) {
       one_is_first(p, r)
       one_is_first(q, s)
     }
-    (:call(_, x), :call(_, y)) => one_is_first(x, y)
+    (:call(_, x), :call(_, y)) | (:matched(x), :matched(y)) | (:filled(_, x), :filled(_, y)) =>
+      one_is_first(x, y)
     else => {}
   }
 }
@@ -63,7 +64,9 @@ proof fn is_transitive(a: Formula, b: Formula, c: Formula) {
       is_transitive(p, r, t)
       is_transitive(q, s, u)
     }
-    (:call(_, x), :call(_, y), :call(_, z)) => is_transitive(x, y, z)
+    (:call(_, x), :call(_, y), :call(_, z))
+      | (:matched(x), :matched(y), :matched(z))
+      | (:filled(_, x), :filled(_, y), :filled(_, z)) => is_transitive(x, y, z)
     else => {}
   }
 }
