@@ -1,7 +1,48 @@
+import random
 import ./formula { Formula }
 import ./order { canonical }
 import ./parse { parse }
 
 pub fn formula_of(text: Str) -> Formula {
-  canonical(parse(text).formula catch mistake { panic("{text}: {mistake.message}") })
+  found = parse(text, max_characters: text.size) catch mistake { panic("{mistake.message}") }
+  canonical(found.formula)
 }
+
+// Writes random formulas. Two scribes with one seed write the same ones, but for the order of
+// their sums and products, which `shuffle` decides.
+pub type Scribe { choices: random.Rng, shuffles: random.Rng }
+
+pub fn Scribe.new(seed: Int, shuffle: Int = 0) -> Scribe {
+  Scribe { choices: random.new(seed), shuffles: random.new(shuffle) }
+}
+
+const functions = [
+  "sin", "cos", "tan", "sec", "csc", "cot", "arcsin", "arccos", "arctan", "ln", "sqrt", "e^", "2^",
+]
+
+const exponents = ["2", "3", "-1", "-2", "(3/2)", "pi"]
+
+pub fn Scribe.write(edit self, depth: Int, leaves: [Str]) -> Text {
+  if depth == 0 { return @pick(leaves) }
+  match @choices.below(10) {
+    0 | 1 => "({@write_parts(depth, leaves, [" + ", " + ", " - "])})"
+    2 | 3 | 4 => "(1{@write_parts(depth, leaves, [" * ", " * ", " * ", " * -", " / "])})"
+    5 | 6 => "({@pick(functions)}({@write(depth - 1, leaves)}))"
+    7 | 8 => "({@write(depth - 1, leaves)}^{@pick(exponents)})"
+    else => "({@write(depth - 1, leaves)}^{@pick(leaves)})"
+  }
+}
+
+fn Scribe.write_parts(edit self, depth: Int, leaves: [Str], signs: [Str]) -> Text {
+  var parts = List<Text>()
+  count = @choices.between(2, 3)
+  for _ in 0..count {
+    part_depth = @choices.below(depth)
+    parts.push("{@pick(signs)}{@write(part_depth, leaves)}")
+  }
+
+  @shuffles.shuffle(edit parts)
+  parts.join("")
+}
+
+fn Scribe.pick(edit self, options: [Str]) -> Text { options[@choices.below(options.size)] }

@@ -5,10 +5,8 @@ import ./tokens { Mistake, Token, tokenize }
 // A formula, and what its variable is called.
 pub data Lettered { formula: Formula, letter: Char }
 
-// This also limits how deep a formula can be, and so the time that its worked answer takes.
-const max_characters = 120
-
-pub fn parse(text: Str) -> Lettered fails Mistake {
+// The limit on length also limits depth, and so the time that a worked answer takes.
+pub fn parse(text: Str, max_characters: Int = 120) -> Lettered fails Mistake {
   if text.char_count() > max_characters {
     fail Mistake { message: "A formula can have up to {max_characters} characters." }
   }
