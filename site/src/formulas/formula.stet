@@ -95,7 +95,7 @@ pub fn Formula.parts(self) -> List<Formula> {
   }
 }
 
-pub fn Formula.map_parts(self, change: fn(Formula) -> Formula) -> Formula {
+pub fn Formula.map_parts<E>(self, change: fn(Formula) -> Formula fails E) -> Formula fails E {
   match self {
     :sum(terms) => :sum(terms.map(change))
     :product(factors) => :product(factors.map(change))
@@ -115,3 +115,5 @@ pub fn Formula.is_constant(self) -> Bool {
     else => @parts().all(part => part.is_constant())
   }
 }
+
+pub fn Formula.size(self) -> Int { 1 + @parts().sum(part => part.size()) }

@@ -1,0 +1,47 @@
+// Checks algebra against plain arithmetic, which shares none of its code.
+import ../formulas/formula { Formula, Function }
+
+pub const sample_points = [-1.3, -0.4, 0.07, 0.37, 0.81, 1.9, 3.3, 11.2]
+
+pub fn value_at(formula: Formula, x: F64) -> F64 {
+  values = formula.parts().map(part => value_at(part, x))
+  match formula {
+    :number(value) => F64(value)
+    :pi => 3.141592653589793
+    :e => 2.718281828459045
+    :variable => x
+    :minus => -1.0
+    :sum(_) => values.sum()
+    :product(_) => {
+      var product = 1.0
+      for value in values { product *= value }
+      product
+    }
+    :quotient(_, _) => values[0] / values[1]
+    :power(_, _) => values[0].pow(values[1])
+    :call(function, _) => value_of(function, values[0])
+    else => panic("that has no value")
+  }
+}
+
+table value_of(function: Function, u: F64) -> F64 {
+  :sin    | _ => u.sin()
+  :cos    | _ => u.cos()
+  :tan    | _ => u.tan()
+  :sec    | _ => 1.0 / u.cos()
+  :csc    | _ => 1.0 / u.sin()
+  :cot    | _ => 1.0 / u.tan()
+  :arcsin | _ => u.asin()
+  :arccos | _ => u.acos()
+  :arctan | _ => u.atan()
+  :ln     | _ => u.ln()
+  :sqrt   | _ => u.sqrt()
+  :trig   | _ => panic("that has no value")
+}
+
+// Whether every part has a value at x, and one that's small enough for floats to be trusted.
+pub fn is_tame_at(formula: Formula, x: F64) -> Bool {
+  value_at(formula, x).abs() < 1e5 and formula.parts().all(part => is_tame_at(part, x))
+}
+
+pub fn are_close(a: F64, b: F64) -> Bool { (a - b).abs() <= 1e-5 * (1.0 + a.abs()) }

@@ -1,0 +1,33 @@
+import ../formulas/helpers { Scribe, formula_of }
+import ./numeric { are_close, is_tame_at, sample_points, value_at }
+
+test "answers come out as a textbook would give them" {
+  (untidy, tidied) = each(
+    ("3 * cos(x^2) * 2x", "6x cos(x^2)"),
+    ("x * x^2 + 0 * sin(x)", "x^3"),
+    ("2(x + 1) + 3(x - 1)", "5x - 1"),
+    ("(x^2 + 1 - x * 2x)/(x^2 + 1)^2", "(1 - x^2)/(x^2 + 1)^2"),
+    ("(x^2 e^x - 2x e^x)/(x^2)^2", "(x - 2) e^x/x^3"),
+    ("((x + 1)/(2 sqrt x) - sqrt x)/(x + 1)^2", "(1 - x)/(2 sqrt(x) (x + 1)^2)"),
+    ("2x/(2 sqrt(x^2 + 1))", "x/sqrt(x^2 + 1)"),
+    ("e^x/(1 + (e^x)^2)", "e^x/(1 + e^(2x))"),
+    ("-2x^-3", "-2/x^3"),
+    ("5(2x + 1)^4 * 2", "10(2x + 1)^4"),
+    ("sqrt(x^2)", "sqrt(x^2)"),
+  )
+  expect tidy(formula_of(untidy)) == formula_of(tidied)
+}
+
+test "what can't be worked out is left alone" {
+  formula = formula_of(each("999999999 * 999999999x", "9^999999999", "x/(1 - 1)"))
+  expect tidy(formula) == formula
+}
+
+test "tidying never changes a value" (seed: Int) {
+  var scribe = Scribe(seed)
+  formula = formula_of(scribe.write(3, ["x", "x", "2", "3"]))
+  tidied = tidy(formula)
+  for x in sample_points {
+    if is_tame_at(formula, x) { expect are_close(value_at(formula, x), value_at(tidied, x)) }
+  }
+}
