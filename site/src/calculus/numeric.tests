@@ -45,3 +45,10 @@ pub fn is_tame_at(formula: Formula, x: F64) -> Bool {
 }
 
 pub fn are_close(a: F64, b: F64) -> Bool { (a - b).abs() <= 1e-5 * (1.0 + a.abs()) }
+
+// The slope of the graph at x. It's none where the graph breaks or bends too sharply to measure.
+pub fn slope_at(formula: Formula, x: F64) -> F64? {
+  fine = (value_at(formula, x + 1e-5) - value_at(formula, x - 1e-5)) / 2e-5
+  coarse = (value_at(formula, x + 3e-5) - value_at(formula, x - 3e-5)) / 6e-5
+  if is_tame_at(formula, x) and are_close(fine, coarse) { fine } else { none }
+}

@@ -33,7 +33,7 @@ fn term_of_power(base: Formula, exponent: Formula) -> Term {
 
 fn single(base: Formula, exponent: Fraction) -> Term { Term { powers: [Power { base, exponent }] } }
 
-pub fn Term.times(self, other: Term) -> Term {
+pub fn Term.times(take self, other: Term) -> Term {
   var powers = @powers
   for power in other.powers {
     if powers.find_where(it => it.base == power.base) is some(at) {
@@ -72,7 +72,7 @@ pub fn Term.shared_with(self, other: Term) -> Term {
   for Power { base, .. } in @powers + other.powers {
     exponent = @exponent_of(base).lesser(other.exponent_of(base))
     if exponent != zero and not powers.any(it => it.base == base) {
-      powers.push(Power { base, exponent })
+      powers.push(Power { base: copy base, exponent })
     }
   }
 
@@ -89,7 +89,7 @@ pub fn Term.formula(self) -> Formula fails TooLarge {
   )
 }
 
-fn power_of(base: Formula, exponent: Fraction) -> Formula fails TooLarge {
+fn power_of(take base: Formula, exponent: Fraction) -> Formula fails TooLarge {
   if exponent.top < 0 {
     return quotient_of(:number(1), power_of(base, exponent.negated()))
   }

@@ -20,6 +20,8 @@ pub type Formula =
   | power(Formula, Formula)
   | call(Function, Formula)
   | blank(Blank)
+  // In a worked answer, this is a part that has yet to be differentiated.
+  | derivative(Formula)
   // These mark the part that matched a pattern, and the parts that filled its blanks.
   | matched(Formula)
   | filled(Blank, Formula)
@@ -90,7 +92,7 @@ pub fn Formula.parts(self) -> List<Formula> {
   match self {
     :sum(parts) | :product(parts) => parts
     :quotient(a, b) | :power(a, b) => [a, b]
-    :call(_, inner) | :matched(inner) | :filled(_, inner) => [inner]
+    :call(_, inner) | :derivative(inner) | :matched(inner) | :filled(_, inner) => [inner]
     :number(_) | :pi | :e | :variable | :minus | :blank(_) => []
   }
 }
@@ -102,6 +104,7 @@ pub fn Formula.map_parts<E>(self, change: fn(Formula) -> Formula fails E) -> For
     :quotient(top, bottom) => :quotient(change(top), change(bottom))
     :power(base, exponent) => :power(change(base), change(exponent))
     :call(function, argument) => :call(function, change(argument))
+    :derivative(inner) => :derivative(change(inner))
     :matched(inner) => :matched(change(inner))
     :filled(blank, inner) => :filled(blank, change(inner))
     :number(_) | :pi | :e | :variable | :minus | :blank(_) => self
@@ -117,3 +120,7 @@ pub fn Formula.is_constant(self) -> Bool {
 }
 
 pub fn Formula.size(self) -> Int { 1 + @parts().sum(part => part.size()) }
+
+pub fn Formula.has_blank(self) -> Bool {
+  self is :blank(_) | :call(:trig, _) or @parts().any(part => part.has_blank())
+}

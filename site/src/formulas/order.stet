@@ -68,8 +68,10 @@ fn is_before(a: Formula, b: Formula) -> Bool {
     } else {
       is_before(p, r)
     }
-    (:call(_, x), :call(_, y)) | (:matched(x), :matched(y)) | (:filled(_, x), :filled(_, y)) =>
-      is_before(x, y)
+    (:call(_, x), :call(_, y))
+      | (:derivative(x), :derivative(y))
+      | (:matched(x), :matched(y))
+      | (:filled(_, x), :filled(_, y)) => is_before(x, y)
     else => false
   }
 }
@@ -95,6 +97,7 @@ fn head(formula: Formula) -> (Int, Int, Str) {
     :blank(blank) => blank_head(10, blank)
     :filled(blank, _) => blank_head(11, blank)
     :matched(_) => (12, 0, "")
+    :derivative(_) => (13, 0, "")
   }
 }
 

@@ -36,8 +36,10 @@ proof fn one_is_first(a: Formula, b: Formula) {
       one_is_first(p, r)
       one_is_first(q, s)
     }
-    (:call(_, x), :call(_, y)) | (:matched(x), :matched(y)) | (:filled(_, x), :filled(_, y)) =>
-      one_is_first(x, y)
+    (:call(_, x), :call(_, y))
+      | (:derivative(x), :derivative(y))
+      | (:matched(x), :matched(y))
+      | (:filled(_, x), :filled(_, y)) => one_is_first(x, y)
     else => {}
   }
 }
@@ -65,6 +67,7 @@ proof fn is_transitive(a: Formula, b: Formula, c: Formula) {
       is_transitive(q, s, u)
     }
     (:call(_, x), :call(_, y), :call(_, z))
+      | (:derivative(x), :derivative(y), :derivative(z))
       | (:matched(x), :matched(y), :matched(z))
       | (:filled(_, x), :filled(_, y), :filled(_, z)) => is_transitive(x, y, z)
     else => {}

@@ -1,0 +1,62 @@
+// A problem is a formula to differentiate, together with its worked answer.
+import ../formulas/formula { Formula }
+import ../formulas/order { canonical }
+import ./rules { Rule, differentiate_once }
+import ./tidy { tidy }
+
+// One line of a worked answer, and the rules that lead to it from the line above.
+pub data Line { formula: Formula, rules: List<Rule> }
+
+pub type Problem {
+  pub readonly formula: Formula,
+  pub readonly working: List<Line>,
+  pub readonly rules: List<Rule>,
+  pub readonly depth: Int,
+}
+  // A problem is said to need just the rules that its worked answer uses.
+  claim every rule: Rule { @rules.has(rule) == uses(@working, rule) }
+
+pub fn Problem.new(formula: Formula) -> Problem {
+  require not formula.has_blank()
+
+  sorted = canonical(formula)
+  working = work_out(:derivative(sorted))
+  rules = Rule.all.filter(rule => uses(working, rule))
+  Problem { formula: sorted, working, rules, depth: max(1, layers(sorted)) }
+}
+
+pub fn Problem.answer(self) -> Formula { tidy(@working[@working.size - 1].formula) }
+
+pub fn uses(working: [Line], rule: Rule) -> Bool { working.any(line => line.rules.has(rule)) }
+
+// Each line rewrites every derivative in the line above, until none is left.
+fn work_out(above: Formula) -> List<Line> {
+  if not has_derivative(above) { return [] }
+
+  var rules = List<Rule>()
+  formula = rewritten(above, edit rules)
+  var lines = work_out(formula)
+  lines.insert(0, Line { formula, rules })
+  lines
+}
+
+fn has_derivative(formula: Formula) -> Bool {
+  formula is :derivative(_) or formula.parts().any(has_derivative)
+}
+
+fn rewritten(formula: Formula, edit used: List<Rule>) -> Formula {
+  :derivative(inner) = formula else return formula.map_parts(part => rewritten(part, edit used))
+  rewrite = differentiate_once(inner)
+  for rule in rewrite.rules {
+    if not used.has(rule) { used.push(rule) }
+  }
+
+  rewrite.result
+}
+
+// How many functions lie one inside another: sin(x) has one, and sin(3x) and sin(x²) have two.
+fn layers(formula: Formula) -> Int {
+  if formula == :variable or formula.is_constant() { return 0 }
+  inside = formula.parts().map(layers).max() else 0
+  if formula is :call(_, _) | :power(_, _) { inside + 1 } else { max(inside, 1) }
+}

@@ -1,0 +1,41 @@
+import ../formulas/helpers { Scribe, formula_of }
+import ./numeric { are_close, is_tame_at, sample_points, slope_at, value_at }
+
+test "answers, rules and depths agree with those worked by hand" {
+  (text, answer, rules, depth) = each(
+    ("7", "0", "constant", 1),
+    ("x^3 - x", "3x^2 - 1", "sum power", 1),
+    ("4x^2 + 5", "8x", "constant multiple sum power", 1),
+    ("3/x^2", "-6/x^3", "multiple power", 1),
+    ("1/sqrt(x)", "-1/(2x^(3/2))", "power", 1),
+    ("cos(x)/2", "-sin(x)/2", "multiple sine", 1),
+    ("x ln(x)", "ln(x) + 1", "power logarithm product", 1),
+    ("x/(x + 1)", "1/(x + 1)^2", "constant sum power quotient", 1),
+    ("2^x", "2^x ln(2)", "other_base", 1),
+    ("x^x", "x^x (ln(x) + 1)", "power logarithm product chain logarithmic", 1),
+    ("sin(x^2)", "2x cos(x^2)", "power sine chain", 2),
+    ("e^-x", "-e^-x", "multiple power exponential chain", 2),
+    ("arctan(e^x)", "e^x/(1 + e^(2x))", "exponential inverse_trig chain", 2),
+    ("tan^2(3x)", "6 tan(3x) sec^2(3x)", "multiple power tangent chain", 3),
+  )
+  problem = Problem(formula_of(text))
+  expect problem.answer() == formula_of(answer)
+  expect problem.rules.map(rule => rule.name).join(" ") == rules
+  expect problem.depth == depth
+}
+
+test "each line names the rules that it uses" {
+  working = Problem(formula_of("3 sin(x^2)")).working
+  expect working.map(line => line.rules.map(rule => rule.name).join(" "))
+    == ["multiple", "chain sine", "power"]
+}
+
+test "an answer gives the slope of the graph" (seed: Int) {
+  var scribe = Scribe(seed)
+  problem = Problem(formula_of(scribe.write(3, ["x", "x", "x", "2", "3"])))
+  answer = problem.answer()
+  for x in sample_points {
+    slope = slope_at(problem.formula, x) else continue
+    if is_tame_at(answer, x) { expect are_close(slope, value_at(answer, x)) }
+  }
+}

@@ -1,0 +1,150 @@
+// The rules of differentiation. Each rewrite is made in one place together with the names of the
+// rules that it uses, so what a problem needs is read off its worked answer and never guessed.
+import ../formulas/formula { Formula, Function, negative_of, product_of, quotient_of, sum_of }
+import ./tidy { tidy }
+
+pub table Rule | title: Str {
+  constant     | "Constant rule"
+  multiple     | "Constant multiple"
+  sum          | "Sum and difference"
+  power        | "Power rule"
+  sine         | "Sine and cosine"
+  tangent      | "Tan, sec, csc, cot"
+  exponential  | "Powers of e"
+  other_base   | "Other exponentials"
+  logarithm    | "Natural log"
+  inverse_trig | "Inverse trig"
+  product      | "Product rule"
+  quotient     | "Quotient rule"
+  chain        | "Chain rule"
+  logarithmic  | "Log differentiation"
+}
+
+// `result` may hold derivatives of smaller parts, which later rewrites work out.
+pub data Rewrite { result: Formula, rules: List<Rule> }
+
+const one = Formula.number(1)
+
+// Takes one step toward the derivative of a formula that has no blanks.
+pub fn differentiate_once(formula: Formula) -> Rewrite {
+  if formula.is_constant() { return by(:constant, :number(0)) }
+  match formula {
+    :variable => by(:power, one)
+    :sum(terms) => by(:sum, :sum(terms.map(signed_derivative)))
+    :product(factors) => of_product(factors)
+    :quotient(top, bottom) => of_quotient(top, bottom)
+    :power(base, exponent) => of_power(base, exponent)
+    :call(function, argument) => chained(of_function(function, argument), argument)
+    else => panic("a blank or a mark has no derivative")
+  }
+}
+
+fn by(rule: Rule, result: Formula) -> Rewrite { Rewrite { result, rules: [rule] } }
+
+// A difference is covered by the rule for sums, so its sign isn't treated as a multiple.
+fn signed_derivative(term: Formula) -> Formula {
+  if term.factors().has(:minus) {
+    :product([:minus, :derivative(negative_of(term))])
+  } else {
+    :derivative(term)
+  }
+}
+
+fn of_product(factors: [Formula]) -> Rewrite {
+  constants = factors.filter(factor => factor.is_constant())
+  if not constants.is_empty() {
+    rest = product_of(factors.filter(factor => not factor.is_constant()))
+    return by(:multiple, :product(constants + [Formula.derivative(rest)]))
+  }
+
+  by(
+    :product,
+    :sum(
+      List.filled_by(
+        factors.size,
+        i => Formula.product(factors[..i] + [Formula.derivative(factors[i])] + factors[i + 1..]),
+      )
+    ),
+  )
+}
+
+fn of_quotient(top: Formula, bottom: Formula) -> Rewrite {
+  if bottom.is_constant() {
+    return by(:multiple, :product([quotient_of(one, bottom), :derivative(top)]))
+  }
+
+  // A class meets 3/x² as 3x⁻², long before the quotient rule. Rewriting it takes no rule at all.
+  if top.is_constant() and exponent_of_variable(bottom) is some(exponent) {
+    return Rewrite {
+      result: :derivative(product_of([top, :power(:variable, negative_of(exponent))])),
+      rules: [],
+    }
+  }
+
+  difference = Formula.sum([
+    :product([:derivative(top), bottom]),
+    :product([:minus, top, :derivative(bottom)]),
+  ])
+  by(:quotient, :quotient(difference, squared(bottom)))
+}
+
+fn exponent_of_variable(formula: Formula) -> Formula? {
+  match formula {
+    :variable => one
+    :call(:sqrt, :variable) => quotient_of(one, :number(2))
+    :power(:variable, exponent) if exponent.is_constant() => exponent
+    else => none
+  }
+}
+
+fn of_power(base: Formula, exponent: Formula) -> Rewrite {
+  if exponent.is_constant() {
+    lower = tidy(sum_of([exponent, negative_of(one)]))
+    lowered: Formula = if lower == one { base } else { :power(base, lower) }
+    return chained(by(:power, :product(exponent.factors() + [lowered])), base)
+  }
+
+  (whole, log) = (Formula.power(base, exponent), Formula.call(:ln, base))
+  if base == :e { return chained(by(:exponential, whole), exponent) }
+  if base.is_constant() {
+    return chained(by(:other_base, :product([whole, log])), exponent)
+  }
+
+  // If y = u^v then ln y = v ln u, and the chain rule gives y′ = y (v ln u)′.
+  Rewrite {
+    result: :product([whole, :derivative(product_of([exponent, log]))]),
+    rules: [:logarithmic, :chain],
+  }
+}
+
+fn of_function(function: Function, u: Formula) -> Rewrite {
+  match function {
+    :sin => by(:sine, :call(:cos, u))
+    :cos => by(:sine, negative_of(:call(:sin, u)))
+    :tan => by(:tangent, squared(:call(:sec, u)))
+    :cot => by(:tangent, negative_of(squared(:call(:csc, u))))
+    :sec => by(:tangent, :product([:call(:sec, u), :call(:tan, u)]))
+    :csc => by(:tangent, :product([:minus, :call(:csc, u), :call(:cot, u)]))
+    :arcsin => by(:inverse_trig, slope_of_arcsin(u))
+    :arccos => by(:inverse_trig, negative_of(slope_of_arcsin(u)))
+    :arctan => by(:inverse_trig, :quotient(one, :sum([one, squared(u)])))
+    :ln => by(:logarithm, :quotient(one, u))
+    :sqrt => by(:power, :quotient(one, :product([:number(2), :call(:sqrt, u)])))
+    :trig => panic("a blank has no derivative")
+  }
+}
+
+fn slope_of_arcsin(u: Formula) -> Formula {
+  :quotient(one, :call(:sqrt, :sum([one, negative_of(squared(u))])))
+}
+
+fn squared(base: Formula) -> Formula { :power(base, :number(2)) }
+
+// Anything inside a function or a power, other than the bare variable, calls for the chain rule.
+fn chained(take outer: Rewrite, inside: Formula) -> Rewrite {
+  if inside == :variable { return outer }
+  Rewrite {
+    result: :product(outer.result.factors() + [Formula.derivative(inside)]),
+    rules: [Rule.chain] + outer.rules,
+  }
+}
