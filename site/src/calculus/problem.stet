@@ -1,4 +1,5 @@
 // A problem is a formula to differentiate, together with its worked answer.
+import ../formulas/arrange { arranged }
 import ../formulas/formula { Formula }
 import ../formulas/order { canonical }
 import ./rules { Rule, differentiate_once }
@@ -20,7 +21,7 @@ pub fn Problem.new(formula: Formula) -> Problem {
   require not formula.has_blank()
 
   sorted = canonical(formula)
-  working = work_out(:derivative(sorted))
+  working = work_out(:derivative(arranged(sorted)))
   rules = Rule.all.filter(rule => uses(working, rule))
   Problem { formula: sorted, working, rules, depth: max(1, layers(sorted)) }
 }

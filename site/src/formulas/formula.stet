@@ -124,3 +124,8 @@ pub fn Formula.size(self) -> Int { 1 + @parts().sum(part => part.size()) }
 pub fn Formula.has_blank(self) -> Bool {
   self is :blank(_) | :call(:trig, _) or @parts().any(part => part.has_blank())
 }
+
+// What's under the marks around this formula, though its parts keep theirs.
+pub fn Formula.unmarked(self) -> read Formula {
+  if self is :matched(inner) | :filled(_, inner) { inner.unmarked() } else { self }
+}

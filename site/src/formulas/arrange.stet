@@ -1,0 +1,55 @@
+// Puts a formula in the order that a textbook would print it, as in 3x² sin(x) or x² + 2x + 1.
+import ./formula { Formula }
+
+pub fn arranged(formula: Formula) -> Formula {
+  match formula.map_parts(arranged) {
+    :sum(terms) => :sum(arranged_terms(terms))
+    :product(factors) => :product(factors.sorted_by(place_in_product))
+    other => other
+  }
+}
+
+fn arranged_terms(terms: [Formula]) -> List<Formula> {
+  var sorted = terms.sorted_by(term => (term.is_constant(), -degree(term)))
+
+  // 1 - x² reads better than -x² + 1.
+  if sorted.find_where(term => not is_negative(term)) is some(at) {
+    sorted[..at + 1].rotate_right(1)
+  }
+
+  sorted
+}
+
+// The power of the variable that a term has as a factor.
+fn degree(term: Formula) -> Int {
+  match term {
+    :variable => 1
+    :power(:variable, exponent) => if exponent.unmarked() is :number(value) { value } else { 2 }
+    :product(factors) => factors.sum(degree)
+    :matched(inner) | :filled(_, inner) => inner.terms().map(degree).max() else 0
+    else => 0
+  }
+}
+
+fn is_negative(term: Formula) -> Bool {
+  match term.unmarked() {
+    :minus => true
+    :sum(parts) | :product(parts) => is_negative(parts[0])
+    else => false
+  }
+}
+
+fn place_in_product(factor: Formula) -> Int {
+  match factor.unmarked() {
+    :product(factors) => place_in_product(factors[0])
+    :minus => 0
+    :number(_) | :blank(:constant) => 1
+    :pi => 2
+    :variable | :blank(_) => 3
+    :sum(_) => 4
+    :power(base, _) => if base.is_constant() { 6 } else { place_in_product(base) }
+    :call(:sqrt, _) => 5
+    :call(_, argument) if argument.is_constant() => 8
+    else => 7
+  }
+}

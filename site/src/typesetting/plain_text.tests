@@ -1,0 +1,33 @@
+import ../calculus/problem { Problem }
+import ../formulas/helpers { Scribe, formula_of }
+
+test "formulas are written in a textbook's order, with no spare brackets" {
+  (typed, written) = each(
+    ("1 + x*2 + x^2", "x^2 + 2x + 1"),
+    ("-x^2 + 1", "1 - x^2"),
+    ("sin(x) e^x x^2 * -3", "-3x^2 e^x sin(x)"),
+    ("(sin(x))^2 + (ln x)^2", "sin^2(x) + (ln(x))^2"),
+    ("(sin x)^-1", "(sin(x))^(-1)"),
+    ("2^x * 3", "3 * 2^x"),
+    ("(1 + x) x", "x(x + 1)"),
+    ("sin(x)/x/2", "sin(x)/(2x)"),
+    ("sin(?a) ?a + _ #", "?a sin(?a) + #_"),
+  )
+  expect text_of(formula_of(typed)) == written
+}
+
+test "what's written reads back as the same formula" (seed: Int) {
+  var scribe = Scribe(seed)
+  formula = formula_of(scribe.write(3, ["x", "x", "1", "2", "e", "pi", "_", "#", "?a"]))
+  expect formula_of(text_of(formula, letter: each('x', 's', 'θ'))) == formula
+}
+
+test "a worked answer keeps its order from line to line" {
+  working = Problem(formula_of("cos(1 + t^2) t")).working
+  expect working.map(line => spelled(lay_out(line.formula, 't'))) == [
+    "d/dt[t] * cos(t^2 + 1) + t * d/dt[cos(t^2 + 1)]",
+    "1 * cos(t^2 + 1) + t(-sin(t^2 + 1) * d/dt[t^2 + 1])",
+    "1 * cos(t^2 + 1) + t(-sin(t^2 + 1)(d/dt[t^2] + d/dt[1]))",
+    "1 * cos(t^2 + 1) + t(-sin(t^2 + 1)(2t + 0))",
+  ]
+}
