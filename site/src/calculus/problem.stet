@@ -19,6 +19,7 @@ pub type Problem {
 
 pub fn Problem.new(formula: Formula) -> Problem {
   require not formula.has_blank()
+  claim result.formula == canonical(formula)
 
   sorted = canonical(formula)
   working = work_out(:derivative(arranged(sorted)))

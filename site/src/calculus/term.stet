@@ -69,7 +69,7 @@ pub fn Term.is_like(self, other: Term) -> Bool {
 pub fn Term.shared_with(self, other: Term) -> Term {
   (a, b) = (@coefficient, other.coefficient)
   var powers = List<Power>()
-  for Power { base, .. } in @powers + other.powers {
+  for Power { base, .. } in copy @powers + other.powers {
     exponent = @exponent_of(base).lesser(other.exponent_of(base))
     if exponent != zero and not powers.any(it => it.base == base) {
       powers.push(Power { base: copy base, exponent })
