@@ -1,0 +1,63 @@
+// Decides which of a search's matches are offered.
+import ../calculus/problem { Problem }
+import ../calculus/rules { Rule }
+
+// No problem in the bank has more layers than this.
+pub const deepest = 4
+
+pub data Filters { untaught: List<Rule> = [], least_depth: Int = 1, most_depth: Int = deepest }
+
+// `problems` is one page of the matches that pass the filters, of which there are `total`. The
+// others are counted once each, and `missing_rules` are the untaught rules that they need.
+pub data Shortlist {
+  problems: List<Problem>,
+  total: Int,
+  held_for_depth: Int,
+  held_for_rules: Int,
+  missing_rules: List<Rule>,
+}
+
+pub type PageSize = Int where 1 <= it <= 100
+
+pub fn shortlist(
+  bank: [Problem],
+  matches: [Int],
+  filters: Filters,
+  page: Size = 0,
+  page_size: PageSize = 3,
+) -> Shortlist {
+  claim every problem in result.problems { uses_nothing_untaught(problem, filters.untaught) }
+  claim every problem in result.problems {
+    filters.least_depth <= problem.depth <= filters.most_depth
+  }
+
+  claim every problem in result.problems {
+    any place in matches { bank[place] == problem }
+  }
+
+  in_range = matches.filter(place => filters.least_depth <= bank[place].depth <= filters.most_depth)
+  offered = in_range.filter(place => is_taught(bank[place], filters.untaught))
+  start = min(page * page_size, offered.size)
+  Shortlist {
+    problems: offered[start..min(start + page_size, offered.size)].map(place => bank[place]),
+    total: offered.size,
+    held_for_depth: matches.size - in_range.size,
+    held_for_rules: in_range.size - offered.size,
+    missing_rules: Rule.all.filter(
+      rule => filters.untaught.has(rule) and in_range.any(place => bank[place].rules.has(rule))
+    ),
+  }
+}
+
+pub fn is_taught(problem: Problem, untaught: [Rule]) -> Bool {
+  claim result == uses_nothing_untaught(problem, untaught)
+
+  not untaught.any(rule => problem.rules.has(rule))
+}
+
+// This goes by the lines that the student would be shown, and not by the problem's summary of them.
+pub spec fn uses_nothing_untaught(problem: Problem, untaught: [Rule]) -> Bool {
+  every line in problem.working {
+    every rule in line.rules { not untaught.has(rule) }
+  }
+}
