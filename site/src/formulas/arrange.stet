@@ -4,13 +4,14 @@ import ./formula { Formula }
 pub fn arranged(formula: Formula) -> Formula {
   match formula.map_parts(arranged) {
     :sum(terms) => :sum(arranged_terms(terms))
-    :product(factors) => :product(factors.sorted_by(place_in_product))
+    :product(factors) =>
+      :product(factors.sorted_by(it => (place_in_product(it), function_rank(it))))
     other => other
   }
 }
 
 fn arranged_terms(terms: [Formula]) -> List<Formula> {
-  var sorted = terms.sorted_by(term => (term.is_constant(), -degree(term)))
+  var sorted = terms.sorted_by(term => (term.is_constant(), -degree(term), function_rank(term)))
 
   // 1 - x² reads better than -x² + 1.
   if sorted.find_where(term => not is_negative(term)) is some(at) {
@@ -29,6 +30,12 @@ fn degree(term: Formula) -> Int {
     :matched(inner) | :filled(_, inner) => inner.terms().map(degree).max() else 0
     else => 0
   }
+}
+
+// This settles ties, so that marking a match doesn't move sin and cos around.
+fn function_rank(formula: Formula) -> Int {
+  if formula is :call(function, _) { return Int(function) + 1 }
+  formula.parts().map(function_rank).max() else 0
 }
 
 fn is_negative(term: Formula) -> Bool {

@@ -11,7 +11,7 @@ test "formulas are written in a textbook's order, with no spare brackets" {
     ("2^x * 3", "3 * 2^x"),
     ("(1 + x) x", "x(x + 1)"),
     ("sin(x)/x/2", "sin(x)/(2x)"),
-    ("sin(?a) ?a + _ #", "?a sin(?a) + #_"),
+    ("sin(?a) ?a + _ #", "#_ + ?a sin(?a)"),
   )
   expect text_of(formula_of(typed)) == written
 }

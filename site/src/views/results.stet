@@ -1,0 +1,64 @@
+// The shortlist for what was typed, a page at a time.
+import ../bank/bank { generate }
+import ../formulas/parse { Lettered }
+import ../search/matching { highlighted }
+import ../search/search { Search, search }
+import ../search/shortlist { Filters, shortlist }
+import ./math { Math }
+import ./problem_card { ProblemCard }
+
+const page_size = 3
+
+var problems = generate()
+
+pub view Results(typed: Lettered, filters: Filters) {
+  live found = search(@problems, typed.formula)
+
+  <section class="results" aria-label="Shortlist">
+    // A new search or filter goes back to the first page.
+    <Pages
+      key={(copy typed.formula, copy filters)}
+      found={@found}
+      filters={filters}
+      letter={typed.letter}
+    />
+  </section>
+}
+
+view Pages(found: Search, filters: Filters, letter: Char) {
+  var page: Size = 0
+  live list = shortlist(@problems, found.matches, filters, page: @page, page_size: page_size)
+  live skipped = @page * page_size
+
+  <header>
+    <h2 aria-live="polite">"{@list.total.with_noun("problem", "problems")} with this shape"</h2>
+    if @list.total > page_size {
+      <div class="pager">
+        <span class="range">"{@skipped + 1}–{@skipped + @list.problems.size}"</span>
+        <button class="ghost small" disabled={@page == 0} on.click={@page -= 1}>"Back"</button>
+        <button class="small" disabled={@skipped + page_size >= @list.total} on.click={@page += 1}>
+          "More"
+        </button>
+      </div>
+    }
+  </header>
+  if found.is_widened {
+    <p class="widened">
+      "Too few problems contain exactly that, so these match "
+      <Math formula={found.pattern} letter={letter}/>
+    </p>
+  }
+  if found.matches.is_empty() {
+    <p class="empty">
+      "None of the bank’s {@problems.size.with_commas()} problems has this shape. Try leaving more of it blank."
+    </p>
+  }
+  for i, problem in @list.problems key problem.formula {
+    <ProblemCard
+      problem={problem}
+      shown={highlighted(found.pattern, problem.formula)}
+      letter={letter}
+      label="{@skipped + i + 1}."
+    />
+  }
+}
