@@ -83,24 +83,23 @@ fn raised(base: Formula, exponent: Formula) -> Formula {
   }
 }
 
+// Whatever is missing is read as a blank, so that a formula has a shape while it's half typed.
 fn Parser.read_base(edit self) -> Formula {
-  token = @peek()
-    else fail Mistake { message: "Something is missing at the end. Type _ to leave it blank." }
+  if not @is_at_factor() { return :blank(:anything) }
+
   @at += 1
-  match token {
+  match @tokens[@at - 1] {
     :value(value) => value
     :function(function) => @read_call(function)
     :exp => :power(:e, @read_argument())
-    :sign('(') => @read_bracketed()
-    :sign(sign) => fail Mistake {
-      message: "Something is missing before “{sign}”. Type _ to leave it blank.",
-    }
+    :sign(_) => @read_bracketed()
   }
 }
 
+// A sum ends only at a closing bracket or at the end of the text, which closes every bracket.
 fn Parser.read_bracketed(edit self) -> Formula {
   inside = @read_sum()
-  if not @eat(')') { fail Mistake { message: "A “(” still needs its “)”." } }
+  _ = @eat(')')
   inside
 }
 

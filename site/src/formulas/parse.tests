@@ -50,12 +50,20 @@ test "other spellings mean the same" {
   expect formula_of(typed) == formula_of(plain)
 }
 
+test "a half-typed formula has blanks for what's missing" {
+  (typed, whole) = each(
+    ("", "_"),
+    ("sin", "sin(_)"),
+    ("sin(x^", "sin(x^_)"),
+    ("ln() +", "ln(_) + _"),
+    ("/x", "_/x"),
+  )
+  expect formula_of(typed) == formula_of(whole)
+}
+
 test "mistakes are explained" {
   (typed, message) = each(
-    ("sin(x", "A “(” still needs its “)”."),
     ("x)", "There’s a “)” with no “(” before it."),
-    ("x +", "Something is missing at the end. Type _ to leave it blank."),
-    ("sin()", "Something is missing before “)”. Type _ to leave it blank."),
     (
       "x + y",
       "I found two variables, x and y. Check the names of your functions, or write ?y for a blank.",

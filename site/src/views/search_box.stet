@@ -8,11 +8,8 @@ const examples: List<Text> = [
   "(_ + 1)^#", "x^# e^_", "sin(?a) cos(?a)", "?a/(1 + ?a)", "ln(trig(θ))",
 ]
 
-// An empty field matches anything.
 pub fn reading_of(text: Str) -> Reading {
-  :understood(parse(if text.is_blank() { "_" } else { text }) catch mistake {
-    return :mistaken(mistake.message)
-  })
+  :understood(parse(text) catch mistake { return :mistaken(mistake.message) })
 }
 
 pub view SearchBox(edit text: Text, reading: Reading) {
