@@ -20,6 +20,8 @@
   font-size: 1.5rem;
 }
 
+.actions { display: flex; flex-wrap: wrap; gap: 0.25rem }
+
 .needs {
   display: flex;
   flex-wrap: wrap;
@@ -39,3 +41,8 @@
 }
 
 .rule { background: var(--muted) }
+
+@media (max-width: 40rem) {
+  .problem { grid-template-columns: auto minmax(0, 1fr); padding-inline: 0.9rem }
+  .actions { grid-area: 3 / 1 / auto / -1; justify-content: end; margin-top: 0.4rem }
+}
