@@ -2,7 +2,7 @@
 import ../formulas/formula { Formula, sum_of }
 import ../formulas/order { canonical }
 import ./fraction { TooLarge, one, zero }
-import ./term { Term }
+import ./term { Power, Term }
 
 // Multiplying out more terms than this would hardly ever shorten an answer.
 const max_expanded_terms = 16
@@ -13,16 +13,32 @@ pub fn tidy(formula: Formula) -> Formula {
 }
 
 fn simplified(formula: Formula) -> Formula fails TooLarge {
-  match formula.map_parts(simplified) {
-    :sum(terms) => shortest_sum(terms.map(Term.of))
-    :quotient(:sum(terms), bottom) => shorter(
-      factored(terms.map(Term.of)).over(Term.of(bottom)).formula(),
-      Term.of(:quotient(:sum(terms), bottom)).formula(),
-    )
+  match formula {
+    :sum(parts) => simplified_sum(parts, Term {})
+    :quotient(:sum(parts), bottom) => simplified_sum(parts, Term.of(simplified(bottom)))
     :call(:ln, :e) => :number(1)
-    other => Term.of(other).formula()
+    else => Term.of(formula.map_parts(simplified)).formula()
   }
 }
+
+fn simplified_sum(parts: [Formula], divisor: Term) -> Formula {
+  terms = parts.map(part => Term.of(simplified(part))).filter(term => term.coefficient != zero)
+  if terms is [only] { return only.over(divisor).formula() }
+
+  added = Term.of(shortest_sum(terms)).over(divisor).formula()
+  if terms.is_empty() { return added }
+
+  // What the terms share can go outside their sum, where it may cancel with the divisor.
+  var common = terms[0]
+  for term in terms { common = common.shared_with(term) }
+  if divisor.powers.is_empty() and not common.powers.any(is_worth_factoring) { return added }
+
+  rest = Term.of(shortest_sum(terms.map(term => term.over(common))))
+  shorter(common.times(rest).over(divisor).formula(), added)
+}
+
+// A polynomial is left multiplied out.
+fn is_worth_factoring(power: Power) -> Bool { power.base != :variable and power.exponent.top > 0 }
 
 fn shorter(a: Formula, b: Formula) -> Formula {
   if a.size() <= b.size() { a } else { b }
@@ -61,11 +77,4 @@ fn expanded(term: Term) -> List<Term> {
   }
 
   products
-}
-
-// Takes whatever the terms share outside their sum, where it can cancel with a divisor.
-fn factored(terms: [Term]) -> Term {
-  var common = terms[0]
-  for term in terms { common = common.shared_with(term) }
-  common.times(Term.of(shortest_sum(terms.map(term => term.over(common)))))
 }

@@ -11,6 +11,10 @@ test "answers come out as a textbook would give them" {
     ("((x + 1)/(2 sqrt x) - sqrt x)/(x + 1)^2", "(1 - x)/(2 sqrt(x) (x + 1)^2)"),
     ("2x/(2 sqrt(x^2 + 1))", "x/sqrt(x^2 + 1)"),
     ("e^x/(1 + (e^x)^2)", "e^x/(1 + e^(2x))"),
+    ("(0 - 7 * 4x(x^2 - 1))/(x^2 - 1)^4", "-28x/(x^2 - 1)^3"),
+    ("((x + 1)^2 - 2x(x + 1))/(x + 1)^4", "(1 - x)/(x + 1)^3"),
+    ("2x e^(2x) + 2x^2 e^(2x)", "2x(x + 1) e^(2x)"),
+    ("3x^2 + 10x", "3x^2 + 10x"),
     ("-2x^-3", "-2/x^3"),
     ("5(2x + 1)^4 * 2", "10(2x + 1)^4"),
     ("sqrt(x^2)", "sqrt(x^2)"),

@@ -14,9 +14,7 @@ fn arranged_terms(terms: [Formula]) -> List<Formula> {
   var sorted = terms.sorted_by(term => (term.is_constant(), -degree(term), function_rank(term)))
 
   // 1 - x² reads better than -x² + 1.
-  if sorted.find_where(term => not is_negative(term)) is some(at) {
-    sorted[..at + 1].rotate_right(1)
-  }
+  if sorted.size == 2 and is_negative(sorted[0]) and not is_negative(sorted[1]) { sorted.reverse() }
 
   sorted
 }

@@ -2,7 +2,7 @@
 // is put aside when text is read, and only comes back when the formula is drawn.
 
 // `trig` is for patterns, where it stands for any of the six functions before it.
-pub type Function = sin | cos | tan | sec | csc | cot | trig | arcsin | arccos | arctan | ln | sqrt
+pub type Function = sin | cos | sec | csc | tan | cot | trig | arcsin | arccos | arctan | ln | sqrt
 
 // These are typed as `_`, `#` and `?name`.
 pub type Blank = anything | constant | named(Text)
