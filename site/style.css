@@ -14,7 +14,7 @@
 
 .page {
   display: grid;
-  grid-template-columns: minmax(0, 1fr) 18rem;
+  grid-template-columns: 16.5rem minmax(0, 1fr);
   align-items: start;
   gap: 1.1rem 2rem;
   max-width: 76rem;
@@ -45,6 +45,15 @@
   display: grid;
   grid-template-columns: minmax(0, 1fr);
   gap: 1rem;
+}
+
+.held {
+  margin: 0;
+  padding: 0.5rem 0.9rem;
+  border: 1px dashed var(--input);
+  border-radius: 10px;
+  color: var(--muted-foreground);
+  font-size: 0.88rem;
 }
 
 @media (max-width: 56rem) {

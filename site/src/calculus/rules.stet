@@ -20,6 +20,8 @@ pub table Rule | title: Str {
   logarithmic  | "Log differentiation"
 }
 
+pub fn titles(rules: [Rule]) -> Text { rules.map(rule => rule.title).join(" · ") }
+
 // `result` may hold derivatives of smaller parts, which later rewrites work out.
 pub data Rewrite { result: Formula, rules: List<Rule> }
 

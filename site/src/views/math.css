@@ -10,7 +10,7 @@ math {
 .ink-4 { --ink: light-dark(#08704a, #7fe0b8) }
 
 .matched {
-  padding: 0.16em;
+  padding: 0.2em 0.16em;
   border-radius: 0.22em;
   background: var(--highlighter);
 }

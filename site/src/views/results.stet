@@ -1,9 +1,10 @@
 // The shortlist for what was typed, a page at a time.
 import ../bank/bank { generate }
+import ../calculus/rules { titles }
 import ../formulas/parse { Lettered }
 import ../search/matching { highlighted }
 import ../search/search { Search, search }
-import ../search/shortlist { Filters, shortlist }
+import ../search/shortlist { Filters, Shortlist, shortlist }
 import ./math { Math }
 import ./problem_card { ProblemCard }
 
@@ -60,5 +61,19 @@ view Pages(found: Search, filters: Filters, letter: Char) {
       letter={letter}
       label="{@skipped + i + 1}."
     />
+  }
+  <HeldBack list={@list}/>
+}
+
+view HeldBack(list: Shortlist) {
+  if list.held_for_rules > 0 {
+    <p class="held">
+      "{list.held_for_rules.with_noun("match is", "matches are")} held back for what’s not yet taught: {titles(list.missing_rules)}."
+    </p>
+  }
+  if list.held_for_depth > 0 {
+    <p class="held">
+      "{list.held_for_depth.with_noun("match is", "matches are")} outside your depth of nesting."
+    </p>
   }
 }

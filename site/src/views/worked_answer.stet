@@ -1,5 +1,6 @@
 // A derivative worked out line by line, with the rules beside each line.
 import ../calculus/problem { Line, Problem }
+import ../calculus/rules { titles }
 import ../formulas/arrange { arranged }
 import ../typesetting/layout { lay_out }
 import ../typesetting/plain_text { spelled }
@@ -15,11 +16,7 @@ pub view WorkedAnswer(problem: Problem, letter: Char) {
           <Math formula={line.formula} letter={letter} keeps_order={true}/>
         </div>
         <small>
-          if line.rules.is_empty() {
-            "Algebra"
-          } else {
-            {line.rules.map(rule => rule.title).join(" · ")}
-          }
+          if line.rules.is_empty() { "Algebra" } else { {titles(line.rules)} }
         </small>
       </li>
     }

@@ -1,0 +1,52 @@
+import test_tabs { css, open_tab }
+import ../calculus/problem { Problem }
+import ../screen { search_for, shortlisted }
+
+test "every rule is listed once, beside a sample that needs it" {
+  expect topics.flat_map(topic => topic.rules) == Rule.all
+  expect Rule.all.all(rule => Problem(sample(rule)).rules.has(rule))
+}
+
+test "an untaught rule removes the problems that need it, until it's taught" with test_tabs {
+  // Of these twelve products, only the one with a plain coefficient does without the product rule.
+  tab = search_for("_ csc(x)")
+  tab.click("Product rule")
+  expect tab.is_visible("1 problem with this shape") and tab.is_visible("13 of 14")
+  expect tab.texts(css(".results .needs li"))
+    == ["Constant multiple", "Tan, sec, csc, cot", "Depth 1"]
+  expect tab.texts(css(".held"))
+    == ["11 matches are held back for what’s not yet taught: Product rule."]
+
+  tab.click("Product rule")
+  expect tab.is_visible("12 problems with this shape") and tab.count(css(".held")) == 0
+}
+
+test "a whole topic is marked at once, and an empty shortlist says why" with test_tabs {
+  tab = open_tab("/")
+  tab.click("None of Combining")
+  expect shortlisted(tab) == [] and tab.is_visible("10 of 14")
+  expect tab.has_text(css(".results .held"), "taught: Product rule · Quotient rule · Chain rule.")
+  tab.click("All of Combining")
+  expect shortlisted(tab).size == 3
+}
+
+test "the rules outlast a reload, and reach another tab" with test_tabs {
+  (tab, other) = (open_tab("/"), open_tab("/"))
+  tab.click("Chain rule")
+  tab.reload()
+  expect not tab.is_checked("Chain rule") and shortlisted(tab) == []
+  expect shortlisted(other) == []
+}
+
+test "the depth narrows the shortlist from both ends, back on its first page" with test_tabs {
+  tab = open_tab("/")
+  tab.click("More")
+  tab.type("Least depth", "3")
+  tab.type("Most depth", "3")
+  expect shortlisted(tab) == ["sin(sin(x^2))", "ln(sin(x^2))", "sqrt(sin(x^2))"]
+  expect tab.texts(css(".results .depth")) == ["Depth 3", "Depth 3", "Depth 3"]
+
+  // Six functions go around sin(x²), as do a square, a cube and (1 + …)^N.
+  expect tab.is_visible("9 problems with this shape")
+  expect tab.texts(css(".held")) == ["24 matches are outside your depth of nesting."]
+}
