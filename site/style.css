@@ -41,11 +41,14 @@
   color: inherit;
 }
 
-.column {
+.column, .results, .missed {
   display: grid;
   grid-template-columns: minmax(0, 1fr);
-  gap: 1rem;
+  gap: 0.6rem;
 }
+
+.column { gap: 1.1rem }
+.column h2 { margin: 0; font: 700 1.4rem var(--font-heading) }
 
 .held {
   margin: 0;

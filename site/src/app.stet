@@ -2,6 +2,7 @@ import widgets/range_slider { Range }
 import ./search/shortlist { Filters, deepest }
 import ./syllabus
 import ./views/filter_panel { FilterPanel }
+import ./views/missed_problem { MissedProblem }
 import ./views/results { Results }
 import ./views/search_box { SearchBox, reading_of }
 
@@ -27,7 +28,10 @@ view Page(edit q: Text = "sin(x^2)") at "/" {
     <FilterPanel depths={edit @depths}/>
     <main class="column">
       <SearchBox text={edit @q} reading={@reading}/>
-      if @reading is :understood(typed) { <Results typed={typed} filters={@filters}/> }
+      if @reading is :understood(typed) {
+        <Results typed={typed} filters={@filters}/>
+        if not typed.formula.has_blank() { <MissedProblem typed={typed}/> }
+      }
     </main>
   </div>
 }

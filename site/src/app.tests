@@ -90,3 +90,13 @@ test "every example fills a shortlist" {
     expect shortlisted(tab).size == 3
   }
 }
+
+test "a looser shape offers as many problems as it said, under the same filters" {
+  tab = search_for("sin(t^2)")
+  expect symbols(tab, ".wider math") == ["sin(t#)", "trig(t#)", "sin(?)", "trig(?)"]
+
+  tab.click("Product rule")
+  promised = tab.texts(css(".wider small"))[1]
+  tab.click("Loosen to trig(t^#)")
+  expect tab.value(field) == "trig(t^#)" and tab.is_visible("{promised} problems with this shape")
+}

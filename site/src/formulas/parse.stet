@@ -5,7 +5,7 @@ import ./tokens { Mistake, Token, tokenize }
 // A formula, and what its variable is called.
 pub data Lettered { formula: Formula, letter: Char }
 
-// The limit on length also limits depth, and so the time that a worked answer takes.
+// The limit on length also limits how deeply the reader and its callers recurse.
 pub fn parse(text: Str, max_characters: Int = 120) -> Lettered fails Mistake {
   if text.char_count() > max_characters {
     fail Mistake { message: "A formula can have up to {max_characters} characters." }

@@ -1,9 +1,3 @@
-.results {
-  display: grid;
-  grid-template-columns: minmax(0, 1fr);
-  gap: 0.6rem;
-}
-
 header, .pager {
   display: flex;
   flex-wrap: wrap;
@@ -13,7 +7,6 @@ header, .pager {
 }
 
 header { min-height: 2rem }
-h2 { margin: 0; font: 700 1.4rem var(--font-heading) }
 p { margin: 0 }
 
 .range, .widened { color: var(--muted-foreground); font-size: 0.9rem }

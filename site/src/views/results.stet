@@ -7,6 +7,7 @@ import ../search/search { Search, search }
 import ../search/shortlist { Filters, Shortlist, shortlist }
 import ./math { Math }
 import ./problem_card { ProblemCard }
+import ./wider_shapes { WiderShapes }
 
 const page_size = 3
 
@@ -63,6 +64,13 @@ view Pages(found: Search, filters: Filters, letter: Char) {
     />
   }
   <HeldBack list={@list}/>
+  <WiderShapes
+    bank={@problems}
+    pattern={found.pattern}
+    letter={letter}
+    filters={filters}
+    total={@list.total}
+  />
 }
 
 view HeldBack(list: Shortlist) {

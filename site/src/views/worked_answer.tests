@@ -34,3 +34,21 @@ test "a new search or page hides the answers again" {
   tab.type(field, "# sin(x^2)")
   expect shortlisted(tab).has("2 sin(x^2)") and tab.count(css(".working")) == 0
 }
+
+test "the missed problem is worked out too, unless it needs an untaught rule" {
+  tab = search_for("ln(11x + 13)")
+  tab.click("Answer to ln(11x + 13)")
+  expect symbols(tab, ".missed li:last-child mfrac > *") == ["11", "11x+13"]
+
+  tab.click("Quotient rule")
+  tab.click("Natural log")
+  expect tab.count(css(".problem")) == 0
+  expect tab.is_visible("No wonder. It needs what’s not yet taught: Natural log.")
+}
+
+test "a pattern has no answer of its own, and nor has a huge formula" {
+  tab = search_for("trig(x)")
+  expect tab.count(css(".missed")) == 0
+  tab.type(field, "√".repeat(119) + "x")
+  expect tab.texts(css(".missed p")) == ["It’s too long to work out here."]
+}
