@@ -62,3 +62,8 @@
 @media (max-width: 56rem) {
   .page { grid-template-columns: minmax(0, 1fr); padding-inline: 0.9rem }
 }
+
+@media print {
+  .page { display: block; padding: 0 }
+  .masthead, aside, .search, .pager, .actions, .wider { display: none !important }
+}

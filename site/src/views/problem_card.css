@@ -21,6 +21,7 @@
 }
 
 .actions { display: flex; flex-wrap: wrap; gap: 0.25rem }
+.add { min-width: 5.2rem }
 
 .needs {
   display: flex;

@@ -3,6 +3,8 @@ import icons { Icon }
 import ../calculus/problem { Problem }
 import ../formulas/formula { Formula }
 import ../typesetting/plain_text { text_of }
+import ../worksheet/picks
+import ../worksheet/sheet { Pick }
 import ./math { Math }
 import ./worked_answer { WorkedAnswer }
 
@@ -25,6 +27,7 @@ pub view ProblemCard(problem: Problem, shown: Formula, letter: Char, label: Str)
         <Icon name={if @shows_answer { icons.eye_off } else { icons.eye }}/>
         "Answer"
       </button>
+      <AddButton pick={Pick { text: text_of(problem.formula), letter }} name={@name}/>
     </div>
     <ul class="needs" aria-label="What it needs">
       for rule in problem.rules { <li class="rule">{rule.title}</li> }
@@ -32,4 +35,19 @@ pub view ProblemCard(problem: Problem, shown: Formula, letter: Char, label: Str)
     </ul>
     if @shows_answer { <WorkedAnswer problem={problem} letter={letter}/> }
   </article>
+}
+
+view AddButton(pick: Pick, name: Str) {
+  live is_added = picks.has(pick.text)
+  live word = if @is_added { "Added" } else { "Add" }
+
+  <button
+    class="small add"
+    class.primary={@is_added}
+    aria-label="{@word} {name}"
+    on.click={if @is_added { picks.remove(pick.text) } else { picks.add([pick]) }}
+  >
+    <Icon name={if @is_added { icons.check } else { icons.plus }}/>
+    {@word}
+  </button>
 }

@@ -1,0 +1,84 @@
+import test_tabs { BrowserTab, css, open_tab }
+import ../screen { field, symbols }
+
+with test_tabs
+
+const find_tab = "Find problems"
+
+fn questions(tab: BrowserTab) -> List<Text> { symbols(tab, ".questions .formula") }
+
+fn sheet_of_two() -> BrowserTab {
+  tab = open_tab("/")
+  tab.click("Add 2 sin(x^2)")
+  tab.type(field, "t^# e^_")
+  tab.click("Add t^2 e^t")
+  tab.click("Worksheet (2)")
+  tab
+}
+
+test "added problems are kept in their own letters, with answers only on request" {
+  tab = sheet_of_two()
+  tab.reload()
+  tab.click("Worksheet (2)")
+  expect questions(tab) == ["2sin(x2)", "t2et"] and tab.count(css(".answers")) == 0
+  tab.click("Include the answers")
+  expect symbols(tab, ".answers .formula") == ["4xcos(x2)", "t(t+2)et"]
+}
+
+test "pressing Add again takes a problem off, whatever letter it's now shown in" {
+  tab = open_tab("/")
+  tab.click("Add 2 sin(x^2)")
+  tab.type(field, "sin(u^2)")
+  tab.click("Added 2 sin(u^2)")
+  tab.click("Worksheet (0)")
+  expect tab.is_disabled("Print") and tab.has_text(css(".empty"), "press Add")
+}
+
+test "a problem leaves the sheet and its answers while its rule is untaught" {
+  tab = sheet_of_two()
+  tab.click("Include the answers")
+  tab.click("Chain rule")
+  expect questions(tab) == ["t2et"] and symbols(tab, ".answers .formula") == ["t(t+2)et"]
+  expect tab.is_visible("1 problem that you added is held back for what’s not yet taught.")
+  tab.click("Chain rule")
+  expect questions(tab) == ["2sin(x2)", "t2et"]
+}
+
+test "problems are moved and removed, and their answers follow" {
+  tab = sheet_of_two()
+  tab.click("Include the answers")
+  tab.focus(css(".questions li:first-child button:not(.ghost)"))
+  for key in ["space", "down", "space"] { tab.press(key) }
+  expect symbols(tab, ".formula") == ["t2et", "2sin(x2)", "t(t+2)et", "4xcos(x2)"]
+  tab.click("Remove t^2 e^t")
+  expect symbols(tab, ".formula") == ["2sin(x2)", "4xcos(x2)"]
+}
+
+test "undoing Clear keeps what was added since, and repeats nothing" {
+  tab = sheet_of_two()
+  tab.click("Clear")
+  expect questions(tab) == []
+  tab.click(find_tab)
+  tab.click("Add t^2 e^(2t)")
+  tab.click("Add t^2 e^t")
+  tab.click("Undo")
+  tab.click("Worksheet (3)")
+  expect questions(tab) == ["t2e2t", "t2et", "2sin(x2)"]
+}
+
+test "a look at the worksheet doesn't lose the place in the shortlist" {
+  tab = open_tab("/")
+  tab.click("More")
+  tab.click("Worksheet (0)")
+  expect not tab.is_visible(field)
+  tab.click(find_tab)
+  expect tab.is_visible(field) and tab.texts(css(".range")) == ["4–6"]
+}
+
+test "only the sheet is printed" {
+  tab = sheet_of_two()
+  controls = ["Print", "Chain rule", "Remove t^2 e^t", find_tab]
+  expect controls.all(control => tab.is_visible(control))
+  tab.set_printing(true)
+  expect questions(tab).size == 2 and not controls.any(control => tab.is_visible(control))
+}

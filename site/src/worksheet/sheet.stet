@@ -1,0 +1,32 @@
+// Turns the problems that a tutor has picked into a worksheet.
+import json { Json }
+import ../calculus/problem { Problem }
+import ../calculus/rules { Rule }
+import ../formulas/parse { parse }
+import ../search/shortlist { is_taught, uses_nothing_untaught }
+
+// `text` is always written with x, so a problem is the same pick whichever letter it's shown in.
+pub data Pick { text: Text, letter: Char }
+Pick is Json
+
+pub data Exercise { pick: Pick, problem: Problem }
+
+// `held` counts the picks that need a rule that has since been marked as untaught.
+pub data Sheet { exercises: List<Exercise>, held: Int }
+
+// A formula can be longer when it's written out than it was when typed.
+const max_characters = 600
+
+pub fn sheet_of(picks: [Pick], untaught: [Rule]) -> Sheet {
+  claim every exercise in result.exercises { uses_nothing_untaught(exercise.problem, untaught) }
+
+  all = picks.filter_map(exercise_of)
+  exercises = all.filter(exercise => is_taught(exercise.problem, untaught))
+  Sheet { held: all.size - exercises.size, exercises }
+}
+
+// This is only none if what was saved has been edited by hand.
+fn exercise_of(pick: Pick) -> Exercise? {
+  formula = parse(pick.text, max_characters: max_characters).formula catch _ { return none }
+  if formula.has_blank() { none } else { Exercise { pick, problem: Problem(formula) } }
+}
