@@ -1,13 +1,14 @@
 // The picked problems, laid out as the sheet of paper that they print on.
 import icons { Icon }
 import extra/sortable { Sortable }
+import widgets/toasts
 import ../typesetting/plain_text { text_of }
 import ../worksheet/picks
 import ../worksheet/sheet { Exercise }
 import ./math { Math }
 
 pub view Worksheet() {
-  var has_key = false
+  var has_answers = false
   live exercises = picks.current_sheet.exercises
   live held = picks.current_sheet.held
 
@@ -15,7 +16,10 @@ pub view Worksheet() {
     <button class="primary" disabled={@exercises.is_empty()} on.click={Window.print()}>
       <Icon name={icons.printer}/>"Print"
     </button>
-    <label><input type="checkbox" checked={edit @has_key}/>"Include the answers"</label>
+    <button disabled={@exercises.is_empty()} on.click={copy_latex(@has_answers)}>
+      <Icon name={icons.clipboard}/>"Copy as LaTeX"
+    </button>
+    <label><input type="checkbox" checked={edit @has_answers}/>"Include the answers"</label>
     <button
       class="ghost clear"
       disabled={@exercises.is_empty() and @held == 0}
@@ -33,7 +37,17 @@ pub view Worksheet() {
     <p class="empty">"There’s nothing to print yet. Find a problem, and press Add."</p>
   } else {
     <Questions exercises={@exercises}/>
-    if @has_key { <AnswerKey exercises={@exercises}/> }
+    if @has_answers { <AnswerKey exercises={@exercises}/> }
+  }
+}
+
+action copy_latex(has_answers: Bool) {
+  skip if running
+
+  if await Clipboard.write(picks.current_sheet.latex(has_answers)) {
+    toasts.show("Copied.", kind: :success)
+  } else {
+    toasts.show("This browser wouldn’t copy it.", kind: :error)
   }
 }
 

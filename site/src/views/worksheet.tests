@@ -82,3 +82,26 @@ test "only the sheet is printed" {
   tab.set_printing(true)
   expect questions(tab).size == 2 and not controls.any(control => tab.is_visible(control))
 }
+
+test "the copied LaTeX has just what the sheet shows" {
+  tab = sheet_of_two()
+  tab.click("Chain rule")
+  tab.click("Copy as LaTeX")
+  asked: List<Str> = [
+    "Differentiate each of these.",
+    `\begin{enumerate}`,
+    `  \item $\displaystyle t^{2} e^{t}$`,
+    `\end{enumerate}`,
+  ]
+  expect tab.copied() == asked.join("\n") + "\n"
+
+  tab.click("Include the answers")
+  tab.click("Copy as LaTeX")
+  answered: List<Str> = [
+    "Answers",
+    `\begin{enumerate}`,
+    `  \item $\displaystyle t\left(t + 2\right) e^{t}$`,
+    `\end{enumerate}`,
+  ]
+  expect tab.copied() == (asked + answered).join("\n") + "\n"
+}

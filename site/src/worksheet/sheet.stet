@@ -2,8 +2,9 @@
 import json { Json }
 import ../calculus/problem { Problem }
 import ../calculus/rules { Rule }
-import ../formulas/parse { parse }
+import ../formulas/parse { Lettered, parse }
 import ../search/shortlist { is_taught, uses_nothing_untaught }
+import ../typesetting/latex { numbered_list }
 
 // `text` is always written with x, so a problem is the same pick whichever letter it's shown in.
 pub data Pick { text: Text, letter: Char }
@@ -29,4 +30,18 @@ pub fn sheet_of(picks: [Pick], untaught: [Rule]) -> Sheet {
 fn exercise_of(pick: Pick) -> Exercise? {
   formula = parse(pick.text, max_characters: max_characters).formula catch _ { return none }
   if formula.has_blank() { none } else { Exercise { pick, problem: Problem(formula) } }
+}
+
+pub fn Exercise.question(self) -> Lettered {
+  Lettered { formula: @problem.formula, letter: @pick.letter }
+}
+
+pub fn Exercise.answer(self) -> Lettered {
+  Lettered { formula: @problem.answer(), letter: @pick.letter }
+}
+
+pub fn Sheet.latex(self, has_answers: Bool) -> Text {
+  questions = numbered_list("Differentiate each of these.", @exercises.map(it => it.question()))
+  if not has_answers { return questions }
+  questions + numbered_list("Answers", @exercises.map(it => it.answer()))
 }
