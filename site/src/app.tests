@@ -5,8 +5,8 @@ with test_tabs
 
 test "the page opens on three problems like the sine of a square" {
   tab = open_tab("/")
-  expect shortlisted(tab) == ["2 sin(x^2)", "x sin(x^2)", "sin(x^2)/x"]
-  expect symbols(tab, ".results .question") == ["2sin(x2)", "xsin(x2)", "sin(x2)x"]
+  expect shortlisted(tab) == ["6 sin(x^2)", "x sin(x^2)", "sin(x^2)/x"]
+  expect symbols(tab, ".results .question") == ["6sin(x2)", "xsin(x2)", "sin(x2)x"]
   expect symbols(tab, ".matched") == ["sin(x2)", "sin(x2)", "sin(x2)"]
 }
 

@@ -1,27 +1,22 @@
-// The bank of problems. Its seed is fixed, so everyone gets the same one.
+// The bank of problems. Its seeds are fixed, so everyone gets the same one.
 import random
 import ../calculus/problem { Problem }
 import ../calculus/tidy { tidy }
 import ../formulas/formula { Formula }
 import ../formulas/order { canonical }
 import ../formulas/parse { parse }
-import ./recipes { early_recipes, slots }
+import ./recipes { staples, slots }
 
-const draws_of_early_recipes = 8
+const draws_of_staples = 8
 
 pub fn generate() -> List<Problem> {
-  var rng = random.new(1), formulas = Set<Formula>()
-  for recipe in early_recipes.repeat(draws_of_early_recipes) + recipes.recipes {
-    for text in fillings(recipe) {
-      found = parse(with_numbers(text, edit rng)) catch mistake {
-        panic("{recipe}: {mistake.message}")
-      }
+  var texts = recipes.recipes.flat_map(fillings).map(text => with_numbers(text, 0))
+  for draw in 0..draws_of_staples { texts.append(staples.map(text => with_numbers(text, draw))) }
+  Set.of(texts.map(formula_from)).keys().filter(is_worth_asking).map(formula => Problem(formula))
+}
 
-      formulas.add(canonical(found.formula))
-    }
-  }
-
-  formulas.keys().filter(is_worth_asking).map(formula => Problem(formula))
+fn formula_from(text: Str) -> Formula {
+  canonical(parse(text).formula catch mistake { panic("{text}: {mistake.message}") })
 }
 
 fn fillings(recipe: Str) -> List<Text> {
@@ -29,7 +24,11 @@ fn fillings(recipe: Str) -> List<Text> {
   choices.flat_map(choice => fillings(recipe.replace(slot, choice)))
 }
 
-fn with_numbers(text: Str, edit rng: random.Rng) -> Text {
+// The text seeds its own numbers, so that adding a recipe doesn't change any other's problems.
+fn with_numbers(text: Str, draw: Int) -> Text {
+  var seed = 0
+  for byte in text.bytes { seed = seed *% 31 +% Int(byte) }
+  var rng = random.stream(seed, draw)
   coefficients = rng.sample([2, 3, 4, 5, 6, 7], 3)
   text
     .replace("A", " {coefficients[0]} ")

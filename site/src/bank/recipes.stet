@@ -25,8 +25,8 @@ pub const slots: List<(Str, List<Str>)> = [
   ("V", simple_insides),
 ]
 
-// These have few slots, but are all that a class can do at first, so each is drawn several times.
-pub const early_recipes: List<Str> = [
+// These have few slots, but are the staples of a course, so each is drawn several times.
+pub const staples: List<Str> = [
   "x^A", "Ax^N", "x^-A", "Ax^-N", "1/x^A", "A/x", "A/x^N", "x^N/A", "x^(A/B)", "A sqrt(x)",
   "A/sqrt(x)",
   "Ax+B", "x^N+A", "x^N-A", "Ax^N+B", "A-Bx^N", "x^A+x^B", "x^A-x", "x^N-Ax", "Ax^N+Bx",
@@ -35,10 +35,13 @@ pub const early_recipes: List<Str> = [
   "A sin(x)+B cos(x)", "A sin(x)-B cos(x)", "A^x+x^A", "(Ax+B)^C", "(Ax-B)^C", "(x^2+1)^A",
   "(2x+1)^A",
   "(Ax^2+Bx)^N", "(Ax^2-Bx+C)^N", "(Ax+B)/(Cx+1)", "(x+A)/(x-A)", "e^(Ax)+e^(-Ax)", "Ae^(-Bx)",
+  "(Ax^2+B)^C", "A(Bx-C)^N", "sqrt(A-x^2)", "sqrt(Ax+B)", "ln(Ax^2+B)", "Ae^(Bx+C)", "arctan(Ax)",
+  "(x^2+Ax)/(x-B)", "(x^2+A)(x^3-Bx)", "x^5-Ax^4+Bx^2-x+C",
 ]
 
 pub const recipes: List<Str> = [
   // One layer.
+  "x^2", "x^3", "1/x", "2^x",
   "F(x)", "R(x)", "A F(x)", "B R(x)", "F(x)/A", "M+F(x)", "M-F(x)", "M+R(x)", "F(x)+G(x)",
   "A F(x)-B G(x)",
   "M F(x)", "M R(x)", "(P)F(x)", "(P)(Q)", "F(x)G(x)", "F(x)R(x)", "x S(x)T(x)", "x F(x)-x",
@@ -52,7 +55,8 @@ pub const recipes: List<Str> = [
   "(F(x))^2", "(F(x))^3", "A(F(x))^N", "(R(x))^2", "(A+F(x))^N", "(x+F(x))^N", "(S(x))^2 T(x)",
   "x F(V)", "x^2 F(V)", "Ax S(V)", "(V)F(V)", "x R(x^2)", "S(x)F(V)", "S(V)T(V)", "S(Ax)T(Bx)",
   "F(V)+Ax", "x^3-S(V)", "V+F(V)", "S(V)+T(V)", "A S(Bx)-T(Cx)", "F(V)/x", "x/F(V)", "S(V)/(V)",
-  "M(P)^N", "M sqrt(P)", "A/(P)^N", "1/sqrt(P)", "x/(P)^2", "(P)^2(Q)^3", "((P)/(x+2))^N",
+  "M(P)^N", "M sqrt(P)", "A/(P)^N", "1/sqrt(P)", "x/sqrt(P)", "x/(P)^2", "(P)^2(Q)^3",
+  "((P)/(x+2))^N",
   "F(x/(x+1))", "F((x+1)/(x-1))", "F(x S(x))", "S(Ax)/(1+S(Ax))", "ln(sec(x)+tan(x))",
   "e^-x", "e^(-2x)", "e^(-x^2)", "e^(-x^2/2)", "M e^-x", "M e^(-x^2)", "e^-x S(Ax)", "e^x+e^-x",
   "(e^x-e^-x)/2", "(e^x-e^-x)/(e^x+e^-x)", "1/(1+e^-x)",

@@ -40,8 +40,9 @@ table value_of(function: Function, u: F64) -> F64 {
 }
 
 // Whether every part has a value at x, and one that's small enough for floats to be trusted.
-pub fn is_tame_at(formula: Formula, x: F64) -> Bool {
-  value_at(formula, x).abs() < 1e5 and formula.parts().all(part => is_tame_at(part, x))
+pub fn is_tame_at(formula: Formula, x: F64, limit: F64 = 1e5) -> Bool {
+  value_at(formula, x).abs() < limit
+    and formula.parts().all(part => is_tame_at(part, x, limit: limit))
 }
 
 pub fn are_close(a: F64, b: F64) -> Bool { (a - b).abs() <= 1e-5 * (1.0 + a.abs()) }
@@ -50,5 +51,5 @@ pub fn are_close(a: F64, b: F64) -> Bool { (a - b).abs() <= 1e-5 * (1.0 + a.abs(
 pub fn slope_at(formula: Formula, x: F64) -> F64? {
   fine = (value_at(formula, x + 1e-5) - value_at(formula, x - 1e-5)) / 2e-5
   coarse = (value_at(formula, x + 3e-5) - value_at(formula, x - 3e-5)) / 6e-5
-  if is_tame_at(formula, x) and are_close(fine, coarse) { fine } else { none }
+  if is_tame_at(formula, x, limit: 1e100) and are_close(fine, coarse) { fine } else { none }
 }

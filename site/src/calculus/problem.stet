@@ -57,8 +57,8 @@ fn rewritten(formula: Formula, edit used: List<Rule>) -> Formula {
 }
 
 // How many functions lie one inside another: sin(x) has one, and sin(3x) and sin(x²) have two.
-fn layers(formula: Formula) -> Int {
-  if formula == :variable or formula.is_constant() { return 0 }
+pub fn layers(formula: Formula) -> Int {
+  if formula is :variable | :blank(_) or formula.is_constant() { return 0 }
   inside = formula.parts().map(layers).max() else 0
   if formula is :call(_, _) | :power(_, _) { inside + 1 } else { max(inside, 1) }
 }

@@ -36,6 +36,8 @@ test "an answer gives the slope of the graph" (seed: Int) {
   answer = problem.answer()
   for x in sample_points {
     slope = slope_at(problem.formula, x) else continue
-    if is_tame_at(answer, x) { expect are_close(slope, value_at(answer, x)) }
+    if is_tame_at(problem.formula, x) and is_tame_at(answer, x) {
+      expect are_close(slope, value_at(answer, x))
+    }
   }
 }

@@ -1,7 +1,8 @@
 // Searches the bank by shape. What has been taught plays no part here: see shortlist.stet.
-import ../calculus/problem { Problem }
+import ../calculus/problem { Problem, layers }
 import ../formulas/formula { Formula }
 import ../formulas/order { canonical, canonical_ignores_order, is_reordering }
+import ./likeness { Profile }
 import ./matching { find_match }
 import ./widening { widenings, with_any_numbers, with_any_trig }
 
@@ -9,11 +10,14 @@ import ./widening { widenings, with_any_numbers, with_any_trig }
 // unless `is_widened` is true.
 pub data Search { pattern: Formula, matches: List<Int>, is_widened: Bool = false }
 
+data Ranked { cost: Int, place: Int }
+Ranked is Ordered
+
 const enough_matches = 3
 
-// The cheapest match comes first. It costs one for each of its symbols, and these on top.
-const cost_of_layer = 2
-const cost_of_partial_match = 4
+// The cheapest match comes first. It costs its distance from what was typed, and these on top.
+const cost_of_layer = 5
+const cost_of_partial_match = 7
 const cost_of_lookalike = 5
 
 pub fn search(bank: [Problem], typed: Formula) -> Search { search_for(bank, canonical(typed)) }
@@ -53,23 +57,42 @@ pub proof fn order_never_matters(bank: [Problem], a: Formula, b: Formula) {
 }
 
 // The problem that was just missed is left out, since the tutor wants others.
-fn ranked_matches(bank: [Problem], pattern: Formula, missed: Formula) -> List<Int> {
+fn ranked_matches(bank: [Problem], pattern: Formula, typed: Formula) -> List<Int> {
   claim all_match(bank, result, pattern)
 
-  var costs = List<(Int, Int)>(), lookalikes = Map<Formula, Int>()
+  (profile, depth) = (Profile.of(typed), layers(typed))
+  var costs = List<Ranked>()
   for place, problem in bank {
-    invariant all_match(bank, costs.map(entry => entry.1), pattern)
+    invariant all_match(bank, costs.map(entry => entry.place), pattern)
 
     found = find_match(pattern, problem.formula) else continue
-    if problem.formula == missed { continue }
+    if problem.formula == typed { continue }
 
-    // Spreading out lookalikes keeps 2 sin x, 3 sin x and 2 cos x off the same shortlist.
-    edit seen = lookalikes.get_or_insert(with_any_trig(with_any_numbers(problem.formula)), 0)
-    var cost = problem.formula.size() + problem.depth * cost_of_layer + seen * cost_of_lookalike
+    var cost = Profile.of(problem.formula).distance_to(profile)
+    cost += (problem.depth - depth).abs() * cost_of_layer
     if found.piece != problem.formula { cost += cost_of_partial_match }
-    costs.push((cost, place))
+    costs.push(Ranked { cost, place })
+  }
+
+  spread_out(bank, costs.sorted()).map(entry => entry.place)
+}
+
+// Spreading out lookalikes keeps 2 sin x, 3 sin x and 2 cos x off the same shortlist.
+fn spread_out(bank: [Problem], costs: [Ranked]) -> List<Ranked> {
+  claim every entry in result {
+    any other in costs { other.place == entry.place }
+  }
+
+  var spread = List<Ranked>(), lookalikes = Map<Formula, Int>()
+  for Ranked { cost, place } in costs {
+    invariant every entry in spread {
+      any other in costs { other.place == entry.place }
+    }
+
+    edit seen = lookalikes.get_or_insert(with_any_trig(with_any_numbers(bank[place].formula)), 0)
+    spread.push(Ranked { cost: cost + seen * cost_of_lookalike, place })
     seen += 1
   }
 
-  costs.sorted().map(entry => entry.1)
+  spread.sorted()
 }

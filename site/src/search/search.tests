@@ -6,9 +6,9 @@ fn found_in(texts: [Str], typed: Str) -> List<Text> {
   search(bank, formula_of(typed)).matches.map(place => text_of(bank[place].formula))
 }
 
-test "the plainest matches come first, and the problem that was typed is left out" {
+test "the closest matches come first, and the problem that was typed is left out" {
   bank = ["e^sin(x^2)", "sin(x^3)", "sin(x^2)", "sin(x^2) + 3x", "x sin(x^2)", "sin(x)^2"]
-  expect found_in(bank, "sin(t^2)") == ["x sin(x^2)", "e^(sin(x^2))", "3x + sin(x^2)"]
+  expect found_in(bank, "sin(t^2)") == ["x sin(x^2)", "3x + sin(x^2)", "e^(sin(x^2))"]
 }
 
 test "a whole match comes before a smaller formula that only contains one" {
@@ -25,4 +25,9 @@ test "an example with too few matches is widened, but a pattern with blanks isn'
   expect found_in(bank, "sin(x^9)") == ["sin(x^2)", "cos(x^3)", "tan(x^2)"]
   expect found_in(bank, "sin(_^9)") == []
   expect found_in([], "sin(x)") == []
+}
+
+test "a widened search starts with the problems most like what was typed" {
+  bank = ["x^2", "sin^2(x)", "(x^2 + 1)^3"]
+  expect found_in(bank, "(3x^2 + 5)^7") == ["(x^2 + 1)^3", "x^2", "sin^2(x)"]
 }

@@ -7,32 +7,32 @@ test "an answer is hidden until it's asked for, and is then worked line by line"
   tab = open_tab("/")
   expect tab.count(css(".working")) == 0
 
-  tab.click("Answer to 2 sin(x^2)")
+  tab.click("Answer to 6 sin(x^2)")
   expect symbols(tab, ".line")
-    == ["ddx[2sin(x2)]", "=2⋅ddx[sin(x2)]", "=2cos(x2)⋅ddx[x2]", "=2cos(x2)⋅2x", "=4xcos(x2)"]
+    == ["ddx[6sin(x2)]", "=6⋅ddx[sin(x2)]", "=6cos(x2)⋅ddx[x2]", "=6cos(x2)⋅2x", "=12xcos(x2)"]
   expect tab.texts(css(".working small"))
     == ["Constant multiple", "Chain rule · Sine and cosine", "Power rule", "Algebra"]
 
-  tab.click("Answer to 2 sin(x^2)")
+  tab.click("Answer to 6 sin(x^2)")
   expect tab.count(css(".working")) == 0
 }
 
 test "an answer uses the tutor's letter, and isn't repeated if it's already tidy" {
   tab = search_for("t^#")
-  tab.click("Answer to t^6")
-  expect symbols(tab, ".line") == ["ddt[t6]", "=6t5"]
+  tab.click("Answer to t^7")
+  expect symbols(tab, ".line") == ["ddt[t7]", "=7t6"]
 }
 
 test "a new search or page hides the answers again" {
   tab = open_tab("/")
-  tab.click("Answer to 2 sin(x^2)")
+  tab.click("Answer to 6 sin(x^2)")
   tab.click("More")
   expect tab.count(css(".working")) == 0
 
   tab.click("Back")
-  tab.click("Answer to 2 sin(x^2)")
+  tab.click("Answer to 6 sin(x^2)")
   tab.type(field, "# sin(x^2)")
-  expect shortlisted(tab).has("2 sin(x^2)") and tab.count(css(".working")) == 0
+  expect shortlisted(tab).has("6 sin(x^2)") and tab.count(css(".working")) == 0
 }
 
 test "the missed problem is worked out too, unless it needs an untaught rule" {

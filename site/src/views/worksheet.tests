@@ -9,7 +9,7 @@ fn questions(tab: BrowserTab) -> List<Text> { symbols(tab, ".questions .formula"
 
 fn sheet_of_two() -> BrowserTab {
   tab = open_tab("/")
-  tab.click("Add 2 sin(x^2)")
+  tab.click("Add 6 sin(x^2)")
   tab.type(field, "t^# e^_")
   tab.click("Add t^2 e^t")
   tab.click("Worksheet (2)")
@@ -20,16 +20,16 @@ test "added problems are kept in their own letters, with answers only on request
   tab = sheet_of_two()
   tab.reload()
   tab.click("Worksheet (2)")
-  expect questions(tab) == ["2sin(x2)", "t2et"] and tab.count(css(".answers")) == 0
+  expect questions(tab) == ["6sin(x2)", "t2et"] and tab.count(css(".answers")) == 0
   tab.click("Include the answers")
-  expect symbols(tab, ".answers .formula") == ["4xcos(x2)", "t(t+2)et"]
+  expect symbols(tab, ".answers .formula") == ["12xcos(x2)", "t(t+2)et"]
 }
 
 test "pressing Add again takes a problem off, whatever letter it's now shown in" {
   tab = open_tab("/")
-  tab.click("Add 2 sin(x^2)")
+  tab.click("Add 6 sin(x^2)")
   tab.type(field, "sin(u^2)")
-  tab.click("Added 2 sin(u^2)")
+  tab.click("Added 6 sin(u^2)")
   tab.click("Worksheet (0)")
   expect tab.is_disabled("Print") and tab.has_text(css(".empty"), "press Add")
 }
@@ -41,7 +41,7 @@ test "a problem leaves the sheet and its answers while its rule is untaught" {
   expect questions(tab) == ["t2et"] and symbols(tab, ".answers .formula") == ["t(t+2)et"]
   expect tab.is_visible("1 problem that you added is held back for what’s not yet taught.")
   tab.click("Chain rule")
-  expect questions(tab) == ["2sin(x2)", "t2et"]
+  expect questions(tab) == ["6sin(x2)", "t2et"]
 }
 
 test "problems are moved and removed, and their answers follow" {
@@ -49,9 +49,9 @@ test "problems are moved and removed, and their answers follow" {
   tab.click("Include the answers")
   tab.focus(css(".questions li:first-child button:not(.ghost)"))
   for key in ["space", "down", "space"] { tab.press(key) }
-  expect symbols(tab, ".formula") == ["t2et", "2sin(x2)", "t(t+2)et", "4xcos(x2)"]
+  expect symbols(tab, ".formula") == ["t2et", "6sin(x2)", "t(t+2)et", "12xcos(x2)"]
   tab.click("Remove t^2 e^t")
-  expect symbols(tab, ".formula") == ["2sin(x2)", "4xcos(x2)"]
+  expect symbols(tab, ".formula") == ["6sin(x2)", "12xcos(x2)"]
 }
 
 test "undoing Clear keeps what was added since, and repeats nothing" {
@@ -59,11 +59,11 @@ test "undoing Clear keeps what was added since, and repeats nothing" {
   tab.click("Clear")
   expect questions(tab) == []
   tab.click(find_tab)
-  tab.click("Add t^2 e^(2t)")
+  tab.click("Add t^3 e^t")
   tab.click("Add t^2 e^t")
   tab.click("Undo")
   tab.click("Worksheet (3)")
-  expect questions(tab) == ["t2e2t", "t2et", "2sin(x2)"]
+  expect questions(tab) == ["t3et", "t2et", "6sin(x2)"]
 }
 
 test "a look at the worksheet doesn't lose the place in the shortlist" {
