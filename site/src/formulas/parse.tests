@@ -18,6 +18,12 @@ test "blanks are read" {
   expect parse("_ + ? + # + ?top").formula == :sum(blanks)
 }
 
+test "a blank's name can have digits and Greek letters" {
+  names: List<Text> = ["u1", "u2", "1", "θ"]
+  expect parse("?u1 + ?u2 + ?1 + ?theta").formula
+    == :sum(names.map(name => Formula.blank(:named(name))))
+}
+
 test "the variable's letter is kept apart from the formula" {
   for letter in "abcdfghijklmnopqrstuvwxyzαθω".chars {
     found = parse("xsin(x) + xcosx + xtan(x^2) + xlnx + xe^x + pix".replace("x", "{letter}"))

@@ -11,7 +11,6 @@ pub type Token = value(Formula) | function(Function) | exp | sign(Char)
 pub data Tokens { list: List<Token> = [], letter: Char? = none }
 
 const digits = ascii_set("0123456789.")
-const letters = ascii_set_where(c => c is 'a'..='z' | 'A'..='Z')
 const max_digits = 9
 
 // There's no "asin" here, since that's a times sin when the variable is called a.
@@ -55,7 +54,7 @@ fn Tokens.read_one(edit self, edit input: scan.Scanner) {
     'e' => :value(:e)
     '_' | '□' => :value(:blank(:anything))
     '#' => :value(:blank(:constant))
-    '?' => :value(read_blank(input.eat_while(letters)))
+    '?' => :value(read_blank(edit input))
     'a'..='z' | 'α'..='ω' => @read_variable(character)
     else => :sign(sign_for(character) else fail Mistake { message: "I can’t read “{character}”." })
   })
@@ -73,7 +72,8 @@ fn Tokens.read_variable(edit self, letter: Char) -> Token {
   :value(:variable)
 }
 
-fn read_blank(name: Str) -> Formula {
+fn read_blank(edit input: scan.Scanner) -> Formula {
+  name = input.eat_chars_while(c => c is 'a'..='z' | 'α'..='ω' | '0'..='9')
   :blank(if name.is_empty() { :anything } else { :named(name) })
 }
 
