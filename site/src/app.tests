@@ -100,3 +100,19 @@ test "a looser shape offers as many problems as it said, under the same filters"
   tab.click("Loosen to trig(t^#)")
   expect tab.value(field) == "trig(t^#)" and tab.is_visible("{promised} problems with this shape")
 }
+
+test "the page fits a phone, where the filters fold away" {
+  tab = search_for("(x^2 + 1)^3 sin(5x)/sqrt(x^4 + 2x^2 + 9)")
+  tab.resize(360, 740)
+  tab.click(css(".missed [aria-expanded]"))
+  expect not tab.overflows_horizontally(css("html")) and not tab.is_visible("Inverse trig")
+
+  tab.click("14 of 14 rules taught, depth 1 to 4")
+  tab.click("Inverse trig")
+  expect tab.is_visible("13 of 14 rules taught, depth 1 to 4")
+}
+
+test "nothing that's clicked or typed at random breaks the page" {
+  set_time_limit(120s)
+  open_tab("/").run_random_steps(80)
+}

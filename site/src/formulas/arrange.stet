@@ -11,7 +11,9 @@ pub fn arranged(formula: Formula) -> Formula {
 }
 
 fn arranged_terms(terms: [Formula]) -> List<Formula> {
-  var sorted = terms.sorted_by(term => (term.is_constant(), -degree(term), function_rank(term)))
+  var sorted = terms.sorted_by(
+    term => (term.is_constant(), -degree(term), function_rank(term), sign_count(term))
+  )
 
   // 1 - x² reads better than -x² + 1.
   if sorted.size == 2 and is_negative(sorted[0]) and not is_negative(sorted[1]) { sorted.reverse() }
@@ -34,6 +36,11 @@ fn degree(term: Formula) -> Int {
 fn function_rank(formula: Formula) -> Int {
   if formula is :call(function, _) { return Int(function) + 1 }
   formula.parts().map(function_rank).max() else 0
+}
+
+// This puts eˣ before e⁻ˣ.
+fn sign_count(formula: Formula) -> Int {
+  if formula is :minus { 1 } else { formula.parts().sum(sign_count) }
 }
 
 fn is_negative(term: Formula) -> Bool {

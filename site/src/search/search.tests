@@ -1,4 +1,5 @@
 import ../formulas/helpers { formula_of }
+import ../formulas/parse { parse }
 import ../typesetting/plain_text { text_of }
 
 fn found_in(texts: [Str], typed: Str) -> List<Text> {
@@ -30,4 +31,20 @@ test "an example with too few matches is widened, but a pattern with blanks isn'
 test "a widened search starts with the problems most like what was typed" {
   bank = ["x^2", "sin^2(x)", "(x^2 + 1)^3"]
   expect found_in(bank, "(3x^2 + 5)^7") == ["(x^2 + 1)^3", "x^2", "sin^2(x)"]
+}
+
+test "whatever can be typed can be searched for, loosened and worked out" (picks: List<u8>) {
+  keys = [
+    "x", "x", "0", "1", "2", "999999999", "e", "pi", "(", ")", "+", "-", "*", "/", "^", "sin", "ln",
+    "√", "#",
+  ]
+  typed = parse(
+    picks.first_items(16).map(pick => keys[pick % keys.size]).join(" ")
+  ).formula catch _ {
+    return
+  }
+
+  found = search([Problem(formula_of("sin(1 - 2x)/x"))], typed)
+  expect widenings(found.pattern).all(wider => formula_of(text_of(wider)) == wider)
+  if not typed.has_blank() { expect not text_of(Problem(typed).answer()).is_empty() }
 }

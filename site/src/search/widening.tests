@@ -5,7 +5,7 @@ import ./fitting { fit }
 test "a formula is widened a little at a time" {
   (typed, wider) = each(
     ("sin(x^2)", "sin(x^#), trig(x^#), sin(_), trig(_)"),
-    ("x e^(-3x)", "x e^(#x), x e^_, _ _"),
+    ("x e^(-3x)", "x e^(#x), x e^_, _ * _"),
     ("(3x^2 - 5)^7", "(#x^# + #)^#, _^#"),
     ("_/_", ""),
   )

@@ -85,6 +85,7 @@ table sign_between(left: Piece, right: Piece) -> Sign? {
   :sign(_)                        | _                        => none
   _                               | :number(_) or :fraction(_, _) or :derivative(_, _) => Sign.dot
   :number(0..=1) or :fraction(_, _) or :derivative(_, _) | _ => Sign.dot
+  :blank(:anything | :named(_))   | :blank(_)                => Sign.dot
   :number(_) or :blank(:constant) | :name(_)                 => Sign.gap
   :number(_) or :blank(:constant) | _                        => none
   :letter(_) or :brackets(_)      | :brackets(_)             => none

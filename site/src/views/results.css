@@ -6,6 +6,7 @@ header, .pager {
   gap: 0.4rem;
 }
 
+.pager { margin-left: auto }
 header { min-height: 2rem }
 p { margin: 0 }
 

@@ -65,4 +65,5 @@ input {
 
 @media (max-width: 40rem) {
   .search { grid-template-columns: minmax(0, 1fr) }
+  .examples { flex-wrap: nowrap; overflow-x: auto; white-space: nowrap }
 }

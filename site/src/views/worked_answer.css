@@ -28,6 +28,13 @@ li:last-child {
   white-space: nowrap;
 }
 
+/* A shadow at the right edge shows that a long line scrolls. The line's end covers it. */
+li:not(:last-child) .line {
+  background:
+    linear-gradient(to left, var(--card) 50%, transparent) right / 2rem 100% no-repeat local,
+    linear-gradient(to left, var(--input), transparent) right / 0.6rem 100% no-repeat scroll;
+}
+
 .equals { margin-right: 0.6rem }
 
 small {
@@ -39,4 +46,6 @@ small {
 
 @media (max-width: 40rem) {
   .working { grid-column: 1 / -1 }
+  li { padding-inline: 0.2rem }
+  .line { font-size: 0.9rem }
 }
