@@ -34,14 +34,11 @@ pub proof fn canonical_ignores_order(a: Formula, b: Formula) {
   match (a, b) {
     (:sum(xs), :sum(ys)) | (:product(xs), :product(ys)) => {
       if is_permutation(xs, ys) {
-        permutation_map(xs, ys, canonical)
         shuffles_sort_alike(xs.map(canonical), ys.map(canonical))
       } else {
         prove every i in 0..xs.size { canonical(xs[i]) == canonical(ys[i]) } by {
           canonical_ignores_order(xs[i], ys[i])
         }
-
-        prove xs.map(canonical) == ys.map(canonical)
       }
     }
     (:quotient(p, q), :quotient(r, s)) | (:power(p, q), :power(r, s)) => {

@@ -108,8 +108,6 @@ fn fits_of_parts(join: Join, patterns: [Formula], items: [Formula]) -> List<Fit>
 
   var all = List<Fit>()
   for split in splits(items) {
-    invariant every found in all { are_instances(join, patterns, items, found.meanings) }
-
     if split.taken.is_empty() or (split.taken.size > 1 and patterns[0] is not :blank(_)) {
       continue
     }
@@ -129,11 +127,7 @@ fn pairings(firsts: [Fit], seconds: [Fit], combine: fn(Formula, Formula) -> Form
 
   var all = List<Fit>()
   for first in firsts {
-    invariant every both in all { is_pairing(both, firsts, seconds) }
-
     for second in seconds {
-      invariant every both in all { is_pairing(both, firsts, seconds) }
-
       all.push(Fit {
         marked: combine(first.marked, second.marked),
         meanings: first.meanings + second.meanings,

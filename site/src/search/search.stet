@@ -85,10 +85,6 @@ fn spread_out(bank: [Problem], costs: [Ranked]) -> List<Ranked> {
 
   var spread = List<Ranked>(), lookalikes = Map<Formula, Int>()
   for Ranked { cost, place } in costs {
-    invariant every entry in spread {
-      any other in costs { other.place == entry.place }
-    }
-
     edit seen = lookalikes.get_or_insert(with_any_trig(with_any_numbers(bank[place].formula)), 0)
     spread.push(Ranked { cost: cost + seen * cost_of_lookalike, place })
     seen += 1

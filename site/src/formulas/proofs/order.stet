@@ -23,6 +23,7 @@ proof fn shuffles_sort_alike(a: List<Formula>, b: List<Formula>) {
     is_transitive(x, y, z)
   }
 
+  // Those two facts are what this lemma of the standard library needs.
   permutation_sorted(in_order(a), in_order(b), is_before)
 }
 
