@@ -72,7 +72,7 @@ test "mistakes are explained" {
     ("x)", "There’s a “)” with no “(” before it."),
     (
       "x + y",
-      "I found two variables, x and y. Check the names of your functions, or write ?y for a blank.",
+      "I found two variables, x and y. Check the names of your functions, or write ?a for a blank.",
     ),
     ("x!", "I can’t read “!”."),
     ("1.2.3", "“1.2.3” isn’t a number."),

@@ -64,7 +64,7 @@ fn Tokens.read_variable(edit self, letter: Char) -> Token {
   if @letter is some(first) and first != letter {
     fail Mistake {
       message: "I found two variables, {first} and {letter}. "
-        + "Check the names of your functions, or write ?{letter} for a blank.",
+        + "Check the names of your functions, or write ?a for a blank.",
     }
   }
 

@@ -1,6 +1,7 @@
 import ../formulas/formula { product_of, sum_of }
 import ../formulas/helpers { Scribe, formula_of }
 import ../formulas/order { canonical }
+import ../typesetting/plain_text { text_of }
 
 fn marks(formula: Formula, wanted: fn(Formula) -> Bool) -> List<Formula> {
   if wanted(formula) { return [canonical(unmarked(formula))] }
@@ -53,5 +54,6 @@ test "marks appear just when there's a match, and don't change the formula" (see
   formula = formula_of(scribe.write(2, ["x", "x", "2"]))
   marked = highlighted(pattern, formula)
   expect canonical(unmarked(marked)) == formula
+  expect formula_of(text_of(marked)) == formula
   expect marks(marked, it => it is :matched(_)).first() == find_match(pattern, formula)?.piece
 }

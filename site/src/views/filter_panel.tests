@@ -24,7 +24,8 @@ test "an untaught rule removes the problems that need it, until it's taught" wit
 test "a whole topic is marked at once, and an empty shortlist says why" with test_tabs {
   tab = open_tab("/")
   tab.click("None of Combining")
-  expect shortlisted(tab) == [] and tab.is_visible("10 of 14")
+  expect shortlisted(tab) == [] and tab.is_visible("No problems to offer")
+  expect tab.is_visible("10 of 14")
   expect tab.has_text(css(".results .held"), "taught: Product rule · Quotient rule · Chain rule.")
   tab.click("All of Combining")
   expect shortlisted(tab).size == 3

@@ -28,7 +28,7 @@ view Drawn(piece: Piece) {
       <mfrac displaystyle="false"><mi>"d"</mi><mrow><mi>"d"</mi><mi>"{letter}"</mi></mrow></mfrac>
       <Fenced piece={inner} open="[" close="]"/>
     </mrow>
-    :blank(blank) => <mtext class="blank ink-{ink(blank)}">{label(blank)}</mtext>
+    :blank(blank) => <mn class="blank ink-{ink(blank)}">{label(blank)}</mn>
     :matched(inner) => <mrow class="matched"><Drawn piece={inner}/></mrow>
     :filled(blank, inner) => <mrow class="filled ink-{ink(blank)}"><Drawn piece={inner}/></mrow>
   }

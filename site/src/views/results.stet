@@ -33,7 +33,13 @@ view Pages(found: Search, filters: Filters, letter: Char) {
   live skipped = @page * page_size
 
   <header>
-    <h2 aria-live="polite">"{@list.total.with_noun("problem", "problems")} with this shape"</h2>
+    <h2 aria-live="polite">
+      if @list.total == 0 {
+        "No problems to offer"
+      } else {
+        "{@list.total.with_noun("problem", "problems")} with this shape"
+      }
+    </h2>
     if @list.total > page_size {
       <div class="pager">
         <span class="range">"{@skipped + 1}–{@skipped + @list.problems.size}"</span>
