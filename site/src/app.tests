@@ -17,6 +17,12 @@ test "fractions, powers and roots are typeset with each part in its place" {
   expect symbols(tab, "#reading msqrt") == ["5t"]
 }
 
+test "every kind of sign and bracket is drawn" {
+  tab = search_for("-(x + pi)^-2 - 3 * 2^x")
+  expect symbols(tab, "#reading") == ["−(x+π)−2−3⋅2x"]
+  expect symbols(tab, "#reading msup > *") == ["(x+π)", "−2", "2", "x"]
+}
+
 test "another order and another letter find the same problems, in that letter" {
   tab = search_for("x sin(x^2 + _)")
   (heading, problems) = (tab.texts(css(".results h2")), shortlisted(tab))
