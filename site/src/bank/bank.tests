@@ -1,6 +1,6 @@
 import ../calculus/numeric { are_close, sample_points, slope_at, value_at }
 import ../calculus/rules { Rule }
-import ../formulas/helpers { formula_of }
+import ../formulas/helpers { formula_of, width_of }
 import ../typesetting/plain_text { text_of }
 
 test "the bank has the classics, and nothing that simplifies away" {
@@ -27,6 +27,10 @@ test "every rule and every depth has problems" {
   }
 
   expect problems.all(problem => 1 <= problem.depth <= 4)
+}
+
+test "no sum or product is wide enough to make matching slow" {
+  expect generate().all(problem => width_of(problem.formula) <= 5)
 }
 
 fn has_right_answer(problem: Problem) -> Bool {

@@ -46,3 +46,8 @@ fn Scribe.write_parts(edit self, depth: Int, leaves: [Str], signs: [Str]) -> Tex
 }
 
 fn Scribe.pick(edit self, options: [Str]) -> Text { options[@choices.below(options.size)] }
+
+// The most parts that any one sum or product in the formula has.
+pub fn width_of(formula: Formula) -> Int {
+  max(formula.parts().size, formula.parts().map(width_of).max() else 0)
+}

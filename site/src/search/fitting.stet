@@ -100,6 +100,7 @@ fn fits_of_blank(blank: Blank, formula: Formula) -> List<Fit> {
 }
 
 // Deals the items out among the patterns in every possible way. Only a blank can take several.
+// The time is exponential in the number of items, which come from the bank and not from the tutor.
 fn fits_of_parts(join: Join, patterns: [Formula], items: [Formula]) -> List<Fit> {
   claim every found in result { are_instances(join, patterns, items, found.meanings) }
 
