@@ -17,6 +17,10 @@ test "answers, rules and depths agree with those worked by hand" {
     ("e^-x", "-e^-x", "multiple power exponential chain", 2),
     ("arctan(e^x)", "e^x/(1 + e^(2x))", "exponential inverse_trig chain", 2),
     ("tan^2(3x)", "6 tan(3x) sec^2(3x)", "multiple power tangent chain", 3),
+    ("log10(x)", "1/(x ln(10))", "multiple logarithm", 1),
+    ("x log2(x)", "(ln(x) + 1)/ln(2)", "multiple power logarithm product", 1),
+    ("log2(x) x", "(ln(x) + 1)/ln(2)", "multiple power logarithm product", 1),
+    ("log_2(x)^2", "2 ln(x)/(x (ln(2))^2)", "multiple power logarithm chain", 2),
   )
   problem = Problem(formula_of(text))
   expect problem.answer() == formula_of(answer)

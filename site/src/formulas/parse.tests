@@ -48,6 +48,9 @@ test "other spellings mean the same" {
     ("exp(x)^2", "(e^x)^2"),
     ("exp 2x", "e^(2x)"),
     ("√x · log x", "x^(1/2) * ln(x)"),
+    ("log 2x", "ln(2x)"),
+    ("log2x", "ln(2x)"),
+    ("log2(x) x", "x log2(x)"),
     ("x**12 − 0.75", "x¹² - 3/4"),
     ("1/x * sin(x)", "sin(x) * 1/x"),
     ("f(t) = t^2", "x^2"),

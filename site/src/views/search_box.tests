@@ -1,0 +1,48 @@
+import test_tabs { BrowserTab, css }
+import ../screen { field, search_for, shortlisted, symbols }
+
+with test_tabs
+
+// The heading that counts the matches, and then the shortlist.
+fn offer(tab: BrowserTab) -> List<Text> { tab.texts(css(".results h2")) + shortlisted(tab) }
+
+fn is_refused(tab: BrowserTab, sentence: Str) -> Bool {
+  tab.is_visible(sentence) and tab.count(css(".results, .missed")) == 0
+}
+
+test "a logarithm with a base is shown, searched for and worked out as a quotient" {
+  tab = search_for("ln(x)/ln(10)")
+  expected = offer(tab)
+  for typed in ["log10(x)", "log_10(x)", `log_{10}(x)`, "log_10 x"] {
+    tab.type(field, typed)
+    expect symbols(tab, "#reading mfrac > *") == ["ln(x)", "ln(10)"]
+    expect offer(tab) == expected
+    expect tab.texts(css(".missed .rule")) == ["Constant multiple", "Natural log"]
+  }
+
+  tab.click(css(".missed [aria-expanded]"))
+  expect symbols(tab, ".missed li:last-child mfrac > *") == ["1", "xln(10)"]
+}
+
+test "a logarithm of a sum needs the chain rule, whatever its base" {
+  tab = search_for("log_2(t^2 + 1)")
+  tab.click(css(".missed [aria-expanded]"))
+  expect symbols(tab, ".missed li:last-child mfrac > *") == ["2t", "(t2+1)ln(2)"]
+
+  tab.click("Chain rule")
+  expect tab.count(css(".missed .problem")) == 0
+  expect tab.is_visible("No wonder. It needs what’s not yet taught: Chain rule.")
+}
+
+test "a bad base is refused, but an underscore with no base is a blank" {
+  tab = search_for("log_2(x)")
+  for typed in ["log_1(x)", "log0(x)", "log_2.5(x)", "log_x(x)"] {
+    tab.type(field, typed)
+    expect is_refused(tab, "The base of a logarithm must be a whole number from 2 up.")
+  }
+
+  for typed in ["log(_)", "log _", "log_"] {
+    tab.type(field, typed)
+    expect symbols(tab, "#reading") == ["ln(?)"] and tab.is_visible("281 problems with this shape")
+  }
+}
