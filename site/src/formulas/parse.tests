@@ -1,4 +1,4 @@
-import ./helpers { formula_of }
+import ./helpers { Scribe, formula_of }
 
 const x = Formula.variable
 const square = Formula.power(x, :number(2))
@@ -84,6 +84,44 @@ test "mistakes are explained" {
     ("sec^-1 x", "I only know the inverses of sin, cos and tan."),
   )
   expect parse(typed) fails Mistake { message }
+}
+
+// Every way to write the logarithm of U to base B.
+const logarithms: List<Str> = [
+  "logB(U)", "logB[U]", `logB{U}`, "log_B(U)", "log_B (U)", "log_(B)(U)", "log_[B] (U)",
+  `log_{B}(U)`, `Log_{ B }{U}`,
+]
+
+type Base = Int where 2 <= it <= 999_999_999
+
+test "a logarithm to any base is a quotient, wherever it stands" (seed: Int, base: Base) {
+  var scribe = Scribe(seed)
+  argument = scribe.write(1, ["x", "2", "_"])
+  setting = scribe.write(2, ["x", "L", "3L", "xL", "Lx"])
+  expected = formula_of(setting.replace("L", "(ln({argument})/ln({base}))"))
+  for spelling in logarithms {
+    logarithm = spelling.replace("B", "{base}").replace("U", argument)
+    expect formula_of(setting.replace("L", logarithm)) == expected
+  }
+}
+
+test "any other base is refused" (whole: u32, digit: u8) {
+  refusal = Mistake { message: "The base of a logarithm must be a whole number from 2 up." }
+  decimals = ".{digit % 9 + 1}"
+  for spelling in logarithms {
+    var bases: List<Text> = ["0", "1", "1.0", decimals, "{whole}{decimals}", "{whole}.0.0"]
+    if spelling.has('_') {
+      bases.extend(["-{whole}", "x", "θ", "e", "pi", "√2", "#", "?b", "_"])
+    }
+
+    if not spelling.contains("_B") and spelling.has('_') {
+      bases.extend(["", "-x", "2x", "5/2", "2 + x", "1 0"])
+    }
+
+    for base in bases {
+      expect parse(spelling.replace("B", base).replace("U", "x")) fails refusal
+    }
+  }
 }
 
 test "a formula has a longest length" {
