@@ -15,7 +15,7 @@ browser remembers the rules and the worksheet, and the search is in the page's a
 | `?a` | the same expression each time | `?a/(1 + ?a)` | ln(x)/(ln(x) + 1) |
 | `trig` | sin, cos, tan, sec, csc or cot | `x trig(x)` | x sec(x) |
 
-The other functions are arcsin, arccos, arctan, ln, exp and sqrt.
+The other functions are arcsin, arccos, arctan, ln, log, exp and sqrt.
 
 It's written in Stet, whose pages are experimental. It has no server, draws its formulas as MathML
 in the device's own math font, and has only been tried in Chromium.
@@ -24,6 +24,16 @@ in the device's own math font, and has only been tried in Chromium.
     stet test           # the page tests need Chromium
     stet prove
     stet release        # writes site/dist, to be served at the top of a site
+
+## Copying a problem from a textbook
+
+- **A logarithm's base** goes straight after `log`. Write it after an underscore, with or without
+  brackets or braces, as in `log_2 x` and `log_{10}(x)`, or with an opening bracket straight after
+  it, as in `log2(x)`. The logarithm of u to base b is read, shown, searched for and worked out as
+  `(ln(u)/ln(b))`. A base must be a whole number from 2 up, and any other is refused, even e or a
+  blank. With no base `log` is `ln`, so `log2x` and `log2 x` are ln(2x). An underscore with no base
+  straight after it is a blank.
+- **Bracket an exponent that has several parts.** `e^2x` is e² times x, so write `e^(2x)` for e²ˣ.
 
 ## The rules that it keeps
 
@@ -58,7 +68,7 @@ don't show that the code never panics.
 - A pattern can match any part of a problem, including some of a sum's terms or a product's factors,
   and one blank can take several. Matching goes by structure and not by value, so `x*x` isn't `x^2`.
 - A product has one sign and one fraction bar, so `1/x * sin x` is `sin(x)/x`. `x^(1/2)` is
-  `sqrt(x)`, `log` is `ln`, and `1/2x` is `x/2`. The page shows how it has read what you typed.
+  `sqrt(x)`, and `1/2x` is `x/2`. The page shows how it has read what you typed.
 - Whatever is missing from a half-typed formula is a blank. A formula can have 120 characters.
 - The variable can be any one Latin or lowercase Greek letter except e and π, and the problems are
   shown in it.

@@ -59,7 +59,7 @@ fn Parser.read_product(edit self) -> Formula {
 }
 
 fn Parser.is_at_factor(self) -> Bool {
-  @peek() is some(:value(_) | :function(_) | :exp | :sign('('))
+  @peek() is some(:value(_) | :function(_) | :log(_) | :exp | :sign('('))
 }
 
 fn Parser.read_divisor(edit self) -> Formula {
@@ -91,6 +91,7 @@ fn Parser.read_base(edit self) -> Formula {
   match @tokens[@at - 1] {
     :value(value) => value
     :function(function) => @read_call(function)
+    :log(base) => @read_call(:ln, divisor: :call(:ln, :number(base)))
     :exp => :power(:e, @read_argument())
     :sign(_) => @read_bracketed()
   }
@@ -104,11 +105,14 @@ fn Parser.read_bracketed(edit self) -> Formula {
 }
 
 // By convention, sin^2 x is the square of sin x, but sin^-1 x is its inverse.
-fn Parser.read_call(edit self, function: Function) -> Formula {
-  if not @eat('^') { return :call(function, @read_argument()) }
+fn Parser.read_call(edit self, function: Function, divisor: Formula = :number(1)) -> Formula {
+  if not @eat('^') {
+    return quotient_of(:call(function, @read_argument()), divisor)
+  }
+
   exponent = @read_signed()
   if exponent == negative_of(:number(1)) { return :call(inverse_of(function), @read_argument()) }
-  raised(:call(function, @read_argument()), exponent)
+  raised(quotient_of(:call(function, @read_argument()), divisor), exponent)
 }
 
 fn inverse_of(function: Function) -> Function {

@@ -50,6 +50,13 @@ test "other spellings mean the same" {
     ("√x · log x", "x^(1/2) * ln(x)"),
     ("log 2x", "ln(2x)"),
     ("log2x", "ln(2x)"),
+    ("log2 (x)", "ln(2) x"),
+    ("log_2x", "ln(x)/ln(2)"),
+    ("log_2.0 3x", "ln(3x)/ln(2)"),
+    ("log_2^3 x", "(ln(x)/ln(2))^3"),
+    ("log_ 2", "2 ln(_)"),
+    ("log _2", "2 ln(_)"),
+    ("sin(log_)+log_²-log_-x", "sin(ln(_)) + ln(_^2) - ln(_) - x"),
     ("log2(x) x", "x log2(x)"),
     ("x**12 − 0.75", "x¹² - 3/4"),
     ("1/x * sin(x)", "sin(x) * 1/x"),
@@ -66,6 +73,9 @@ test "a half-typed formula has blanks for what's missing" {
     ("sin(x^", "sin(x^_)"),
     ("ln() +", "ln(_) + _"),
     ("/x", "_/x"),
+    ("log_", "ln(_)"),
+    ("log_(", "ln(_) _"),
+    ("log_(10", "ln(_)/ln(10)"),
   )
   expect formula_of(typed) == formula_of(whole)
 }
@@ -82,6 +92,8 @@ test "mistakes are explained" {
     ("1234567890", "A number can have up to 9 digits."),
     ("x/0", "That divides by zero."),
     ("sec^-1 x", "I only know the inverses of sin, cos and tan."),
+    ("log_2^-1 x", "I only know the inverses of sin, cos and tan."),
+    ("log_1234567890 x", "A number can have up to 9 digits."),
   )
   expect parse(typed) fails Mistake { message }
 }

@@ -5,7 +5,7 @@ import ./formula { Formula, Function }
 // What's wrong with the text, in words for the person who typed it.
 pub data Mistake { message: Text }
 
-pub type Token = value(Formula) | function(Function) | exp | sign(Char)
+pub type Token = value(Formula) | function(Function) | log(base: Int) | exp | sign(Char)
 
 // `letter` is what the variable was called, if there was one.
 pub data Tokens { list: List<Token> = [], letter: Char? = none }
@@ -15,7 +15,7 @@ const max_digits = 9
 
 // There's no "asin" here, since that's a times sin when the variable is called a.
 const function_names: List<(Text, Function)> =
-  Function.all.map(f => (Text(f.name), f)) + [("log", Function.ln), ("√", Function.sqrt)]
+  Function.all.map(f => (Text(f.name), f)) + [("√", Function.sqrt)]
 
 table sign_for(character: Char) -> Char? {
   '+'               => '+'
@@ -40,6 +40,7 @@ fn Tokens.read_one(edit self, edit input: scan.Scanner) {
     if input.eat(name) { return @list.push(:function(function)) }
   }
 
+  if input.eat("log") { return @list.push(read_log(edit input)) }
   if input.eat("exp") { return @list.push(:exp) }
   if input.eat("pi") or input.eat("π") { return @list.push(:value(:pi)) }
   number = input.eat_while(digits)
@@ -70,6 +71,43 @@ fn Tokens.read_variable(edit self, letter: Char) -> Token {
 
   @letter = letter
   :value(:variable)
+}
+
+// Reads any base that follows "log". With none, it's the natural logarithm.
+fn read_log(edit input: scan.Scanner) -> Token {
+  var ahead = input
+  base = eat_log_base(edit ahead) else return :function(:ln)
+  input = ahead
+
+  (whole, decimals) = base.cut('.')
+  is_whole = whole.bytes.all(c => c.is_digit()) and (decimals else "").bytes.all(c => c == '0')
+  if is_whole and not whole.is_empty() and read_number(whole) is :number(value) and value >= 2 {
+    return :log(value)
+  }
+
+  fail Mistake { message: "The base of a logarithm must be a whole number from 2 up." }
+}
+
+// What's written where a base would go, whether or not it's a good one.
+fn eat_log_base(edit input: scan.Scanner) -> Text? {
+  has_underscore = input.eat("_")
+  number = input.eat_while(digits)
+  if not number.is_empty() {
+    return if has_underscore or sign_for(try input.peek()) == '(' { number } else { none }
+  }
+
+  if not has_underscore { return none }
+  first = try input.next()
+  match sign_for(first) {
+    some('(') if not input.rest.is_blank() => {
+      inside = input.eat_chars_while(c => sign_for(c) != ')')
+      _ = input.next()
+      inside.trim()
+    }
+    some('-') if digits.has(try input.peek_byte()) => "-{input.eat_while(digits)}"
+    none if not first.is_space() and raised_digit(first) is none => "{first}"
+    else => none
+  }
 }
 
 fn read_blank(edit input: scan.Scanner) -> Formula {
