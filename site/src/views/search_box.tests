@@ -46,3 +46,27 @@ test "a bad base is refused, but an underscore with no base is a blank" {
     expect symbols(tab, "#reading") == ["ln(?)"] and tab.is_visible("281 problems with this shape")
   }
 }
+
+test "an equation is refused, and nothing is left below it" {
+  sentence = "I can’t differentiate an equation. Type one formula, such as y = sin(x^2)."
+  tab = search_for("x^2")
+  for typed in ["x^2 + y^2 = 25", "xy = 1", "sin(x^2) = y", "d/dx x^2 = 2x", "y = x^2 = 4"] {
+    tab.type(field, typed)
+    expect is_refused(tab, sentence)
+  }
+}
+
+test "a name before the formula changes nothing" {
+  tab = search_for("y =")
+  expect symbols(tab, "#reading") == ["?"]
+  for typed in [
+    "y = sin(x^2)",
+    "f(t) = sin(t^2)",
+    "r(theta) = sin(theta^2)",
+    "f'(x) = sin(x^2)",
+    "dy/dx = sin(x^2)",
+  ] {
+    tab.type(field, typed)
+    expect tab.is_visible("33 problems with this shape")
+  }
+}
