@@ -136,6 +136,61 @@ test "any other base is refused" (whole: u32, digit: u8) {
   }
 }
 
+// No formula or name has a "!", so one can only get through by being thrown away.
+test "no part of the text goes unread" (seed: Int) {
+  var scribe = Scribe(seed)
+  form = each("F", "y = F", "f'(x) = F", "dy/dx = F", "d/dx F", "y = d/dx F", "F = F")
+  text = form.replace("F", scribe.write(1, ["x", "2", "?a", "log_(2)(x)"]))
+  for at in 0..=text.size {
+    expect parse("{text[..at]}!{text[at..]}", max_characters: text.size + 1) fails Mistake { .. }
+  }
+}
+
+const equation = Mistake {
+  message: "I can’t differentiate an equation. Type one formula, such as y = sin(x^2).",
+}
+
+// Every text that's made of at most `count` of the pieces.
+fn texts_of(pieces: [Str], count: Int) -> List<Text> {
+  if count == 0 { return [""] }
+  [Text("")] + texts_of(pieces, count - 1).flat_map(text => pieces.map(piece => "{text}{piece}"))
+}
+
+test "every name may come before an equals sign, and nothing else may" {
+  var names = Set<Text>()
+  for a in ["d", "y"] {
+    for b in ["d", "y"] {
+      names.add("d{a}/d{b}")
+      for primes in texts_of(["'"], 5) {
+        names.add("{a}{primes}")
+        names.add("{a}{primes}({b})")
+      }
+    }
+  }
+
+  for left in texts_of(["d", "y", "'", "(", ")", "/", "2"], 6) {
+    if names.has(left) {
+      expect parse("{left} = x^2").formula == square
+      expect parse("{left} = y = x^2") fails equation
+    } else {
+      expect parse("{left} = x^2") fails equation
+    }
+  }
+}
+
+test "a name can have any letters, primes and spaces" {
+  form =
+    each("A", " A ' ", "A′(A)", "A’’", "A\u{2033}", `A"`, "A ( A )", "A[A]", "dA/dA", "dA / dA")
+  letter = each("V", "e", "π", "θ", "theta", "Theta", "Φ", "ϕ", "ℓ")
+  expect parse("{form.replace("A", letter)}=t^2") == Lettered { formula: square, letter: 't' }
+}
+
+test "an equation is called one, whatever else is wrong with it" {
+  expect parse(
+    each("y == x", "y <= x", "y != x", "x² = 4", "-y = x", "_ = x", "pi = x", "log_1 x = 2")
+  ) fails equation
+}
+
 test "a formula has a longest length" {
   expect parse("(".repeat(59) + "2x" + ")".repeat(59)).formula == :product([:number(2), x])
   expect parse("x".repeat(121)) fails Mistake { .. }
