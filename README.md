@@ -33,6 +33,10 @@ in the device's own math font, and has only been tried in Chromium.
   `(ln(u)/ln(b))`. A base must be a whole number from 2 up, and any other is refused, even e or a
   blank. With no base `log` is `ln`, so `log2x` and `log2 x` are ln(2x). An underscore with no base
   straight after it is a blank.
+- **Only a name may come before an equals sign.** That's one letter (`theta` counts as one), perhaps
+  with primes, and perhaps then one letter in brackets, as in `y`, `V`, `y'` and `f(x)`. It can also
+  be `dy/dx`, in any letters. Any other text with an equals sign, or with two, is refused as an
+  equation.
 - **Bracket an exponent that has several parts.** `e^2x` is e² times x, so write `e^(2x)` for e²ˣ.
 
 ## The rules that it keeps

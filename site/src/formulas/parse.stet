@@ -1,6 +1,7 @@
 // Reads a formula as a tutor would type it: 3x^2 sin x, e^(-x)/(1 + x), sin²(?a).
 import ./formula { Formula, Function, negative_of, product_of, quotient_of, sum_of }
-import ./tokens { Mistake, Token, tokenize }
+import ./preamble { without_preamble }
+import ./tokens { Mistake, Token, respelled, tokenize }
 
 // A formula, and what its variable is called.
 pub data Lettered { formula: Formula, letter: Char }
@@ -11,7 +12,7 @@ pub fn parse(text: Str, max_characters: Int = 120) -> Lettered fails Mistake {
     fail Mistake { message: "A formula can have up to {max_characters} characters." }
   }
 
-  found = tokenize(without_preamble(text))
+  found = tokenize(without_preamble(respelled(text)))
   var parser = Parser { tokens: found.list }
   whole = parser.read_sum()
   if parser.peek() is not none {
@@ -19,14 +20,6 @@ pub fn parse(text: Str, max_characters: Int = 120) -> Lettered fails Mistake {
   }
 
   Lettered { formula: whole, letter: found.letter else 'x' }
-}
-
-// Drops the "y =", "f(x) =" or "d/dx" that a textbook puts before a formula.
-fn without_preamble(text: Str) -> Str {
-  (before, after) = text.cut('=')
-  rest = (after else before).trim()
-  letter_onward = rest.strip_prefix("d/d") else return rest
-  if letter_onward.size > 2 and letter_onward[0] is 'a'..='z' { letter_onward[1..] } else { rest }
 }
 
 type Parser { tokens: [Token], at: Int = 0 }

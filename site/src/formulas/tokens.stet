@@ -17,7 +17,7 @@ const max_digits = 9
 const function_names: List<(Text, Function)> =
   Function.all.map(f => (Text(f.name), f)) + [("√", Function.sqrt)]
 
-table sign_for(character: Char) -> Char? {
+pub table sign_for(character: Char) -> Char? {
   '+'               => '+'
   '-' or '−' or '–' => '-'
   '*' or '·' or '×' => '*'
@@ -28,9 +28,11 @@ table sign_for(character: Char) -> Char? {
   else              => none
 }
 
+// The rest of the reader only knows these spellings.
+pub fn respelled(text: Str) -> Text { text.lower_ascii().replace("**", "^").replace("theta", "θ") }
+
 pub fn tokenize(text: Str) -> Tokens {
-  lowered = text.lower_ascii().replace("**", "^").replace("theta", "θ")
-  var input = scan.new(lowered), tokens = Tokens {}
+  var input = scan.new(text), tokens = Tokens {}
   while input.skip_to_token() is not none { tokens.read_one(edit input) }
   tokens
 }
