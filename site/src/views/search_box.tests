@@ -70,3 +70,13 @@ test "a name before the formula changes nothing" {
     expect tab.is_visible("33 problems with this shape")
   }
 }
+
+test "d/dθ finds what d/dx does, in θ" {
+  (typed, letter) = each(("d/dθ sin(θ)", "θ"), ("d/dtheta sin(theta)", "θ"), ("d/dt sin(t)", "t"))
+  expect offer(search_for(typed)) == [
+    "209 problems with this shape",
+    "2 sin({letter})",
+    "sin({letter})/5",
+    "{letter} + sin({letter})",
+  ]
+}
