@@ -1,4 +1,5 @@
 import ./helpers { Scribe, formula_of }
+import ./order { canonical }
 
 const x = Formula.variable
 const square = Formula.power(x, :number(2))
@@ -73,6 +74,8 @@ test "a half-typed formula has blanks for what's missing" {
     ("sin(x^", "sin(x^_)"),
     ("ln() +", "ln(_) + _"),
     ("/x", "_/x"),
+    ("d/dx", "_"),
+    ("d/dθ ", "_"),
     ("log_", "ln(_)"),
     ("log_(", "ln(_) _"),
     ("log_(10", "ln(_)/ln(10)"),
@@ -189,6 +192,43 @@ test "an equation is called one, whatever else is wrong with it" {
   expect parse(
     each("y == x", "y <= x", "y != x", "x² = 4", "-y = x", "_ = x", "pi = x", "log_1 x = 2")
   ) fails equation
+}
+
+// Every way to type the variable. The reader is asked, so a letter that's added later is covered.
+const variables: List<Text> = (
+  List.filled_by(0x500, code => "{Char.of(u32(code)) else panic("no such character")}")
+    + ["theta", "Theta"]
+).filter(text => (parse(text).formula == :variable) catch _ { false })
+
+expect variables.size == 2 * 25 + 24 + 2
+
+fn expect_any_letter_to_give(formula: Formula, text: Str) {
+  for variable in variables {
+    typed = text.replace("x", variable)
+    found = parse(typed, max_characters: typed.size)
+    expect canonical(found.formula) == formula and found.letter == parse(variable).letter
+  }
+}
+
+test "no order, letter or introduction changes a formula" (seed: Int, shuffle: Int) {
+  var plain = Scribe(seed), shuffled = Scribe(seed, shuffle: shuffle)
+  leaves = ["x", "2x", "log2(x)", "log_(10)(x)"]
+  (formula, text) = (formula_of(plain.write(1, leaves)), shuffled.write(1, leaves))
+  for introduction in ["", "d/dx", " d/dx ", "y = ", "f'(x) = ", "dy/dx = ", "x = d/dx "] {
+    expect_any_letter_to_give(formula, "{introduction}{text}")
+  }
+}
+
+test "d/d is dropped just when a variable follows it, however short the rest is" {
+  (typed, plain) = each(
+    ("d/dxx", "x"),
+    ("d/dxsinx", "sin(x)"),
+    ("x/x", "x/x"),
+    ("x/xe^x", "x e^x/x"),
+    ("x/xsin(x)", "x sin(x)/x"),
+    ("x/xpi + 1", "pi x/x + 1"),
+  )
+  expect_any_letter_to_give(formula_of(plain), typed)
 }
 
 test "a formula has a longest length" {
