@@ -37,16 +37,21 @@ in the device's own math font, and has only been tried in Chromium.
   with primes, and perhaps then one letter in brackets, as in `y`, `V`, `y'` and `f(x)`. It can also
   be `dy/dx`, in any letters. Any other text with an equals sign, or with two, is refused as an
   equation.
+- **`d/dx` may lead the formula, in any letter that can be the variable,** as in `d/dθ` and
+  `d/dtheta`. That, and a name with its equals sign, are all that the page drops from what you type.
+  Their letters aren't compared with the formula's, so `d/dt sin(x)` is read as sin(x).
 - **Bracket an exponent that has several parts.** `e^2x` is e² times x, so write `e^(2x)` for e²ˣ.
 
 ## The rules that it keeps
 
-**Reordering a sum or product, or renaming the variable, never changes what matches.**
+**Reordering a sum or product, or renaming the variable, never changes what matches, however the
+problem is introduced.**
 
 - Proved: once a formula has been read, shuffling its sums and products at any depth gives the same
   search results in the same order. The bank's problems are kept in a form that no shuffle changes.
 - By design: a formula doesn't hold its variable's letter, so the search can't see it.
-- Only tested: reading the text, which sets the letter aside and gathers signs and divisors.
+- Only tested: reading the text, which drops a leading name or d/dx, sets the letter aside, and
+  gathers signs and divisors.
 
 **A named blank used twice stands for the same expression both times.**
 

@@ -1,6 +1,6 @@
 // Drops the "y =", "f(x) =" or "d/dx" that a textbook puts before a formula.
 import unicode { is_letter }
-import ./tokens { Mistake, sign_for }
+import ./tokens { Mistake, after_variable, sign_for }
 
 // A phone's keyboard curls its quotes, and a textbook has real primes.
 const primes = ['\'', '"', '‘', '’', '”', '′', '\u{2033}', '\u{2034}']
@@ -8,7 +8,7 @@ const primes = ['\'', '"', '‘', '’', '”', '′', '\u{2033}', '\u{2034}']
 pub fn without_preamble(text: Str) -> Str {
   rest = without_name(text).trim()
   letter_onward = rest.strip_prefix("d/d") else return rest
-  if letter_onward.size > 2 and letter_onward[0] is 'a'..='z' { letter_onward[1..] } else { rest }
+  after_variable(letter_onward) else rest
 }
 
 fn without_name(text: Str) -> Str {

@@ -37,6 +37,13 @@ pub fn tokenize(text: Str) -> Tokens {
   tokens
 }
 
+// The rest of the text, if its first token is the variable.
+pub fn after_variable(text: Str) -> Str? {
+  var input = scan.new(text), tokens = Tokens {}
+  tokens.read_one(edit input) catch Mistake(_) { return none }
+  if tokens.letter is none { none } else { input.rest }
+}
+
 fn Tokens.read_one(edit self, edit input: scan.Scanner) {
   for (name, function) in function_names {
     if input.eat(name) { return @list.push(:function(function)) }

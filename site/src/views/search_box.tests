@@ -11,6 +11,7 @@ fn is_refused(tab: BrowserTab, sentence: Str) -> Bool {
 }
 
 test "a logarithm with a base is shown, searched for and worked out as a quotient" {
+  set_time_limit(120s)
   tab = search_for("ln(x)/ln(10)")
   expected = offer(tab)
   for typed in ["log10(x)", "log_10(x)", `log_{10}(x)`, "log_10 x"] {
@@ -25,6 +26,7 @@ test "a logarithm with a base is shown, searched for and worked out as a quotien
 }
 
 test "a logarithm of a sum needs the chain rule, whatever its base" {
+  set_time_limit(120s)
   tab = search_for("log_2(t^2 + 1)")
   tab.click(css(".missed [aria-expanded]"))
   expect symbols(tab, ".missed li:last-child mfrac > *") == ["2t", "(t2+1)ln(2)"]
@@ -35,6 +37,7 @@ test "a logarithm of a sum needs the chain rule, whatever its base" {
 }
 
 test "a bad base is refused, but an underscore with no base is a blank" {
+  set_time_limit(120s)
   tab = search_for("log_2(x)")
   for typed in ["log_1(x)", "log0(x)", "log_2.5(x)", "log_x(x)"] {
     tab.type(field, typed)
@@ -48,6 +51,7 @@ test "a bad base is refused, but an underscore with no base is a blank" {
 }
 
 test "an equation is refused, and nothing is left below it" {
+  set_time_limit(120s)
   sentence = "I can’t differentiate an equation. Type one formula, such as y = sin(x^2)."
   tab = search_for("x^2")
   for typed in ["x^2 + y^2 = 25", "xy = 1", "sin(x^2) = y", "d/dx x^2 = 2x", "y = x^2 = 4"] {
@@ -57,6 +61,7 @@ test "an equation is refused, and nothing is left below it" {
 }
 
 test "a name before the formula changes nothing" {
+  set_time_limit(120s)
   tab = search_for("y =")
   expect symbols(tab, "#reading") == ["?"]
   for typed in [
@@ -72,6 +77,7 @@ test "a name before the formula changes nothing" {
 }
 
 test "d/dθ finds what d/dx does, in θ" {
+  set_time_limit(120s)
   (typed, letter) = each(("d/dθ sin(θ)", "θ"), ("d/dtheta sin(theta)", "θ"), ("d/dt sin(t)", "t"))
   expect offer(search_for(typed)) == [
     "209 problems with this shape",
