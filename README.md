@@ -30,9 +30,9 @@ in the device's own math font, and has only been tried in Chromium.
 - **A logarithm's base** goes straight after `log`. Write it after an underscore, with or without
   brackets or braces, as in `log_2 x` and `log_{10}(x)`, or with an opening bracket straight after
   it, as in `log2(x)`. The logarithm of u to base b is read, shown, searched for and worked out as
-  `(ln(u)/ln(b))`. A base must be a whole number from 2 up, and any other is refused, even e or a
-  blank. With no base `log` is `ln`, so `log2x` and `log2 x` are ln(2x). An underscore with no base
-  straight after it is a blank.
+  `(ln(u)/ln(b))`. A base must be a whole number from 2 up, and any other is refused, as in
+  `log_e(x)`, `log_#(x)` and `log_-2(x)`. With no base `log` is `ln`, so `log2x` and `log2 x` are
+  ln(2x). An underscore with no base straight after it is a blank.
 - **Only a name may come before an equals sign.** That's one letter (`theta` counts as one), perhaps
   with primes, and perhaps then one letter in brackets, as in `y`, `V`, `y'` and `f(x)`. It can also
   be `dy/dx`, in any letters. Any other text with an equals sign, or with two, is refused as an

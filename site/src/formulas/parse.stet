@@ -98,6 +98,7 @@ fn Parser.read_bracketed(edit self) -> Formula {
 }
 
 // By convention, sin^2 x is the square of sin x, but sin^-1 x is its inverse.
+// A logarithm's base gives it a `divisor`, which is raised along with it.
 fn Parser.read_call(edit self, function: Function, divisor: Formula = :number(1)) -> Formula {
   if not @eat('^') {
     return quotient_of(:call(function, @read_argument()), divisor)

@@ -239,7 +239,7 @@ test "a formula has a longest length" {
 test "no text makes the reader panic" (picks: List<u8>, other: Text) {
   keys = [
     "x", "2", ".", "(", ")", "+", "-", "*", "/", "^", "sin", "exp", "?", "_", "²", "=", "θ", "d/d",
-    " ",
+    " ", "log", "log_", "'",
   ]
   _ = parse(picks.map(pick => keys[pick % keys.size]).join("")) catch _ {}
   _ = parse(other) catch _ {}

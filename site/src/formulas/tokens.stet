@@ -106,6 +106,9 @@ fn eat_log_base(edit input: scan.Scanner) -> Text? {
   }
 
   if not has_underscore { return none }
+
+  // The underscore is a blank before a space, a sign or an exponent, as in log_ + 1 and log_². But
+  // a negative number is taken for a base, so that log_-2(x) is refused and not read as a sum.
   first = try input.next()
   match sign_for(first) {
     some('(') if not input.rest.is_blank() => {
