@@ -1,18 +1,19 @@
 // Reads a formula as a tutor would type it: 3x^2 sin x, e^(-x)/(1 + x), sin²(?a).
 import ./formula { Formula, Function, negative_of, product_of, quotient_of, sum_of }
 import ./preamble { without_preamble }
-import ./tokens { Mistake, Token, respelled, tokenize }
+import ./tokens { Mistake, Token, max_typed_digits, respelled, tokenize }
 
 // A formula, and what its variable is called.
 pub data Lettered { formula: Formula, letter: Char }
 
 // The limit on length also limits how deeply the reader and its callers recurse.
-pub fn parse(text: Str, max_characters: Int = 120) -> Lettered fails Mistake {
+pub fn parse(text: Str, max_characters: Int = 120, max_digits: Int = max_typed_digits) -> Lettered
+    fails Mistake {
   if text.char_count() > max_characters {
     fail Mistake { message: "A formula can have up to {max_characters} characters." }
   }
 
-  found = tokenize(without_preamble(respelled(text)))
+  found = tokenize(without_preamble(respelled(text)), max_digits)
   var parser = Parser { tokens: found.list }
   whole = parser.read_sum()
   if parser.peek() is not none {

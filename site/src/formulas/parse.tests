@@ -93,6 +93,7 @@ test "mistakes are explained" {
     ("x!", "I can’t read “!”."),
     ("1.2.3", "“1.2.3” isn’t a number."),
     ("1234567890", "A number can have up to 9 digits."),
+    (".1234567891", "A number can have up to 9 digits."),
     ("x/0", "That divides by zero."),
     ("sec^-1 x", "I only know the inverses of sin, cos and tan."),
     ("log_2^-1 x", "I only know the inverses of sin, cos and tan."),

@@ -11,7 +11,7 @@ pub type Token = value(Formula) | function(Function) | log(base: Int) | exp | si
 pub data Tokens { list: List<Token> = [], letter: Char? = none }
 
 const digits = ascii_set("0123456789.")
-const max_digits = 9
+pub const max_typed_digits = 9
 
 // There's no "asin" here, since that's a times sin when the variable is called a.
 const function_names: List<(Text, Function)> =
@@ -31,20 +31,20 @@ pub table sign_for(character: Char) -> Char? {
 // The rest of the reader only knows these spellings.
 pub fn respelled(text: Str) -> Text { text.lower_ascii().replace("**", "^").replace("theta", "θ") }
 
-pub fn tokenize(text: Str) -> Tokens {
+pub fn tokenize(text: Str, max_digits: Int) -> Tokens {
   var input = scan.new(text), tokens = Tokens {}
-  while input.skip_to_token() is not none { tokens.read_one(edit input) }
+  while input.skip_to_token() is not none { tokens.read_one(edit input, max_digits) }
   tokens
 }
 
 // The rest of the text, if its first token is the variable.
 pub fn after_variable(text: Str) -> Str? {
   var input = scan.new(text), tokens = Tokens {}
-  tokens.read_one(edit input) catch Mistake(_) { return none }
+  tokens.read_one(edit input, max_typed_digits) catch Mistake(_) { return none }
   if tokens.letter is none { none } else { input.rest }
 }
 
-fn Tokens.read_one(edit self, edit input: scan.Scanner) {
+fn Tokens.read_one(edit self, edit input: scan.Scanner, max_digits: Int) {
   for (name, function) in function_names {
     if input.eat(name) { return @list.push(:function(function)) }
   }
@@ -53,7 +53,7 @@ fn Tokens.read_one(edit self, edit input: scan.Scanner) {
   if input.eat("exp") { return @list.push(:exp) }
   if input.eat("pi") or input.eat("π") { return @list.push(:value(:pi)) }
   number = input.eat_while(digits)
-  if not number.is_empty() { return @list.push(:value(read_number(number))) }
+  if not number.is_empty() { return @list.push(:value(read_number(number, max_digits: max_digits))) }
   raised = input.eat_chars_while(c => raised_digit(c) is not none)
   if not raised.is_empty() {
     return @list.extend([:sign('^'), :value(read_raised(raised))])
@@ -128,7 +128,7 @@ fn read_blank(edit input: scan.Scanner) -> Formula {
 }
 
 // A decimal becomes a fraction in its lowest terms.
-fn read_number(text: Str) -> Formula {
+fn read_number(text: Str, max_digits: Int = max_typed_digits) -> Formula {
   (whole, after_point) = text.cut('.')
   decimals = after_point else ""
   if whole.size + decimals.size > max_digits {

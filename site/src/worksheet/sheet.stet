@@ -3,6 +3,7 @@ import json { Json }
 import ../calculus/problem { Problem }
 import ../calculus/rules { Rule }
 import ../formulas/parse { Lettered, parse }
+import ../formulas/tokens { max_typed_digits }
 import ../search/shortlist { is_taught, uses_nothing_untaught }
 import ../typesetting/latex { numbered_list }
 
@@ -15,8 +16,10 @@ pub data Exercise { pick: Pick, problem: Problem }
 // `held` counts the picks that need a rule that has since been marked as untaught.
 pub data Sheet { exercises: List<Exercise>, held: Int }
 
-// A formula can be longer when it's written out than it was when typed.
+// A formula can be longer when it's written out than it was when typed. So can a number, since
+// .123456789 is written as a fraction over 1000000000.
 const max_characters = 600
+const max_digits = max_typed_digits + 1
 
 pub fn sheet_of(picks: [Pick], untaught: [Rule]) -> Sheet {
   claim every exercise in result.exercises { uses_nothing_untaught(exercise.problem, untaught) }
@@ -28,7 +31,14 @@ pub fn sheet_of(picks: [Pick], untaught: [Rule]) -> Sheet {
 
 // This is only none if what was saved has been edited by hand.
 fn exercise_of(pick: Pick) -> Exercise? {
-  formula = parse(pick.text, max_characters: max_characters).formula catch _ { return none }
+  formula = parse(
+    pick.text,
+    max_characters: max_characters,
+    max_digits: max_digits,
+  ).formula catch _ {
+    return none
+  }
+
   if formula.has_blank() { none } else { Exercise { pick, problem: Problem(formula) } }
 }
 
