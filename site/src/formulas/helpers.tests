@@ -8,6 +8,24 @@ pub fn formula_of(text: Str) -> Formula {
   canonical(found.formula)
 }
 
+// Every text that's made of at most `count` of the pieces.
+pub fn texts_of(pieces: [Str], count: Int) -> List<Text> {
+  if count == 0 { return [""] }
+  [Text("")] + texts_of(pieces, count - 1).flat_map(text => pieces.map(piece => "{text}{piece}"))
+}
+
+// The different problems that a tutor would get by typing these. Some give none, being mistakes or
+// patterns.
+pub fn typed_problems(texts: [Text]) -> List<Formula> {
+  var formulas = Set<Formula>()
+  for text in texts {
+    formula = parse(text).formula catch _ { continue }
+    if not formula.has_blank() { formulas.add(canonical(formula)) }
+  }
+
+  formulas.keys()
+}
+
 // Writes random formulas. Two scribes with one seed write the same ones, but for the order of
 // their sums and products, which `shuffle` decides.
 pub type Scribe { choices: random.Rng, shuffles: random.Rng }

@@ -20,7 +20,15 @@ pub fn parse(text: Str, max_characters: Int = 120, max_digits: Int = max_typed_d
     fail Mistake { message: "There’s a “)” with no “(” before it." }
   }
 
+  if is_over_zero(whole) { fail division_by_zero }
   Lettered { formula: whole, letter: found.letter else 'x' }
+}
+
+const division_by_zero = Mistake { message: "That divides by zero." }
+
+// Gathering signs and divisors can leave a zero under the bar, as in x/-0 and 1/(0/x).
+fn is_over_zero(formula: Formula) -> Bool {
+  formula is :quotient(_, :number(0)) or formula.parts().any(is_over_zero)
 }
 
 type Parser { tokens: [Token], at: Int = 0 }
@@ -58,7 +66,7 @@ fn Parser.is_at_factor(self) -> Bool {
 
 fn Parser.read_divisor(edit self) -> Formula {
   divisor = @read_signed()
-  if divisor == :number(0) { fail Mistake { message: "That divides by zero." } }
+  if divisor == :number(0) { fail division_by_zero }
   divisor
 }
 
@@ -86,7 +94,7 @@ fn Parser.read_base(edit self) -> Formula {
     :value(value) => value
     :function(function) => @read_call(function)
     :log(base) => @read_call(:ln, divisor: :call(:ln, :number(base)))
-    :exp => :power(:e, @read_argument())
+    :exp => raised(:e, @read_argument())
     :sign(_) => @read_bracketed()
   }
 }

@@ -1,4 +1,4 @@
-import ./helpers { Scribe, formula_of }
+import ./helpers { Scribe, formula_of, texts_of }
 import ./order { canonical }
 
 const x = Formula.variable
@@ -48,6 +48,7 @@ test "other spellings mean the same" {
     ("exp(2x)", "e^(2*x)"),
     ("exp(x)^2", "(e^x)^2"),
     ("exp 2x", "e^(2x)"),
+    ("exp(.5)", "e^(1/2)"),
     ("√x · log x", "x^(1/2) * ln(x)"),
     ("log 2x", "ln(2x)"),
     ("log2x", "ln(2x)"),
@@ -95,6 +96,8 @@ test "mistakes are explained" {
     ("1234567890", "A number can have up to 9 digits."),
     (".1234567891", "A number can have up to 9 digits."),
     ("x/0", "That divides by zero."),
+    ("x/-0", "That divides by zero."),
+    ("sin(1/(0/x))", "That divides by zero."),
     ("sec^-1 x", "I only know the inverses of sin, cos and tan."),
     ("log_2^-1 x", "I only know the inverses of sin, cos and tan."),
     ("log_1234567890 x", "A number can have up to 9 digits."),
@@ -152,12 +155,6 @@ test "no part of the text goes unread" (seed: Int) {
 
 const equation = Mistake {
   message: "I can’t differentiate an equation. Type one formula, such as y = sin(x^2).",
-}
-
-// Every text that's made of at most `count` of the pieces.
-fn texts_of(pieces: [Str], count: Int) -> List<Text> {
-  if count == 0 { return [""] }
-  [Text("")] + texts_of(pieces, count - 1).flat_map(text => pieces.map(piece => "{text}{piece}"))
 }
 
 test "every name may come before an equals sign, and nothing else may" {

@@ -1,5 +1,5 @@
 import ../calculus/problem { Problem }
-import ../formulas/helpers { Scribe, formula_of }
+import ../formulas/helpers { Scribe, formula_of, texts_of, typed_problems }
 
 test "formulas are written in a textbook's order, with no spare brackets" {
   (typed, written) = each(
@@ -20,6 +20,15 @@ test "what's written reads back as the same formula" (seed: Int) {
   var scribe = Scribe(seed)
   formula = formula_of(scribe.write(3, ["x", "x", "1", "2", "e", "pi", "_", "#", "?a"]))
   expect formula_of(text_of(formula, letter: each('x', 's', 'θ'))) == formula
+}
+
+test "every short problem reads back, however it was spelled" {
+  keys: List<Str> = [
+    "x ", "0 ", "1 ", "2 ", ".5 ", "e ", "(", ")", "+", "-", "/", "^", "sin", "exp", "√", "log_2 ",
+  ]
+  formulas = typed_problems(texts_of(keys, 4))
+  expect formulas.size > 1000
+  for formula in formulas { expect formula_of(text_of(formula)) == formula }
 }
 
 test "a worked answer keeps its order from line to line" {
