@@ -2,6 +2,9 @@
 .tools label { margin-left: 0.5rem }
 .clear { margin-left: auto }
 
+.unreadable { display: flex; align-items: center; justify-content: space-between; gap: 0.5rem }
+.unreadable span { overflow-wrap: anywhere }
+
 .paper {
   counter-reset: exercise;
   padding: clamp(1rem, 4vw, 2.5rem);

@@ -11,6 +11,7 @@ pub view Worksheet() {
   var has_answers = false
   live exercises = picks.current_sheet.exercises
   live held = picks.current_sheet.held
+  live unreadable = picks.current_sheet.unreadable
 
   <div class="tools">
     <button class="primary" disabled={@exercises.is_empty()} on.click={Window.print()}>
@@ -22,7 +23,7 @@ pub view Worksheet() {
     <label><input type="checkbox" checked={edit @has_answers}/>"Include the answers"</label>
     <button
       class="ghost clear"
-      disabled={@exercises.is_empty() and @held == 0}
+      disabled={@exercises.is_empty() and @held == 0 and @unreadable.is_empty()}
       on.click={picks.clear()}
     >
       "Clear"
@@ -33,6 +34,7 @@ pub view Worksheet() {
       "{@held.with_noun("problem that you added is", "problems that you added are")} held back for what’s not yet taught."
     </p>
   }
+  for i, pick in @unreadable key i { <Unreadable text={pick.text}/> }
   if @exercises.is_empty() {
     <p class="empty">"There’s nothing to print yet. Find a problem, and press Add."</p>
   } else {
@@ -49,6 +51,15 @@ action copy_latex(has_answers: Bool) {
   } else {
     toasts.show("This browser wouldn’t copy it.", kind: :error)
   }
+}
+
+view Unreadable(text: Str) {
+  <p class="held unreadable">
+    <span>"I can’t read “{text}”, so it’s left off the sheet."</span>
+    <button class="ghost small" aria-label="Remove {text}" on.click={picks.remove(text)}>
+      "Remove"
+    </button>
+  </p>
 }
 
 view Questions(exercises: [Exercise]) {

@@ -44,6 +44,20 @@ test "a problem leaves the sheet and its answers while its rule is untaught" {
   expect questions(tab) == ["6sin(x2)", "t2et"]
 }
 
+test "a saved problem that can't be read is reported, and can be removed or cleared" {
+  tab = open_tab("/")
+  picks = ["-x/0", "x^3", "sin(_)"].map(text => `{"text":"` + text + `","letter":"x"}`)
+  tab.store(:local, "worksheet", "[{picks.join(",")}]")
+  tab.click("Worksheet (1)")
+  expect questions(tab) == ["x3"] and tab.count(css(".unreadable")) == 2
+
+  tab.click("Remove sin(_)")
+  tab.click("Remove x^3")
+  expect tab.texts(css(".unreadable span")) == ["I can’t read “-x/0”, so it’s left off the sheet."]
+  tab.click("Clear")
+  expect tab.count(css(".unreadable")) == 0 and tab.is_disabled("Clear")
+}
+
 test "problems are moved and removed, and their answers follow" {
   tab = sheet_of_two()
   tab.click("Include the answers")

@@ -2,6 +2,8 @@
 import json { Json }
 import ../calculus/problem { Problem }
 import ../calculus/rules { Rule }
+import ../formulas/formula { Formula }
+import ../formulas/order { canonical }
 import ../formulas/parse { Lettered, parse }
 import ../formulas/tokens { max_typed_digits }
 import ../search/shortlist { is_taught, uses_nothing_untaught }
@@ -13,8 +15,9 @@ Pick is Json
 
 pub data Exercise { pick: Pick, problem: Problem }
 
-// `held` counts the picks that need a rule that has since been marked as untaught.
-pub data Sheet { exercises: List<Exercise>, held: Int }
+// `held` counts the picks that need a rule that has since been marked as untaught. An `unreadable`
+// one was edited by hand, or saved by a version of the page that read formulas differently.
+pub data Sheet { exercises: List<Exercise>, held: Int, unreadable: List<Pick> }
 
 // A formula can be longer when it's written out than it was when typed. So can a number, since
 // .123456789 is written as a fraction over 1000000000.
@@ -24,22 +27,39 @@ const max_digits = max_typed_digits + 1
 pub fn sheet_of(picks: [Pick], untaught: [Rule]) -> Sheet {
   claim every exercise in result.exercises { uses_nothing_untaught(exercise.problem, untaught) }
 
-  all = picks.filter_map(exercise_of)
-  exercises = all.filter(exercise => is_taught(exercise.problem, untaught))
-  Sheet { held: all.size - exercises.size, exercises }
+  // Every pick that can be read and is taught is on the sheet, in its order, and nothing else is.
+  claim result.exercises
+    == picks.filter_map(exercise_of).filter(it => uses_nothing_untaught(it.problem, untaught))
+
+  // No pick goes missing without the tutor being told.
+  claim result.exercises.size + result.held + result.unreadable.size == picks.size
+  claim result.unreadable == picks.filter(pick => pick.formula() is none)
+
+  var sheet = Sheet { exercises: [], held: 0, unreadable: [] }
+  for pick in picks {
+    match exercise_of(pick) {
+      none => sheet.unreadable.push(pick)
+      some(exercise) if is_taught(exercise.problem, untaught) => sheet.exercises.push(exercise)
+      some(_) => sheet.held += 1
+    }
+  }
+
+  sheet
 }
 
-// This is only none if what was saved has been edited by hand.
 fn exercise_of(pick: Pick) -> Exercise? {
-  formula = parse(
-    pick.text,
-    max_characters: max_characters,
-    max_digits: max_digits,
-  ).formula catch _ {
+  claim result?.problem.formula == pick.formula().map(canonical)
+  claim if result is some(exercise) { exercise.pick == pick }
+
+  Exercise { pick, problem: Problem(try pick.formula()) }
+}
+
+fn Pick.formula(self) -> Formula? {
+  found = parse(@text, max_characters: max_characters, max_digits: max_digits) catch _ {
     return none
   }
 
-  if formula.has_blank() { none } else { Exercise { pick, problem: Problem(formula) } }
+  if found.formula.has_blank() { none } else { found.formula }
 }
 
 pub fn Exercise.question(self) -> Lettered {

@@ -1,11 +1,12 @@
 import ../formulas/helpers { formula_of }
 import ../typesetting/plain_text { text_of }
 
-test "a sheet keeps its order, holds back what's untaught and skips what can't be read" {
+test "a sheet keeps its order, holds back what's untaught and lists what can't be read" {
   picks = ["x^3", "sin(x^2)", "x)", "sin(_)", "e^x"].map(text => Pick { text, letter: 'x' })
   sheet = sheet_of(picks, [:chain])
   expect sheet.exercises.map(exercise => exercise.pick.text) == ["x^3", "e^x"]
   expect sheet.held == 1
+  expect sheet.unreadable.map(pick => pick.text) == ["x)", "sin(_)"]
 }
 
 test "a decimal of nine places stays on the sheet, though its fraction has ten digits" {
