@@ -27,7 +27,11 @@ pub view ProblemCard(problem: Problem, shown: Formula, letter: Char, label: Str)
         <Icon name={if @shows_answer { icons.eye_off } else { icons.eye }}/>
         "Answer"
       </button>
-      <AddButton pick={Pick { text: text_of(problem.formula), letter }} name={@name}/>
+      if Pick.of(problem, letter) is some(pick) {
+        <AddButton pick={pick} name={@name}/>
+      } else {
+        <small>"This one can’t be saved."</small>
+      }
     </div>
     <ul class="needs" aria-label="What it needs">
       for rule in problem.rules { <li class="rule">{rule.title}</li> }

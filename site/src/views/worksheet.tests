@@ -1,5 +1,5 @@
 import test_tabs { BrowserTab, css, open_tab }
-import ../screen { field, symbols }
+import ../screen { field, search_for, symbols }
 
 with test_tabs
 
@@ -42,6 +42,30 @@ test "a problem leaves the sheet and its answers while its rule is untaught" {
   expect tab.is_visible("1 problem that you added is held back for what’s not yet taught.")
   tab.click("Chain rule")
   expect questions(tab) == ["6sin(x2)", "t2et"]
+}
+
+test "a typed problem goes on the sheet, and is held back like any other" {
+  set_time_limit(120s)
+  tab = search_for(".123456789t")
+  tab.click(css(".missed .add"))
+  tab.click("Worksheet (1)")
+  expect symbols(tab, ".questions mfrac > *") == ["123456789t", "1000000000"]
+  tab.click("Constant multiple")
+  expect questions(tab) == [] and tab.is_visible("Worksheet (0)")
+}
+
+test "two tabs share one sheet, and an Undo in one keeps what the other has added" {
+  set_time_limit(120s)
+  (tab, other) = (open_tab("/"), open_tab("/"))
+  tab.click("Add 6 sin(x^2)")
+  other.click("Add x sin(x^2)")
+  tab.click("Worksheet (2)")
+  tab.click("Clear")
+  other.click("Add sin(x^2)/x")
+  tab.click("Undo")
+  other.click("Worksheet (3)")
+  expect questions(tab) == ["sin(x2)x", "6sin(x2)", "xsin(x2)"]
+  expect questions(other) == questions(tab)
 }
 
 test "a saved problem that can't be read is reported, and can be removed or cleared" {

@@ -4,10 +4,11 @@ import ../calculus/problem { Problem }
 import ../calculus/rules { Rule }
 import ../formulas/formula { Formula }
 import ../formulas/order { canonical }
-import ../formulas/parse { Lettered, parse }
+import ../formulas/parse { Lettered, max_typed_characters, parse }
 import ../formulas/tokens { max_typed_digits }
 import ../search/shortlist { is_taught, uses_nothing_untaught }
 import ../typesetting/latex { numbered_list }
+import ../typesetting/plain_text { text_of }
 
 // `text` is always written with x, so a problem is the same pick whichever letter it's shown in.
 pub data Pick { text: Text, letter: Char }
@@ -19,10 +20,21 @@ pub data Exercise { pick: Pick, problem: Problem }
 // one was edited by hand, or saved by a version of the page that read formulas differently.
 pub data Sheet { exercises: List<Exercise>, held: Int, unreadable: List<Pick> }
 
-// A formula can be longer when it's written out than it was when typed. So can a number, since
-// .123456789 is written as a fraction over 1000000000.
-const max_characters = 600
+// A formula can be longer when it's written out than it was when typed, since √ becomes sqrt(). So
+// can a number, since .123456789 becomes a fraction over 1000000000.
+const max_characters = 6 * max_typed_characters
 const max_digits = max_typed_digits + 1
+
+// This is none if the problem's text wouldn't read back as the same problem, which would be a bug
+// in writing or reading it. The tutor then learns of that at once, and not from a wrong worksheet.
+pub fn Pick.of(problem: Problem, letter: Char) -> Pick? {
+  claim if result is some(pick) {
+    pick.formula().map(canonical) == problem.formula and pick.letter == letter
+  }
+
+  pick = Pick { text: text_of(problem.formula), letter }
+  if pick.formula().map(canonical) == problem.formula { pick } else { none }
+}
 
 pub fn sheet_of(picks: [Pick], untaught: [Rule]) -> Sheet {
   claim every exercise in result.exercises { uses_nothing_untaught(exercise.problem, untaught) }

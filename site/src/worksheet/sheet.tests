@@ -1,5 +1,5 @@
-import ../formulas/helpers { formula_of }
-import ../typesetting/plain_text { text_of }
+import ../bank/bank { generate }
+import ../formulas/helpers { Scribe, formula_of, texts_of, typed_problems }
 
 test "a sheet keeps its order, holds back what's untaught and lists what can't be read" {
   picks = ["x^3", "sin(x^2)", "x)", "sin(_)", "e^x"].map(text => Pick { text, letter: 'x' })
@@ -15,4 +15,36 @@ test "a decimal of nine places stays on the sheet, though its fraction has ten d
   sheet = sheet_of([Pick { text: text_of(formula), letter: 'x' }], [])
   expect sheet.exercises.map(exercise => exercise.problem.formula) == [formula]
   expect sheet.exercises[0].answer().formula == formula_of(".123456789")
+}
+
+fn expect_all_to_reach_the_sheet(problems: [Problem]) {
+  expect problems.filter(it => Pick.of(it, 'θ') is none).map(it => text_of(it.formula)) == []
+  saved = json.encode(problems.filter_map(it => Pick.of(it, 'θ')))
+  sheet = sheet_of(json.decode<List<Pick>>(saved), [])
+  expect sheet.exercises.map(exercise => exercise.problem) == problems
+  expect sheet.exercises.all(exercise => exercise.question().letter == 'θ')
+}
+
+test "every problem in the bank can be added, saved and read back" {
+  expect_all_to_reach_the_sheet(generate())
+}
+
+test "so can a typed problem, whatever its numbers" (seed: Int) {
+  var scribe = Scribe(seed)
+  leaves = [
+    "x", "x", "0", "1", "e", "pi", ".5", ".123456789", ".000000001", "999999999", "exp(.5)",
+    "log_999999999(x)",
+  ]
+  texts = List.filled_by(10, _ => scribe.write(2, leaves))
+  expect_all_to_reach_the_sheet(typed_problems(texts).map(formula => Problem(formula)))
+}
+
+test "the longest formulas read back, however much they grow when they're written out" {
+  units = texts_of(["√", "x", "²", "+", "-", "/", "^", ".1", "log2(", "sin^-1"], 2)[1..]
+  texts = units.map(unit => unit.repeat((max_typed_characters - 1) / unit.char_count()) + "x")
+  formulas = typed_problems(texts)
+  expect formulas.map(formula => text_of(formula).char_count()).max() == 715
+  for formula in formulas {
+    expect Pick { text: text_of(formula), letter: 'x' }.formula().map(canonical) == formula
+  }
 }
