@@ -9,8 +9,11 @@ pub data Lettered { formula: Formula, letter: Char }
 pub const max_typed_characters = 120
 
 // The limit on length also limits how deeply the reader and its callers recurse.
-pub fn parse(text: Str, max_characters: Int = max_typed_characters, max_digits: Int = max_typed_digits) -> Lettered
-    fails Mistake {
+pub fn parse(
+  text: Str,
+  max_characters: Int = max_typed_characters,
+  max_digits: Int = max_typed_digits,
+) -> Lettered fails Mistake {
   if text.char_count() > max_characters {
     fail Mistake { message: "A formula can have up to {max_characters} characters." }
   }

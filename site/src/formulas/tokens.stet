@@ -53,7 +53,10 @@ fn Tokens.read_one(edit self, edit input: scan.Scanner, max_digits: Int) {
   if input.eat("exp") { return @list.push(:exp) }
   if input.eat("pi") or input.eat("π") { return @list.push(:value(:pi)) }
   number = input.eat_while(digits)
-  if not number.is_empty() { return @list.push(:value(read_number(number, max_digits: max_digits))) }
+  if not number.is_empty() {
+    return @list.push(:value(read_number(number, max_digits: max_digits)))
+  }
+
   raised = input.eat_chars_while(c => raised_digit(c) is not none)
   if not raised.is_empty() {
     return @list.extend([:sign('^'), :value(read_raised(raised))])

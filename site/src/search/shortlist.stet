@@ -35,8 +35,25 @@ pub fn shortlist(
     any place in matches { bank[place] == problem }
   }
 
+  // Nothing else is held back: the pages go through all the suitable matches, in their order.
+  spec in_depths = matches.filter(place => is_in_depths(bank[place], filters))
+  spec suitable = in_depths.filter(place => uses_nothing_untaught(bank[place], filters.untaught))
+  claim result.total == suitable.size
+  claim result.problems.size == max(0, min(page_size, suitable.size - page * page_size))
+  claim every i, problem in result.problems { problem == bank[suitable[page * page_size + i]] }
+
+  // What the tutor is told about the others is true.
+  claim result.held_for_depth == matches.size - in_depths.size
+  claim result.held_for_rules == in_depths.size - suitable.size
+  claim every rule: Rule {
+    result.missing_rules.has(rule)
+      == (filters.untaught.has(rule) and in_depths.any(place => bank[place].rules.has(rule)))
+  }
+
   in_range = matches.filter(place => filters.least_depth <= bank[place].depth <= filters.most_depth)
   offered = in_range.filter(place => is_taught(bank[place], filters.untaught))
+  prove in_range == in_depths
+  prove offered == suitable
   start = min(page * page_size, offered.size)
   Shortlist {
     problems: offered[start..min(start + page_size, offered.size)].map(place => bank[place]),
@@ -47,6 +64,10 @@ pub fn shortlist(
       rule => filters.untaught.has(rule) and in_range.any(place => bank[place].rules.has(rule))
     ),
   }
+}
+
+spec fn is_in_depths(problem: Problem, filters: Filters) -> Bool {
+  filters.least_depth <= problem.depth <= filters.most_depth
 }
 
 pub fn is_taught(problem: Problem, untaught: [Rule]) -> Bool {
