@@ -3,7 +3,7 @@ import ../calculus/problem { Problem, layers }
 import ../formulas/formula { Formula }
 import ../formulas/order { canonical, canonical_ignores_order, is_reordering }
 import ./likeness { Profile }
-import ./matching { find_match }
+import ./matching { contains_shape, find_match }
 import ./widening { widenings, with_any_numbers, with_any_trig }
 
 // `matches` are places in the bank, best first. They all contain `pattern`, which is what was typed
@@ -20,13 +20,27 @@ const cost_of_layer = 5
 const cost_of_partial_match = 7
 const cost_of_lookalike = 5
 
-pub fn search(bank: [Problem], typed: Formula) -> Search { search_for(bank, canonical(typed)) }
+pub fn search(bank: [Problem], typed: Formula) -> Search {
+  claim lists_the_matches(result.matches, bank, result.pattern, canonical(typed))
+  claim result.is_widened or result.pattern == canonical(typed)
+
+  search_for(bank, canonical(typed))
+}
 
 // A formula with no blanks is an example, and is widened if the bank has too few that contain it.
 // One with blanks says just what's wanted, and is never widened.
 fn search_for(bank: [Problem], pattern: Formula) -> Search {
-  claim all_match(bank, result.matches, result.pattern)
+  claim lists_the_matches(result.matches, bank, result.pattern, pattern)
   claim if result.is_widened { not pattern.has_blank() } else { result.pattern == pattern }
+  claim if result.is_widened {
+    bank.count(problem => is_match(problem, pattern, pattern)) < 3 <= result.matches.size
+  }
+
+  claim if result.matches.size < 3 and not pattern.has_blank() {
+    every wider in widenings(pattern) {
+      bank.count(problem => is_match(problem, wider, pattern)) < 3
+    }
+  }
 
   exact = Search { pattern, matches: ranked_matches(bank, pattern, pattern) }
   if exact.matches.size >= enough_matches or pattern.has_blank() { return exact }
@@ -41,10 +55,20 @@ fn search_for(bank: [Problem], pattern: Formula) -> Search {
   exact
 }
 
-pub spec fn all_match(bank: [Problem], places: [Int], pattern: Formula) -> Bool {
-  every place in places {
-    0 <= place < bank.size and find_match(pattern, bank[place].formula) is not none
+// Every match is listed once, and nothing else is.
+pub spec fn lists_the_matches(
+  places: [Int],
+  bank: [Problem],
+  pattern: Formula,
+  typed: Formula,
+) -> Bool {
+  (every place in places { 0 <= place < bank.size }) and every place, problem in bank {
+    places.count_of(place) == if is_match(problem, pattern, typed) { 1 } else { 0 }
   }
+}
+
+pub spec fn is_match(problem: Problem, pattern: Formula, typed: Formula) -> Bool {
+  contains_shape(problem.formula, pattern) and problem.formula != typed
 }
 
 // Reordering what's typed changes nothing. The bank's order can't matter either, since a problem
@@ -58,12 +82,14 @@ pub proof fn order_never_matters(bank: [Problem], a: Formula, b: Formula) {
 
 // The problem that was just missed is left out, since the tutor wants others.
 fn ranked_matches(bank: [Problem], pattern: Formula, typed: Formula) -> List<Int> {
-  claim all_match(bank, result, pattern)
+  claim lists_the_matches(result, bank, pattern, typed)
+  claim result.size == bank.count(problem => is_match(problem, pattern, typed))
 
   (profile, depth) = (Profile.of(typed), layers(typed))
   var costs = List<Ranked>()
   for place, problem in bank {
-    invariant all_match(bank, costs.map(entry => entry.place), pattern)
+    invariant lists_the_matches(costs.map(entry => entry.place), bank[..place], pattern, typed)
+    invariant costs.size == bank[..place].count(it => is_match(it, pattern, typed))
 
     found = find_match(pattern, problem.formula) else continue
     if problem.formula == typed { continue }
@@ -79,9 +105,7 @@ fn ranked_matches(bank: [Problem], pattern: Formula, typed: Formula) -> List<Int
 
 // Spreading out lookalikes keeps 2 sin x, 3 sin x and 2 cos x off the same shortlist.
 fn spread_out(bank: [Problem], costs: [Ranked]) -> List<Ranked> {
-  claim every entry in result {
-    any other in costs { other.place == entry.place }
-  }
+  claim is_permutation(result.map(entry => entry.place), costs.map(entry => entry.place))
 
   var spread = List<Ranked>(), lookalikes = Map<Formula, Int>()
   for Ranked { cost, place } in costs {
