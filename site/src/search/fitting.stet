@@ -20,6 +20,7 @@ pub fn fit(pattern: Formula, formula: Formula) -> Fit? {
   }
 
   claim (result is not none) == has_shape(formula, pattern)
+  claim if result is some(found) { is_marked_right(found, pattern, formula) }
 
   fits(pattern, formula).first_where(found => is_consistent(found.meanings))
 }
@@ -86,6 +87,57 @@ pub spec fn is_split(taken: [Formula], rest: [Formula], items: [Formula]) -> Boo
     or (rest.size > 0 and rest[0] == items[0] and is_split(taken, rest[1..], items[1..]))
 }
 
+// What's marked can be read both as the formula, and as the pattern with its blanks filled in.
+pub spec fn is_marked_right(found: Fit, pattern: Formula, formula: Formula) -> Bool {
+  is_marked_copy(found.marked, formula) and is_filled_in(pattern, found.marked, found.meanings)
+}
+
+// Whether `marked` is the pattern with each blank replaced by that blank's mark, around something
+// that can fill it.
+pub spec fn is_filled_in(pattern: Formula, marked: Formula, meanings: [Meaning]) -> Bool {
+  match (pattern, marked) {
+    (:blank(blank), _) =>
+      marked is :filled(label, inner) and label == blank and can_fill(blank, inner, meanings)
+    (:sum(patterns), :sum(parts)) | (:product(patterns), :product(parts)) =>
+      are_filled_in(patterns, parts, meanings)
+    (:quotient(p, q), :quotient(a, b)) | (:power(p, q), :power(a, b)) =>
+      is_filled_in(p, a, meanings) and is_filled_in(q, b, meanings)
+    (:call(wanted, p), :call(found, a)) =>
+      (wanted == found or (wanted == :trig and found.is_trig())) and is_filled_in(p, a, meanings)
+    else => pattern == marked
+  }
+}
+
+pub spec fn are_filled_in(patterns: [Formula], parts: [Formula], meanings: [Meaning]) -> Bool {
+  if patterns.is_empty() or parts.is_empty() { return patterns.size == parts.size }
+  is_filled_in(patterns[0], parts[0], meanings)
+    and are_filled_in(patterns[1..], parts[1..], meanings)
+}
+
+// Whether rubbing out the marks gives the formula, up to the order and grouping of sums and
+// products.
+pub spec fn is_marked_copy(marked: Formula, formula: Formula) -> Bool {
+  marked == formula or match (marked, formula) {
+    (:matched(inner), _) | (:filled(_, inner), _) => is_marked_copy(inner, formula)
+    (:sum(parts), :sum(items)) => are_marked_copies(:sum, parts, items)
+    (:product(parts), :product(items)) => are_marked_copies(:product, parts, items)
+    (:quotient(p, q), :quotient(a, b)) | (:power(p, q), :power(a, b)) =>
+      is_marked_copy(p, a) and is_marked_copy(q, b)
+    (:call(f, p), :call(g, a)) => f == g and is_marked_copy(p, a)
+    (:derivative(p), :derivative(a)) => is_marked_copy(p, a)
+    else => false
+  }
+}
+
+pub spec fn are_marked_copies(join: Join, parts: [Formula], items: [Formula]) -> Bool {
+  if parts.is_empty() { return items.is_empty() }
+  any split in splits(items) {
+    split.taken.size > 0
+      and is_marked_copy(parts[0], join.of(split.taken))
+      and are_marked_copies(join, parts[1..], split.rest)
+  }
+}
+
 fn is_consistent(meanings: [Meaning]) -> Bool {
   not meanings.any(a => meanings.any(b => a.name == b.name and a.formula != b.formula))
 }
@@ -93,6 +145,8 @@ fn is_consistent(meanings: [Meaning]) -> Bool {
 // Every way to fit the pattern, before asking whether its named blanks agree.
 fn fits(pattern: Formula, formula: Formula) -> List<Fit> {
   claim every found in result { is_instance(pattern, formula, found.meanings) }
+  claim every found in result { is_marked_copy(found.marked, formula) }
+  claim every found in result { is_filled_in(pattern, found.marked, found.meanings) }
   claim every meanings: List<Meaning> {
     if is_instance(pattern, formula, meanings) { has_fit_within(result, meanings) }
   }
@@ -101,9 +155,8 @@ fn fits(pattern: Formula, formula: Formula) -> List<Fit> {
     (:blank(blank), _) => fits_of_blank(blank, formula)
     (:sum(patterns), :sum(terms)) => fits_of_parts(:sum, patterns, terms)
     (:product(patterns), :product(factors)) => fits_of_parts(:product, patterns, factors)
-    (:quotient(p, q), :quotient(a, b)) =>
-      pairings(fits(p, a), fits(q, b), (x, y) => :quotient(x, y))
-    (:power(p, q), :power(a, b)) => pairings(fits(p, a), fits(q, b), (x, y) => :power(x, y))
+    (:quotient(p, q), :quotient(a, b)) => pairings(fits(p, a), fits(q, b), :quotient)
+    (:power(p, q), :power(a, b)) => pairings(fits(p, a), fits(q, b), :power)
     (:call(wanted, p), :call(function, a)) if accepts(wanted, function) => fits(p, a)
       .map(found => Fit { marked: :call(function, found.marked), meanings: found.meanings })
     else => if pattern == formula { [Fit { marked: formula }] } else { [] }
@@ -130,6 +183,12 @@ fn fits_of_blank(blank: Blank, formula: Formula) -> List<Fit> {
 // The time is exponential in the number of items, which come from the bank and not from the tutor.
 fn fits_of_parts(join: Join, patterns: [Formula], items: [Formula]) -> List<Fit> {
   claim every found in result { are_instances(join, patterns, items, found.meanings) }
+  claim every found in result { join.is_top_of(found.marked) }
+  claim every found in result { are_marked_copies(join, found.marked.parts(), items) }
+  claim every found in result {
+    are_filled_in(patterns, found.marked.parts(), found.meanings)
+  }
+
   claim every meanings: List<Meaning> {
     if are_instances(join, patterns, items, meanings) { has_fit_within(result, meanings) }
   }
@@ -141,6 +200,12 @@ fn fits_of_parts(join: Join, patterns: [Formula], items: [Formula]) -> List<Fit>
   ways = splits(items)
   for at, split in ways {
     invariant every found in all { are_instances(join, patterns, items, found.meanings) }
+    invariant every found in all { join.is_top_of(found.marked) }
+    invariant every found in all { are_marked_copies(join, found.marked.parts(), items) }
+    invariant every found in all {
+      are_filled_in(patterns, found.marked.parts(), found.meanings)
+    }
+
     invariant every meanings: List<Meaning> {
       every i in 0..at {
         if is_good_start(ways[i], join, patterns, meanings) { has_fit_within(all, meanings) }
@@ -154,15 +219,37 @@ fn fits_of_parts(join: Join, patterns: [Formula], items: [Formula]) -> List<Fit>
     firsts = fits(patterns[0], join.of(split.taken))
     if firsts.is_empty() { continue }
     others = fits_of_parts(join, patterns[1..], split.rest)
-    all.append(pairings(firsts, others, (first, rest) => join.prepend(first, rest)))
+    all.append(pairings(firsts, others, :first_and_rest(join)))
   }
 
   all
 }
 
+type Pairing = quotient | power | first_and_rest(Join)
+
+fn Pairing.of(self, first: Formula, second: Formula) -> Formula {
+  claim @gives(result, first, second)
+
+  match self {
+    :quotient => :quotient(first, second)
+    :power => :power(first, second)
+    :first_and_rest(:sum) => :sum([first] + second.parts())
+    :first_and_rest(:product) => :product([first] + second.parts())
+  }
+}
+
 // Combines each fit of one part with each fit of another.
-fn pairings(firsts: [Fit], seconds: [Fit], combine: fn(Formula, Formula) -> Formula) -> List<Fit> {
-  claim every both in result { is_pairing(both, firsts, seconds) }
+fn pairings(firsts: [Fit], seconds: [Fit], pairing: Pairing) -> List<Fit> {
+  claim every both in result {
+    any first in firsts {
+      any second in seconds {
+        pairing.gives(both.marked, first.marked, second.marked)
+          and is_within(first.meanings, both.meanings)
+          and is_within(second.meanings, both.meanings)
+      }
+    }
+  }
+
   claim every meanings: List<Meaning> {
     if has_fit_within(firsts, meanings) and has_fit_within(seconds, meanings) {
       has_fit_within(result, meanings)
@@ -173,7 +260,7 @@ fn pairings(firsts: [Fit], seconds: [Fit], combine: fn(Formula, Formula) -> Form
   for first in firsts {
     for second in seconds {
       all.push(Fit {
-        marked: combine(first.marked, second.marked),
+        marked: pairing.of(first.marked, second.marked),
         meanings: first.meanings + second.meanings,
       })
     }
@@ -201,7 +288,6 @@ pub fn Join.of(self, take items: List<Formula>) -> Formula {
   if self == :sum { :sum(items) } else { :product(items) }
 }
 
-fn Join.prepend(self, first: Formula, rest: Formula) -> Formula {
-  parts = [first] + rest.parts()
-  if self == :sum { :sum(parts) } else { :product(parts) }
+pub spec fn Join.is_top_of(self, formula: Formula) -> Bool {
+  if self == :sum { formula is :sum(_) } else { formula is :product(_) }
 }

@@ -1,8 +1,14 @@
 part of fitting
 
-spec fn is_pairing(both: Fit, firsts: [Fit], seconds: [Fit]) -> Bool {
-  (any first in firsts { is_within(first.meanings, both.meanings) })
-    and any second in seconds { is_within(second.meanings, both.meanings) }
+spec fn Pairing.gives(self, both: Formula, first: Formula, second: Formula) -> Bool {
+  match self {
+    :quotient => both == :quotient(first, second)
+    :power => both == :power(first, second)
+    :first_and_rest(join) => join.is_top_of(both)
+      and both.parts().size > 0
+      and both.parts()[0] == first
+      and both.parts()[1..] == second.parts()
+  }
 }
 
 spec fn is_within(few: [Meaning], many: [Meaning]) -> Bool {
@@ -63,5 +69,35 @@ proof fn instances_keep(
       instance_keeps(patterns[0], join.of(split.taken), few, many)
       instances_keep(join, patterns[1..], split.rest, few, many)
     }
+  }
+}
+
+proof fn filling_keeps(pattern: Formula, marked: Formula, few: [Meaning], many: [Meaning]) {
+  about is_filled_in(pattern, marked, few), is_within(few, many)
+  claim if is_filled_in(pattern, marked, few) and is_within(few, many) {
+    is_filled_in(pattern, marked, many)
+  }
+
+  match (pattern, marked) {
+    (:sum(patterns), :sum(parts)) | (:product(patterns), :product(parts)) =>
+      fillings_keep(patterns, parts, few, many)
+    (:quotient(p, q), :quotient(a, b)) | (:power(p, q), :power(a, b)) => {
+      filling_keeps(p, a, few, many)
+      filling_keeps(q, b, few, many)
+    }
+    (:call(_, p), :call(_, a)) => filling_keeps(p, a, few, many)
+    else => {}
+  }
+}
+
+proof fn fillings_keep(patterns: [Formula], parts: [Formula], few: [Meaning], many: [Meaning]) {
+  about are_filled_in(patterns, parts, few), is_within(few, many)
+  claim if are_filled_in(patterns, parts, few) and is_within(few, many) {
+    are_filled_in(patterns, parts, many)
+  }
+
+  if patterns.size > 0 and parts.size > 0 {
+    filling_keeps(patterns[0], parts[0], few, many)
+    fillings_keep(patterns[1..], parts[1..], few, many)
   }
 }
