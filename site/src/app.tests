@@ -66,6 +66,7 @@ test "an example that isn't in the bank is widened, and the page says so" {
   expect tab.count(css(".widened")) == 0
   tab.type(field, "cos(11x + 13)")
   expect symbols(tab, ".widened math") == ["cos(#x+#)"] and shortlisted(tab).size == 3
+  expect tab.count(css(".matched")) == 3 and tab.count(css(".filled")) == 6
 }
 
 test "a mistake is explained, and no old shortlist is left under it" {

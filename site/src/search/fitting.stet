@@ -129,8 +129,15 @@ pub spec fn is_marked_copy(marked: Formula, formula: Formula) -> Bool {
   }
 }
 
+// Either the parts copy the items one for one, or the first copies some or all of them, and the
+// others copy the rest.
 pub spec fn are_marked_copies(join: Join, parts: [Formula], items: [Formula]) -> Bool {
   if parts.is_empty() { return items.is_empty() }
+  if parts.size == items.size and every i, item in items { is_marked_copy(parts[i], item) } {
+    return true
+  }
+
+  if parts.size == 1 and items.size > 0 and is_marked_copy(parts[0], join.of(items)) { return true }
   any split in splits(items) {
     split.taken.size > 0
       and is_marked_copy(parts[0], join.of(split.taken))

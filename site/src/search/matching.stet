@@ -1,7 +1,8 @@
 // Looks for a pattern anywhere inside a formula. Both have to be canonical.
 import ../formulas/formula { Formula }
 import ./fitting {
-  Fit, Join, Split, fit, has_one_meaning_each, has_shape, is_instance, is_split, splits,
+  Fit, Join, Split, fit, has_one_meaning_each, has_shape, is_instance, is_marked_right, is_split,
+  splits,
 }
 
 // A piece of a formula that the pattern fits, and what its named blanks stood for there.
@@ -62,28 +63,19 @@ pub spec fn is_group(piece: Formula, formula: Formula) -> Bool {
   }
 }
 
-// Marks each outermost match, and whatever filled its blanks.
-pub fn highlighted(pattern: Formula, formula: Formula) -> Formula {
-  if fit(pattern, formula) is some(found) { return :matched(found.marked) }
-  if fit_group(pattern, formula) is some(group) {
-    rest = highlighted(pattern, group.join.of(group.split.rest))
-    others = if group.join == :sum { rest.terms() } else { rest.factors() }
-    return group.join.of([Formula.matched(group.fit.marked)] + others)
-  }
-
-  formula.map_parts(part => highlighted(pattern, part))
-}
-
-type GroupFit { join: Join, split: Split, fit: Fit }
+pub data GroupFit { join: Join, split: Split, fit: Fit }
 
 // Finds the largest group that the pattern fits.
-fn fit_group(pattern: Formula, formula: Formula) -> GroupFit? {
+pub fn fit_group(pattern: Formula, formula: Formula) -> GroupFit? {
   claim if result is some(GroupFit { join, split, fit: found }) {
     formula == join.of(formula.parts())
-      and is_split(split.taken, split.rest, formula.parts())
+      and splits(formula.parts()) returns _
+      and splits(formula.parts()).has(split)
       and split.taken.size > 1
       and split.rest.size > 0
       and is_group(join.of(split.taken), formula)
+      and is_joined(pattern)
+      and is_marked_right(found, pattern, join.of(split.taken))
       and has_one_meaning_each(found.meanings)
       and is_instance(pattern, join.of(split.taken), found.meanings)
   }

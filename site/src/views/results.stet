@@ -2,7 +2,7 @@
 import ../bank/bank { generate }
 import ../calculus/rules { titles }
 import ../formulas/parse { Lettered }
-import ../search/matching { highlighted }
+import ../search/highlighting { highlighted }
 import ../search/search { Search, search }
 import ../search/shortlist { Filters, Shortlist, shortlist }
 import ./math { Math }
