@@ -3,6 +3,7 @@ import ../formulas/arrange { arranged }
 import ../formulas/formula { Formula }
 import ../formulas/order { canonical }
 import ./rules { Rule, differentiate_once }
+import ./textbook { line_calls_for }
 import ./tidy { tidy }
 
 // One line of a worked answer, and the rules that lead to it from the line above.
@@ -16,6 +17,7 @@ pub type Problem {
 }
   // A problem is said to need just the rules that its worked answer uses.
   claim every rule: Rule { @rules.has(rule) == uses(@working, rule) }
+  claim names_its_rules(@working, :derivative(arranged(@formula)))
 
 pub fn Problem.new(formula: Formula) -> Problem {
   require not formula.has_blank()
@@ -31,8 +33,20 @@ pub fn Problem.answer(self) -> Formula { tidy(@working[@working.size - 1].formul
 
 pub fn uses(working: [Line], rule: Rule) -> Bool { working.any(line => line.rules.has(rule)) }
 
+// Whether each line names just the rules that the line above it calls for.
+pub spec fn names_its_rules(working: [Line], question: Formula) -> Bool {
+  every i, line in working {
+    every rule: Rule {
+      line.rules.has(rule)
+        == line_calls_for(if i == 0 { question } else { working[i - 1].formula }, rule)
+    }
+  }
+}
+
 // Each line rewrites every derivative in the line above, until none is left.
 fn work_out(above: Formula) -> List<Line> {
+  claim names_its_rules(result, above)
+
   if not has_derivative(above) { return [] }
 
   var rules = List<Rule>()
@@ -47,6 +61,10 @@ fn has_derivative(formula: Formula) -> Bool {
 }
 
 fn rewritten(formula: Formula, edit used: List<Rule>) -> Formula {
+  claim every rule: Rule {
+    used.has(rule) == ((old used).has(rule) or line_calls_for(formula, rule))
+  }
+
   :derivative(inner) = formula else return formula.map_parts(part => rewritten(part, edit used))
   rewrite = differentiate_once(inner)
   for rule in rewrite.rules {

@@ -1,6 +1,7 @@
 // The rules of differentiation. Each rewrite is made in one place together with the names of the
 // rules that it uses, so what a problem needs is read off its worked answer and never guessed.
 import ../formulas/formula { Formula, Function, negative_of, product_of, quotient_of, sum_of }
+import ./textbook { calls_for }
 import ./tidy { tidy }
 
 pub table Rule | title: Str {
@@ -29,6 +30,8 @@ const one = Formula.number(1)
 
 // Takes one step toward the derivative of a formula that has no blanks.
 pub fn differentiate_once(formula: Formula) -> Rewrite {
+  claim every rule: Rule { result.rules.has(rule) == calls_for(formula, rule) }
+
   if formula.is_constant() { return by(:constant, :number(0)) }
   match formula {
     :variable => by(:power, one)

@@ -1,0 +1,48 @@
+// When a textbook would use each rule. This goes only by the look of a formula, and is kept apart
+// from the code that differentiates, which is proved to agree with it.
+import ../formulas/formula { Formula }
+import ./rules { Rule }
+
+// Whether the first step in differentiating the formula uses the rule.
+pub spec fn calls_for(formula: Formula, rule: Rule) -> Bool {
+  if not varies(formula) { return rule == :constant }
+  match rule {
+    :constant => false
+    :multiple => (formula is :product(factors) and any factor in factors { not varies(factor) })
+      or (formula is :quotient(_, bottom) and not varies(bottom))
+    :sum => formula is :sum(_)
+    :power => formula is :variable | :call(:sqrt, _)
+      or (formula is :power(_, exponent) and not varies(exponent))
+    :sine => formula is :call(:sin | :cos, _)
+    :tangent => formula is :call(:tan | :sec | :csc | :cot, _)
+    :exponential => formula is :power(:e, _)
+    :other_base => formula is :power(base, _) and not varies(base) and base != :e
+    :logarithm => formula is :call(:ln, _)
+    :inverse_trig => formula is :call(:arcsin | :arccos | :arctan, _)
+    :product => formula is :product(factors) and every factor in factors { varies(factor) }
+    :quotient => formula is :quotient(top, bottom)
+      and varies(bottom)
+      and (varies(top) or not is_plain_power(bottom))
+    :chain => match formula {
+      :call(_, inside) => inside != :variable
+      :power(:variable, other) | :power(other, :variable) => varies(other)
+      :power(_, _) => true
+      else => false
+    }
+    :logarithmic => formula is :power(base, exponent) and varies(base) and varies(exponent)
+  }
+}
+
+pub spec fn varies(formula: Formula) -> Bool { not formula.is_constant() }
+
+// These are x, √x and x to a constant power.
+pub spec fn is_plain_power(formula: Formula) -> Bool {
+  formula is :variable | :call(:sqrt, :variable)
+    or (formula is :power(:variable, exponent) and not varies(exponent))
+}
+
+// Whether the next step from a line of a worked answer uses the rule.
+pub spec fn line_calls_for(line: Formula, rule: Rule) -> Bool {
+  if line is :derivative(inner) { return calls_for(inner, rule) }
+  any part in line.parts() { line_calls_for(part, rule) }
+}
