@@ -1,3 +1,4 @@
+import ../calculus/needs { expect_just_the_needed_rules }
 import ../calculus/numeric { are_close, sample_points, slope_at, value_at }
 import ../calculus/rules { Rule }
 import ../formulas/helpers { formula_of, width_of }
@@ -46,33 +47,6 @@ test "every problem has a graph, and its answer is that graph's slope" {
     == []
 }
 
-// The rules that a tutor would see a formula needs, without working it out.
-fn plainly_needed(formula: Formula) -> List<Rule> {
-  if formula.is_constant() { return [] }
-  varying = formula.parts().filter(part => not part.is_constant())
-  var rules: List<Rule> = match formula {
-    :sum(terms) => if terms.size > varying.size { [:sum, :constant] } else { [:sum] }
-    :product(_) if varying.size > 1 => [:product]
-    :product([:number(_), ..]) => [:multiple]
-    :quotient(_, bottom) if varying.size == 2 or bottom is :sum(_) => [:quotient]
-    :power(_, _) if varying.size == 2 => [:logarithmic, :logarithm]
-    :power(:e, _) => [:exponential]
-    :power(:number(_), _) => [:other_base]
-    :power(_, _) | :call(:sqrt, _) => [:power]
-    :call(:sin | :cos, _) => [:sine]
-    :call(:tan | :sec | :csc | :cot, _) => [:tangent]
-    :call(:arcsin | :arccos | :arctan, _) => [:inverse_trig]
-    :call(:ln, _) => [:logarithm]
-    else => []
-  }
-
-  if formula is :call(_, _) | :power(_, _) and varying != [Formula.variable] { rules.push(:chain) }
-  rules + varying.flat_map(plainly_needed)
-}
-
-test "no problem hides a rule that it plainly needs" {
-  for problem in generate() {
-    expect plainly_needed(problem.formula).filter(rule => not problem.rules.has(rule)) == []
-    expect problem.rules.has(:chain) == (problem.depth > 1 or problem.rules.has(:logarithmic))
-  }
+test "every problem lists the rules that it needs, and no others" {
+  for problem in generate() { expect_just_the_needed_rules(problem) }
 }

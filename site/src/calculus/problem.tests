@@ -1,4 +1,5 @@
-import ../formulas/helpers { Scribe, formula_of }
+import ../formulas/helpers { Scribe, formula_of, texts_of, typed_problems }
+import ./needs { expect_just_the_needed_rules }
 import ./numeric { are_close, is_tame_at, sample_points, slope_at, value_at }
 
 test "answers, rules and depths agree with those worked by hand" {
@@ -15,6 +16,9 @@ test "answers, rules and depths agree with those worked by hand" {
     ("x^x", "x^x (ln(x) + 1)", "power logarithm product chain logarithmic", 1),
     ("sin(x^2)", "2x cos(x^2)", "power sine chain", 2),
     ("e^-x", "-e^-x", "multiple power exponential chain", 2),
+    ("1/sqrt(x^2 + 1)", "-x/(x^2 + 1)^(3/2)", "constant sum power quotient chain", 2),
+    ("3/sin(x)", "-3cos(x)/sin^2(x)", "constant sine quotient", 1),
+    ("sin(2) x", "sin(2)", "multiple power", 1),
     ("arctan(e^x)", "e^x/(1 + e^(2x))", "exponential inverse_trig chain", 2),
     ("tan^2(3x)", "6 tan(3x) sec^2(3x)", "multiple power tangent chain", 3),
     ("log10(x)", "1/(x ln(10))", "multiple logarithm", 1),
@@ -32,6 +36,21 @@ test "each line names the rules that it uses" {
   working = Problem(formula_of("3 sin(x^2)")).working
   expect working.map(line => line.rules.map(rule => rule.name).join(" "))
     == ["multiple", "chain sine", "power"]
+}
+
+test "every short problem lists the rules that it needs, and no others" {
+  keys: List<Str> = ["x ", "1 ", "2 ", "e ", "(", "+", "-", "/", "^", "sin", "√"]
+  formulas = typed_problems(texts_of(keys, 5))
+  expect formulas.size > 5000
+  for formula in formulas { expect_just_the_needed_rules(Problem(formula)) }
+}
+
+test "so does a longer typed problem" (seed: Int) {
+  var scribe = Scribe(seed)
+  leaves = ["x", "x", "x", "x", "0", "1", "2", "e", "pi", ".5", "(1/x)", "log2(x)"]
+  for formula in typed_problems(List.filled_by(10, _ => scribe.write(3, leaves))) {
+    expect_just_the_needed_rules(Problem(formula))
+  }
 }
 
 test "an answer gives the slope of the graph" (seed: Int) {
