@@ -3,7 +3,7 @@ import ../formulas/arrange { arranged }
 import ../formulas/formula { Formula }
 import ../formulas/order { canonical }
 import ./rules { Rule, differentiate_once }
-import ./textbook { line_calls_for }
+import ./textbook { calls_for, is_pending, line_calls_for, needs_own_step }
 import ./tidy { tidy }
 
 // One line of a worked answer, and the rules that lead to it from the line above.
@@ -17,7 +17,9 @@ pub type Problem {
 }
   // A problem is said to need just the rules that its worked answer uses.
   claim every rule: Rule { @rules.has(rule) == uses(@working, rule) }
+  // The question is arranged, as it is when the student sees it.
   claim names_its_rules(@working, :derivative(arranged(@formula)))
+  claim skips_nothing(@working, :derivative(arranged(@formula)))
 
 pub fn Problem.new(formula: Formula) -> Problem {
   require not formula.has_blank()
@@ -43,9 +45,22 @@ pub spec fn names_its_rules(working: [Line], question: Formula) -> Bool {
   }
 }
 
+// Whether each sum, power and function in the question, however deep, has its rules named
+// somewhere.
+pub spec fn skips_nothing(working: [Line], question: Formula) -> Bool {
+  every inner: Formula {
+    every rule: Rule {
+      if needs_own_step(inner) and is_pending(question, inner) and calls_for(inner, rule) {
+        uses(working, rule)
+      }
+    }
+  }
+}
+
 // Each line rewrites every derivative in the line above, until none is left.
 fn work_out(above: Formula) -> List<Line> {
   claim names_its_rules(result, above)
+  claim skips_nothing(result, above)
 
   if not has_derivative(above) { return [] }
 
@@ -57,12 +72,24 @@ fn work_out(above: Formula) -> List<Line> {
 }
 
 fn has_derivative(formula: Formula) -> Bool {
+  claim every inner: Formula {
+    if is_pending(formula, inner) { result }
+  }
+
   formula is :derivative(_) or formula.parts().any(has_derivative)
 }
 
 fn rewritten(formula: Formula, edit used: List<Rule>) -> Formula {
   claim every rule: Rule {
     used.has(rule) == ((old used).has(rule) or line_calls_for(formula, rule))
+  }
+
+  claim every piece: Formula {
+    every rule: Rule {
+      if needs_own_step(piece) and is_pending(formula, piece) and calls_for(piece, rule) {
+        used.has(rule) or is_pending(result, piece)
+      }
+    }
   }
 
   :derivative(inner) = formula else return formula.map_parts(part => rewritten(part, edit used))

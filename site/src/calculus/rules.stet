@@ -1,7 +1,7 @@
 // The rules of differentiation. Each rewrite is made in one place together with the names of the
 // rules that it uses, so what a problem needs is read off its worked answer and never guessed.
 import ../formulas/formula { Formula, Function, negative_of, product_of, quotient_of, sum_of }
-import ./textbook { calls_for }
+import ./textbook { calls_for, leaves_pending }
 import ./tidy { tidy }
 
 pub table Rule | title: Str {
@@ -31,6 +31,7 @@ const one = Formula.number(1)
 // Takes one step toward the derivative of a formula that has no blanks.
 pub fn differentiate_once(formula: Formula) -> Rewrite {
   claim every rule: Rule { result.rules.has(rule) == calls_for(formula, rule) }
+  claim leaves_pending(result.result, formula.parts())
 
   if formula.is_constant() { return by(:constant, :number(0)) }
   match formula {
@@ -48,6 +49,8 @@ fn by(rule: Rule, result: Formula) -> Rewrite { Rewrite { result, rules: [rule] 
 
 // A difference is covered by the rule for sums, so its sign isn't treated as a multiple.
 fn signed_derivative(term: Formula) -> Formula {
+  claim leaves_pending(result, [term])
+
   if term.factors().has(:minus) {
     :product([:minus, :derivative(negative_of(term))])
   } else {
@@ -56,6 +59,8 @@ fn signed_derivative(term: Formula) -> Formula {
 }
 
 fn of_product(factors: [Formula]) -> Rewrite {
+  claim leaves_pending(result.result, factors)
+
   constants = factors.filter(factor => factor.is_constant())
   if not constants.is_empty() {
     rest = product_of(factors.filter(factor => not factor.is_constant()))
@@ -74,6 +79,8 @@ fn of_product(factors: [Formula]) -> Rewrite {
 }
 
 fn of_quotient(top: Formula, bottom: Formula) -> Rewrite {
+  claim leaves_pending(result.result, [top, bottom])
+
   if bottom.is_constant() {
     return by(:multiple, :product([quotient_of(one, bottom), :derivative(top)]))
   }
@@ -103,6 +110,8 @@ fn exponent_of_variable(formula: Formula) -> Formula? {
 }
 
 fn of_power(base: Formula, exponent: Formula) -> Rewrite {
+  claim leaves_pending(result.result, [base, exponent])
+
   if exponent.is_constant() {
     lower = tidy(sum_of([exponent, negative_of(one)]))
     lowered: Formula = if lower == one { base } else { :power(base, lower) }

@@ -1,6 +1,6 @@
 // When a textbook would use each rule. This goes only by the look of a formula, and is kept apart
 // from the code that differentiates, which is proved to agree with it.
-import ../formulas/formula { Formula }
+import ../formulas/formula { Formula, is_fixed, is_in_any }
 import ./rules { Rule }
 
 // Whether the first step in differentiating the formula uses the rule.
@@ -33,7 +33,7 @@ pub spec fn calls_for(formula: Formula, rule: Rule) -> Bool {
   }
 }
 
-pub spec fn varies(formula: Formula) -> Bool { not formula.is_constant() }
+pub spec fn varies(formula: Formula) -> Bool { not is_fixed(formula) }
 
 // These are x, √x and x to a constant power.
 pub spec fn is_plain_power(formula: Formula) -> Bool {
@@ -45,4 +45,23 @@ pub spec fn is_plain_power(formula: Formula) -> Bool {
 pub spec fn line_calls_for(line: Formula, rule: Rule) -> Bool {
   if line is :derivative(inner) { return calls_for(inner, rule) }
   any part in line.parts() { line_calls_for(part, rule) }
+}
+
+// Wherever one of these is in a problem, it has to be differentiated in a step of its own. A plain
+// power needn't be, since the x² in 3/x² is rewritten first.
+pub spec fn needs_own_step(inner: Formula) -> Bool {
+  inner.is_solid() and varies(inner) and not is_plain_power(inner)
+}
+
+// Whether `inner` is in a part of the line that has yet to be differentiated.
+pub spec fn is_pending(line: Formula, inner: Formula) -> Bool {
+  if line is :derivative(formula) { return formula.holds(inner) }
+  any part in line.parts() { is_pending(part, inner) }
+}
+
+// Whether a step leaves all of these, from among the formulas, for later lines.
+pub spec fn leaves_pending(line: Formula, formulas: [Formula]) -> Bool {
+  every inner: Formula {
+    if needs_own_step(inner) and is_in_any(formulas, inner) { is_pending(line, inner) }
+  }
 }

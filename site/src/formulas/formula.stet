@@ -41,8 +41,18 @@ pub fn sum_of(terms: [Formula]) -> Formula {
 // Joins factors into one flat product, with at most one sign and one fraction bar. So wherever a
 // sign or a divisor is written among the factors, the result has the same parts.
 pub fn product_of(factors: [Formula]) -> Formula {
+  claim every inner: Formula {
+    if inner.is_solid() and is_in_any(factors, inner) { result.holds(inner) }
+  }
+
   var gathered = Gathered {}
-  for factor in factors { gathered.add(factor) }
+  for at, factor in factors {
+    invariant every inner: Formula {
+      if inner.is_solid() and is_in_any(factors[..at], inner) { gathered.holds(inner) }
+    }
+
+    gathered.add(factor)
+  }
 
   top = plain_product(gathered.above)
   bottom = plain_product(gathered.below)
@@ -60,16 +70,32 @@ pub fn negative_of(formula: Formula) -> Formula { product_of([:minus, formula]) 
 type Gathered { is_negative: Bool = false, above: List<Formula> = [], below: List<Formula> = [] }
 
 fn Gathered.add(edit self, factor: Formula, is_above: Bool = true) {
+  claim every inner: Formula {
+    if inner.is_solid() and (factor.holds(inner) or (old self).holds(inner)) { @holds(inner) }
+  }
+
   match factor {
     :number(1) => {}
     :minus => @is_negative = not @is_negative
-    :product(factors) => for inner in factors { @add(inner, is_above: is_above) }
+    :product(factors) => for at, next in factors {
+      invariant every inner: Formula {
+        if inner.is_solid() and (is_in_any(factors[..at], inner) or (old self).holds(inner)) {
+          @holds(inner)
+        }
+      }
+
+      @add(next, is_above: is_above)
+    }
     :quotient(top, bottom) => {
       @add(top, is_above: is_above)
       @add(bottom, is_above: not is_above)
     }
     else => if is_above { @above.push(factor) } else { @below.push(factor) }
   }
+}
+
+spec fn Gathered.holds(self, inner: Formula) -> Bool {
+  is_in_any(@above, inner) or is_in_any(@below, inner)
 }
 
 fn plain_product(factors: [Formula]) -> Formula {
@@ -111,7 +137,31 @@ pub fn Formula.map_parts<E>(self, change: fn(Formula) -> Formula fails E) -> For
   }
 }
 
+// Whether `inner` is this formula, or is a part at any depth inside it.
+pub spec fn Formula.holds(self, inner: Formula) -> Bool {
+  self == inner or any part in @parts() { part.holds(inner) }
+}
+
+pub spec fn is_in_any(formulas: [Formula], inner: Formula) -> Bool {
+  any formula in formulas { formula.holds(inner) }
+}
+
+// These stay whole when a product's signs and divisors are gathered.
+pub spec fn Formula.is_solid(self) -> Bool { self is :sum(_) | :power(_, _) | :call(_, _) }
+
+// Whether nothing in the formula is the variable, or is a blank that could hold it.
+pub spec fn is_fixed(formula: Formula) -> Bool {
+  formula is not :variable | :blank(:anything | :named(_))
+    and every part in formula.parts() { is_fixed(part) }
+}
+
 pub fn Formula.is_constant(self) -> Bool {
+  claim every inner: Formula {
+    if result and @holds(inner) { is_fixed(inner) }
+  }
+
+  claim result == is_fixed(self)
+
   match self {
     :variable => false
     :blank(blank) => blank == :constant
