@@ -94,7 +94,12 @@ fn rewritten(formula: Formula, edit used: List<Rule>) -> Formula {
 
   :derivative(inner) = formula else return formula.map_parts(part => rewritten(part, edit used))
   rewrite = differentiate_once(inner)
-  for rule in rewrite.rules {
+  for at, rule in rewrite.rules {
+    // Without this, a fresh search doesn't always find the proof.
+    invariant every other: Rule {
+      used.has(other) == ((old used).has(other) or rewrite.rules[..at].has(other))
+    }
+
     if not used.has(rule) { used.push(rule) }
   }
 

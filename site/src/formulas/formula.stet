@@ -77,15 +77,7 @@ fn Gathered.add(edit self, factor: Formula, is_above: Bool = true) {
   match factor {
     :number(1) => {}
     :minus => @is_negative = not @is_negative
-    :product(factors) => for at, next in factors {
-      invariant every inner: Formula {
-        if inner.is_solid() and (is_in_any(factors[..at], inner) or (old self).holds(inner)) {
-          @holds(inner)
-        }
-      }
-
-      @add(next, is_above: is_above)
-    }
+    :product(factors) => for inner in factors { @add(inner, is_above: is_above) }
     :quotient(top, bottom) => {
       @add(top, is_above: is_above)
       @add(bottom, is_above: not is_above)

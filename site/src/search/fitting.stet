@@ -204,20 +204,8 @@ fn fits_of_parts(join: Join, patterns: [Formula], items: [Formula]) -> List<Fit>
   if patterns.is_empty() or patterns.size > items.size { return [] }
 
   var all = List<Fit>()
-  ways = splits(items)
-  for at, split in ways {
+  for split in splits(items) {
     invariant every found in all { are_instances(join, patterns, items, found.meanings) }
-    invariant every found in all { join.is_top_of(found.marked) }
-    invariant every found in all { are_marked_copies(join, found.marked.parts(), items) }
-    invariant every found in all {
-      are_filled_in(patterns, found.marked.parts(), found.meanings)
-    }
-
-    invariant every meanings: List<Meaning> {
-      every i in 0..at {
-        if is_good_start(ways[i], join, patterns, meanings) { has_fit_within(all, meanings) }
-      }
-    }
 
     if split.taken.is_empty() or (split.taken.size > 1 and patterns[0] is not :blank(_)) {
       continue

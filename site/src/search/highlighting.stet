@@ -15,17 +15,13 @@ pub fn highlighted(pattern: Formula, formula: Formula) -> Formula {
     rest = highlighted(pattern, join.of(split.rest))
     is_several = split.rest.size > 1 and rest is :sum(_) | :product(_)
     others: List<Formula> = if is_several { rest.parts() } else { [rest] }
-    prove are_marked_copies(join, others, split.rest)
     prove every other in others { marks_only_matches(pattern, other) }
     parts = [Formula.matched(found.marked)] + others
     prove are_marked_copies(join, parts[1..], split.rest)
-    prove is_marked_copy(parts[0], join.of(split.taken))
     prove are_marked_copies(join, parts, formula.parts())
     return join.of(parts)
   }
 
-  prove contains_shape(formula, pattern)
-    == any part in formula.parts() { contains_shape(part, pattern) }
   match formula {
     :sum(terms) => :sum(each_highlighted(pattern, terms))
     :product(factors) => :product(each_highlighted(pattern, factors))

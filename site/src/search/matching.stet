@@ -90,13 +90,9 @@ pub fn fit_group(pattern: Formula, formula: Formula) -> GroupFit? {
     else => return none
   }
 
-  all = splits(formula.parts())
-  groups = all
+  groups = splits(formula.parts())
     .filter(split => split.taken.size > 1 and split.rest.size > 0)
     .sorted_by(split => split.rest.size)
-  prove every split in all {
-    if split.taken.size > 1 and split.rest.size > 0 { groups.has(split) }
-  }
 
   for at, split in groups {
     invariant every i in 0..at { not has_shape(join.of(groups[i].taken), pattern) }
@@ -106,11 +102,6 @@ pub fn fit_group(pattern: Formula, formula: Formula) -> GroupFit? {
     }
   }
 
-  prove every split in all {
-    if split.taken.size > 1 and split.rest.size > 0 { not has_shape(join.of(split.taken), pattern) }
-  }
-
-  prove every split in all { split.taken.size + split.rest.size == formula.parts().size }
   prove every split: Split {
     if is_split(split.taken, split.rest, formula.parts())
         and 1 < split.taken.size < formula.parts().size {

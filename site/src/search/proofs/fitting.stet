@@ -19,14 +19,6 @@ spec fn has_fit_within(found: [Fit], meanings: [Meaning]) -> Bool {
   any one in found { is_within(one.meanings, meanings) }
 }
 
-// Whether the first pattern can have what's taken, and the others can share the rest.
-spec fn is_good_start(split: Split, join: Join, patterns: [Formula], meanings: [Meaning]) -> Bool {
-  patterns.size > 0
-    and (split.taken.size == 1 or (split.taken.size > 1 and patterns[0] is :blank(_)))
-    and is_instance(patterns[0], join.of(split.taken), meanings)
-    and are_instances(join, patterns[1..], split.rest, meanings)
-}
-
 // An instance is still one when the meanings from the pattern's other parts are added.
 proof fn instance_keeps(pattern: Formula, formula: Formula, few: [Meaning], many: [Meaning]) {
   about is_instance(pattern, formula, few), is_within(few, many)
