@@ -19,3 +19,25 @@ test "a product has one fraction bar" {
   expect quotient_of(quotient_of(:pi, two), x) == :quotient(:pi, :product([two, x]))
   expect quotient_of(:pi, quotient_of(two, x)) == :quotient(:product([:pi, x]), two)
 }
+
+// The claims rely on these helpers as the code does, so no proof would notice a slip in one.
+test "a formula's parts are those that map_parts visits" (formula: Formula) {
+  var visited = List<Formula>()
+  same = formula.map_parts(part => {
+    visited.push(part)
+    part
+  })
+
+  expect same == formula and visited == formula.parts()
+}
+
+test "trig stands for just the six functions" {
+  names = Function.all.filter(function => function.is_trig()).map(function => function.name)
+  expect names.sorted().join(" ") == "cos cot csc sec sin tan trig"
+}
+
+test "a blank is noticed at any depth, and trig counts as one" {
+  inner: Formula =
+    each(:blank(:anything), :blank(:constant), :blank(:named("a")), :call(:trig, x), x)
+  expect Formula.sum([two, :power(:e, :call(:sin, inner))]).has_blank() == (inner != x)
+}

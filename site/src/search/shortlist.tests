@@ -1,5 +1,7 @@
+import ../bank/bank { generate }
 import ../formulas/helpers { formula_of }
 import ../typesetting/plain_text { text_of }
+import ./search { search }
 
 fn shortlist_of(filters: Filters, page: Size = 0) -> Shortlist {
   texts = ["x^2", "sin(x^2)", "x sin(x)", "ln(x)", "e^sin(2x)", "sin(x)"]
@@ -28,4 +30,15 @@ test "both ends of the depth range are included" {
 
 test "with nothing taught, nothing is offered" {
   expect shortlist_of(Filters { untaught: Rule.all }).total == 0
+}
+
+test "with the filters that the page starts with, the pages of a lone blank hold the whole bank" {
+  problems = generate()
+  matches = search(problems, formula_of("_")).matches
+  var offered = List<Text>()
+  for page in 0..=problems.size / 100 {
+    offered.append(shortlist(problems, matches, Filters {}, page: page, page_size: 100).texts())
+  }
+
+  expect offered.sorted() == problems.map(problem => text_of(problem.formula)).sorted()
 }
