@@ -8,6 +8,7 @@ import ./sheet { Pick, sheet_of }
 live saved = storage.slot("worksheet", List<Pick>())
 
 pub live current_sheet = sheet_of(@saved.value, syllabus.untaught)
+pub live is_damaged = @saved.is_unreadable
 
 pub fn has(text: Str) -> Bool { @saved.value.any(pick => pick.text == text) }
 
