@@ -55,22 +55,54 @@ problem is introduced.**
 
 **A named blank used twice stands for the same expression both times.**
 
-- Proved: every problem that a search lists has a match, and a match is the pattern with its blanks
-  filled in, with one expression for each name.
-- Only tested: that no match is missed, that the piece which matched is really a part of the
-  problem, and that it's the part that's highlighted.
+- Proved: every problem that a search lists has a piece which is the pattern with its blanks filled
+  in, with one expression for each name. That piece is the whole problem, a part of it at any depth,
+  or some of the terms of one of its sums or the factors of one of its products.
+- Proved: a problem gets a highlight just if it matches. Each highlight is the pattern filled in
+  like that, with a blank's mark around whatever filled it. Without its marks, the highlighted
+  formula is the problem, up to the order and grouping of its sums and products.
+- Checked at run time: that a formula has no marks before it's highlighted.
+- Only tested: that a problem with several matches has each outermost one highlighted.
 
 **No problem is offered whose worked answer uses a rule marked as untaught.**
 
 - Proved: on the shortlist and on the worksheet, no line of a problem's worked answer names an
-  untaught rule. The rules listed for a problem are exactly those that its lines name. Every
-  shortlisted problem is one of the search's matches, and is within the chosen depths.
-- Only tested: that each line names the right rules, which is compared with an independent reading
-  of every formula in the bank. So are the measure of depth, and that nothing else is held back.
+  untaught rule. The rules listed for a problem are exactly those that its lines name.
+- Proved, for typed problems too: each line names all the rules that the line above it calls for,
+  and no others. calculus/textbook.stet says what calls for each rule, and is taken on trust.
+- Proved: no step skips a sum, a power or a function that holds the variable. However deep it is in
+  the question, some line names its rules. This leaves out plain powers of x, since the one in 3/x²
+  is rewritten first, and products and quotients, which are regrouped between lines.
+- Only tested: that a whole problem lists every rule that it needs and no others, including for
+  those. It's compared with an independent reading of all 14 rules, for the whole bank, for over
+  5,000 short typed problems and for random longer ones.
+- Only tested: that the page holds back the answer under "The one they missed".
 
-Everything else is only tested, including all that the page draws. Every answer in the bank is
-compared with the slope of its graph, measured numerically. The proofs cover calls that return, and
-don't show that the code never panics.
+**A problem that matches, is taught and is within the chosen depths is offered.**
+
+- Proved: a search lists each problem that has such a piece exactly once, except the one that was
+  typed. If the search was loosened, that's true of the looser pattern. It's loosened only if the
+  formula has no blanks and fewer than three others contain it, and then it lists three or more.
+- Proved: the shortlist's pages hold just the matches that are taught and within the depths, in the
+  search's order. The counts of those that are held back, and the rules that are blamed, are right.
+- Only tested: the ranking, the choice of looser patterns, and the measure of depth. So is finding a
+  named blank's expression when it's written in two different orders, since the proof compares them
+  after they've been put in order.
+
+**A problem that's added to the worksheet never goes missing without a word.**
+
+- Proved: every saved problem that can be read and is taught is on the sheet, in its order. Each of
+  the others is counted as held back, or is listed as unreadable.
+- Checked at run time: a problem is saved as text, and only gets an **Add** button if that text
+  reads back as the same problem.
+- Only tested: that every problem passes that check, and the browser's storage. If what's stored is
+  damaged, the worksheet says so.
+
+Everything else is only tested, including all that the page draws, and what its views pass to the
+proved functions. So are the helpers that the claims share with the code, such as those that list a
+formula's parts and put them in order. Every answer in the bank is compared with the slope of its
+graph, measured numerically. The proofs cover calls that return, and don't show that the code never
+panics.
 
 ## What the brief left open
 
@@ -78,7 +110,8 @@ don't show that the code never panics.
   and one blank can take several. Matching goes by structure and not by value, so `x*x` isn't `x^2`.
 - A product has one sign and one fraction bar, so `1/x * sin x` is `sin(x)/x`. `x^(1/2)` is
   `sqrt(x)`, and `1/2x` is `x/2`. The page shows how it has read what you typed.
-- Whatever is missing from a half-typed formula is a blank. A formula can have 120 characters.
+- Whatever is missing from a half-typed formula is a blank. A formula can have 120 characters, and
+  a number nine digits. A bare zero under a fraction bar is refused, as in `x/0` and `1/(0/x)`.
 - The variable can be any one Latin or lowercase Greek letter except e and π, and the problems are
   shown in it.
 - The problem that you typed is left off the shortlist, and is worked out below it if it's taught
@@ -98,7 +131,7 @@ don't show that the code never panics.
 | formulas/ | The formula tree, reading it from text, and its canonical and printed orders |
 | calculus/ | The rules of differentiation, worked answers and tidying |
 | bank/ | The recipes, and the bank that's generated from them |
-| search/ | Matching, ranking, loosening and the shortlist |
+| search/ | Matching, highlighting, ranking, loosening and the shortlist |
 | typesetting/ | Brackets and signs, plain text and LaTeX |
 | worksheet/, syllabus.stet | The worksheet, and what the browser remembers |
 | views/, app.stet | The page |
