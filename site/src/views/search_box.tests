@@ -86,3 +86,13 @@ test "d/dθ finds what d/dx does, in θ" {
     "{letter} + sin({letter})",
   ]
 }
+
+test "a wave that's written as sin B(x - C) is the sine of all of that" {
+  set_time_limit(120s)
+  tab = search_for("3 sin(2(x - pi/4))")
+  expected = offer(tab)
+  tab.type(field, "3 sin 2(x - pi/4)")
+  tab.click(css(".missed [aria-expanded]"))
+  expect symbols(tab, ".missed li:last-child .line") == ["=6cos(2(x−π4))"]
+  expect offer(tab) == expected and tab.texts(css(".missed .rule")).has("Chain rule")
+}
