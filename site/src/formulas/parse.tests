@@ -68,6 +68,40 @@ test "other spellings mean the same" {
   expect formula_of(typed) == formula_of(plain)
 }
 
+const coefficients: List<Str> = ["2", "-3", "0.5", "pi", "2pi", "#"]
+
+test "an argument with a coefficient needs no brackets, however the rest of it is spelled" (
+  seed: Int,
+) {
+  var scribe = Scribe(seed)
+  inside = scribe.write(1, ["x", "2", "_"])
+  function = each("sin", "cos^2", "tan^-1", "arcsin", "trig", "ln", "log", "log_2", "exp")
+  for coefficient in coefficients {
+    for rest in [
+      "x", "x^2", "?a", "e^(U)", "exp(U)", "√x", "sqrt(U)", "(U + x)", " [U + x]^2",
+      "(U + x)^(1/2)",
+    ] {
+      argument = coefficient + rest.replace("U", inside)
+      for after in ["", " + 1", " cos x", " (x + 1)", "/x"] {
+        expect formula_of("{function} {argument}{after}")
+          == formula_of("{function}({argument}){after}")
+      }
+    }
+  }
+}
+
+test "a function of a number can still be a coefficient itself" {
+  (typed, plain) = each(
+    ("ln 2 sin x", "ln(2) sin(x)"),
+    ("ln 2 log_3 x", "ln(2) log_3(x)"),
+    ("ln 2 * (x + 1)", "ln(2) (x + 1)"),
+    ("√2(x + 1)", "sqrt(2) (x + 1)"),
+    ("√2√x", "sqrt(2) sqrt(x)"),
+    ("√2 sin x", "sqrt(2) sin(x)"),
+  )
+  expect formula_of(typed) == formula_of(plain)
+}
+
 test "a half-typed formula has blanks for what's missing" {
   (typed, whole) = each(
     ("", "_"),
