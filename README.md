@@ -40,6 +40,10 @@ in the device's own math font, and has only been tried in Chromium.
 - **`d/dx` may lead the formula, in any letter that can be the variable,** as in `d/dθ` and
   `d/dtheta`. That, and a name with its equals sign, are all that the page drops from what you type.
   Their letters aren't compared with the formula's, so `d/dt sin(x)` is read as sin(x).
+- **A function with no brackets takes a coefficient and one more factor.** So `sin 2x cos x` is
+  sin(2x) cos(x), and `sin 2(x + 1)` is the sine of 2(x + 1). It stops at a `*`, a `/` or another
+  function's name, other than sqrt and exp, so `sin x/2` is half of sin(x). `√2(x + 1)` is √2 times
+  x + 1.
 - **Bracket an exponent that has several parts.** `e^2x` is e² times x, so write `e^(2x)` for e²ˣ.
 
 ## The rules that it keeps

@@ -114,13 +114,11 @@ fn Parser.read_bracketed(edit self) -> Formula {
 // By convention, sin^2 x is the square of sin x, but sin^-1 x is its inverse.
 // A logarithm's base gives it a `divisor`, which is raised along with it.
 fn Parser.read_call(edit self, function: Function, divisor: Formula = :number(1)) -> Formula {
-  if not @eat('^') {
-    return quotient_of(:call(function, @read_argument()), divisor)
-  }
-
-  exponent = @read_signed()
-  if exponent == negative_of(:number(1)) { return :call(inverse_of(function), @read_argument()) }
-  raised(quotient_of(:call(function, @read_argument()), divisor), exponent)
+  exponent = if @eat('^') { @read_signed() } else { none }
+  argument = @read_argument(is_root: function == :sqrt)
+  if exponent == negative_of(:number(1)) { return :call(inverse_of(function), argument) }
+  call = quotient_of(:call(function, argument), divisor)
+  if exponent is some(power) { raised(call, power) } else { call }
 }
 
 fn inverse_of(function: Function) -> Function {
@@ -132,15 +130,25 @@ fn inverse_of(function: Function) -> Function {
   }
 }
 
+fn Parser.read_argument(edit self, is_root: Bool = false) -> Formula {
+  if @eat('(') { @read_bracketed() } else { @read_bare_argument(is_root) }
+}
+
 // Without brackets, an argument ends at its first factor that isn't a number, as in sin 2x cos x.
-fn Parser.read_argument(edit self) -> Formula {
-  if @eat('(') { return @read_bracketed() }
+fn Parser.read_bare_argument(edit self, is_root: Bool) -> Formula {
   first = @read_signed()
   is_coefficient = first.factors().all(
     it => it is :minus | :number(_) | :pi | :blank(:constant) | :quotient(:number(_), :number(_))
   )
-  if is_coefficient and @peek() is some(:value(_)) {
-    product_of([first, @read_argument()])
+  can_go_on = match @peek() {
+    some(:value(_)) => true
+    // A textbook's sin 2(x + 1) is the sine of it all, but its √2(x + 1) is √2 times x + 1.
+    some(:sign('(') | :function(:sqrt) | :exp) => not is_root
+    else => false
+  }
+
+  if is_coefficient and can_go_on {
+    product_of([first, @read_bare_argument(is_root)])
   } else {
     first
   }

@@ -52,7 +52,7 @@ test "other spellings mean the same" {
     ("√x · log x", "x^(1/2) * ln(x)"),
     ("log 2x", "ln(2x)"),
     ("log2x", "ln(2x)"),
-    ("log2 (x)", "ln(2) x"),
+    ("log2 (x)", "ln(2x)"),
     ("log_2x", "ln(x)/ln(2)"),
     ("log_2.0 3x", "ln(3x)/ln(2)"),
     ("log_2^3 x", "(ln(x)/ln(2))^3"),
@@ -70,11 +70,8 @@ test "other spellings mean the same" {
 
 const coefficients: List<Str> = ["2", "-3", "0.5", "pi", "2pi", "#"]
 
-test "an argument with a coefficient needs no brackets, however the rest of it is spelled" (
-  seed: Int,
-) {
-  var scribe = Scribe(seed)
-  inside = scribe.write(1, ["x", "2", "_"])
+test "an argument with a coefficient needs no brackets, however the rest of it is spelled" {
+  inside = each("x", "_", "2x - 1", "sin 2(x + 1)")
   function = each("sin", "cos^2", "tan^-1", "arcsin", "trig", "ln", "log", "log_2", "exp")
   for coefficient in coefficients {
     for rest in [
