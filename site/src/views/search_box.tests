@@ -96,3 +96,13 @@ test "a wave that's written as sin B(x - C) is the sine of all of that" {
   expect symbols(tab, ".missed li:last-child .line") == ["=6cos(2(x−π4))"]
   expect offer(tab) == expected and tab.texts(css(".missed .rule")).has("Chain rule")
 }
+
+test "a capital isn't the same variable as its small letter" {
+  set_time_limit(120s)
+  tab = search_for("sin(2 pi t/T)")
+  advice = "Check the names of your functions, or write ?a for a blank."
+  expect is_refused(tab, "I found two variables, t and T. {advice}")
+
+  tab.type(field, "V = sin(R)")
+  expect shortlisted(tab) == ["2 sin(R)", "sin(R)/5", "R + sin(R)"]
+}
