@@ -231,11 +231,43 @@ const variables: List<Text> = (
 
 expect variables.size == 2 * 25 + 24 + 2
 
+fn letter_of(variable: Str) -> Char {
+  if variable.char_list() is [letter] { letter } else { 'θ' }
+}
+
+test "two different letters are never taken for one, as variables or as the names of blanks" {
+  for a in variables {
+    for b in variables {
+      is_same = letter_of(a) == letter_of(b)
+      if is_same {
+        expect parse("{a} + {b}").letter == letter_of(a)
+      } else {
+        expect parse("{a} + {b}") fails Mistake { .. }
+      }
+
+      expect (formula_of("?{a}") == formula_of("?{b}")) == is_same
+    }
+  }
+}
+
+test "a name can be in capitals, and leaves the variable beside it as it is" {
+  words = Function.all.map(it => Text(it.name)) + ["log", "log_2", "exp", "pi", "e^"]
+  for word in words {
+    for spelling in [word, word.upper_ascii(), word[..1].upper_ascii() + word[1..]] {
+      formula = formula_of("x {word} x cos x")
+      for letter in ["x", "C", "c", "S", "s", "T", "THETA"] {
+        found = parse("DY/DX = D/D{letter} {letter}{spelling}{letter}cos{letter}")
+        expect canonical(found.formula) == formula and found.letter == letter_of(letter)
+      }
+    }
+  }
+}
+
 fn expect_any_letter_to_give(formula: Formula, text: Str) {
   for variable in variables {
     typed = text.replace("x", variable)
     found = parse(typed, max_characters: typed.size)
-    expect canonical(found.formula) == formula and found.letter == parse(variable).letter
+    expect canonical(found.formula) == formula and found.letter == letter_of(variable)
   }
 }
 
