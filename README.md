@@ -116,8 +116,9 @@ panics.
   `sqrt(x)`, and `1/2x` is `x/2`. The page shows how it has read what you typed.
 - Whatever is missing from a half-typed formula is a blank. A formula can have 120 characters, and
   a number nine digits. A bare zero under a fraction bar is refused, as in `x/0` and `1/(0/x)`.
-- The variable can be any one Latin or lowercase Greek letter except e and π, and the problems are
-  shown in it.
+- The variable can be any one Latin or lowercase Greek letter except e, E and π, and the problems
+  are shown in it. Capitals count, so `t/T` is refused for having two variables, and `?A` isn't
+  `?a`. But a name such as `SIN` can be in capitals, and `E` is e.
 - The problem that you typed is left off the shortlist, and is worked out below it if it's taught
   and isn't huge.
 - If a formula has no blanks and fewer than three others contain it, it's loosened until there are

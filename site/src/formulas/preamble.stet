@@ -1,14 +1,13 @@
 // Drops the "y =", "f(x) =" or "d/dx" that a textbook puts before a formula.
 import unicode { is_letter }
-import ./tokens { Mistake, after_variable, sign_for }
+import ./tokens { Mistake, after_derivative, sign_for }
 
 // A phone's keyboard curls its quotes, and a textbook has real primes.
 const primes = ['\'', '"', '‘', '’', '”', '′', '\u{2033}', '\u{2034}']
 
 pub fn without_preamble(text: Str) -> Str {
   rest = without_name(text).trim()
-  letter_onward = rest.strip_prefix("d/d") else return rest
-  after_variable(letter_onward) else rest
+  after_derivative(rest) else rest
 }
 
 fn without_name(text: Str) -> Str {
@@ -23,7 +22,7 @@ fn without_name(text: Str) -> Str {
 fn is_name(text: Str) -> Bool {
   symbols = text.char_list().filter(c => not c.is_space()).map(c => sign_for(c) else c)
   match symbols {
-    ['d', top, '/', 'd', bottom] => is_letter(top) and is_letter(bottom)
+    ['d' | 'D', top, '/', 'd' | 'D', bottom] => is_letter(top) and is_letter(bottom)
     [.., '(', inside, ')'] => is_letter(inside) and is_primed_letter(symbols[..symbols.size - 3])
     else => is_primed_letter(symbols)
   }

@@ -29,7 +29,20 @@ pub table sign_for(character: Char) -> Char? {
 }
 
 // The rest of the reader only knows these spellings.
-pub fn respelled(text: Str) -> Text { text.lower_ascii().replace("**", "^").replace("theta", "θ") }
+pub fn respelled(text: Str) -> Text {
+  var input = scan.new(text.replace("**", "^")), plain = ""
+  loop {
+    plain.push_char(
+      if eat_name(edit input, "theta") { 'θ' } else { input.next() else return plain }
+    )
+  }
+}
+
+// A name can be in capitals. Elsewhere they matter, since t and T are different variables.
+fn eat_name(edit input: scan.Scanner, name: Str) -> Bool {
+  typed = input.rest.first_bytes(name.size)
+  typed.equals_no_case_ascii(name) and input.eat(typed)
+}
 
 pub fn tokenize(text: Str, max_digits: Int) -> Tokens {
   var input = scan.new(text), tokens = Tokens {}
@@ -37,21 +50,22 @@ pub fn tokenize(text: Str, max_digits: Int) -> Tokens {
   tokens
 }
 
-// The rest of the text, if its first token is the variable.
-pub fn after_variable(text: Str) -> Str? {
+// The rest of the text, if it begins with d/d and then the variable.
+pub fn after_derivative(text: Str) -> Str? {
   var input = scan.new(text), tokens = Tokens {}
+  if not eat_name(edit input, "d/d") { return none }
   tokens.read_one(edit input, max_typed_digits) catch Mistake(_) { return none }
   if tokens.letter is none { none } else { input.rest }
 }
 
 fn Tokens.read_one(edit self, edit input: scan.Scanner, max_digits: Int) {
   for (name, function) in function_names {
-    if input.eat(name) { return @list.push(:function(function)) }
+    if eat_name(edit input, name) { return @list.push(:function(function)) }
   }
 
-  if input.eat("log") { return @list.push(read_log(edit input)) }
-  if input.eat("exp") { return @list.push(:exp) }
-  if input.eat("pi") or input.eat("π") { return @list.push(:value(:pi)) }
+  if eat_name(edit input, "log") { return @list.push(read_log(edit input)) }
+  if eat_name(edit input, "exp") { return @list.push(:exp) }
+  if eat_name(edit input, "pi") or input.eat("π") { return @list.push(:value(:pi)) }
   number = input.eat_while(digits)
   if not number.is_empty() {
     return @list.push(:value(read_number(number, max_digits: max_digits)))
@@ -64,11 +78,11 @@ fn Tokens.read_one(edit self, edit input: scan.Scanner, max_digits: Int) {
 
   character = input.next() else return
   @list.push(match character {
-    'e' => :value(:e)
+    'e' | 'E' => :value(:e)
     '_' | '□' => :value(:blank(:anything))
     '#' => :value(:blank(:constant))
     '?' => :value(read_blank(edit input))
-    'a'..='z' | 'α'..='ω' => @read_variable(character)
+    'a'..='z' | 'A'..='Z' | 'α'..='ω' => @read_variable(character)
     else => :sign(sign_for(character) else fail Mistake { message: "I can’t read “{character}”." })
   })
 }
@@ -126,7 +140,7 @@ fn eat_log_base(edit input: scan.Scanner) -> Text? {
 }
 
 fn read_blank(edit input: scan.Scanner) -> Formula {
-  name = input.eat_chars_while(c => c is 'a'..='z' | 'α'..='ω' | '0'..='9')
+  name = input.eat_chars_while(c => c is 'a'..='z' | 'A'..='Z' | 'α'..='ω' | '0'..='9')
   :blank(if name.is_empty() { :anything } else { :named(name) })
 }
 
