@@ -15,3 +15,9 @@ pub fn symbols(tab: BrowserTab, selector: Str) -> List<Text> {
 }
 
 pub fn shortlisted(tab: BrowserTab) -> List<Text> { tab.texts(css(".results h3")) }
+
+// That's the width of A4, less a browser's usual margins.
+pub fn lay_out_on_paper(tab: BrowserTab) {
+  tab.set_printing(true)
+  tab.resize(718, 1047)
+}

@@ -1,5 +1,5 @@
 import test_tabs { BrowserTab, css, open_tab }
-import ../screen { field, search_for, symbols }
+import ../screen { field, lay_out_on_paper, search_for, symbols }
 
 with test_tabs
 
@@ -132,6 +132,17 @@ test "only the sheet is printed" {
   expect controls.all(control => tab.is_visible(control))
   tab.set_printing(true)
   expect questions(tab).size == 2 and not controls.any(control => tab.is_visible(control))
+}
+
+test "a long answer is printed whole" {
+  set_time_limit(120s)
+  tab = search_for("(x^2 + 1)^3 sin(5x)/sqrt(x^4 + 2x^2 + 9)")
+  tab.click(css(".missed .add"))
+  tab.click("Worksheet (1)")
+  tab.click("Include the answers")
+  lay_out_on_paper(tab)
+  expect tab.count(css(".answers math")) == 1
+  expect not tab.overflows_horizontally(css(".formula"))
 }
 
 test "the copied LaTeX has just what the sheet shows" {
