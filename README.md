@@ -127,6 +127,7 @@ panics.
   rule. The derivative of x counts as the power rule, sin(3x) needs the chain rule, and 3/x² and x/2
   don't need the quotient rule.
 - A problem on the worksheet is hidden for as long as one of its rules is marked as untaught.
+- A formula that's too wide for the paper is printed smaller, however small that makes it.
 - Answers are tidied by algebra alone, with no trigonometric identities, and don't state a domain.
 
 ## The code

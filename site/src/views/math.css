@@ -35,3 +35,8 @@ math {
 
 .any-trig { font-style: italic }
 .pending { color: var(--primary-text) }
+
+/* Paper can't scroll, so a long formula shrinks to fit its container, with room for an "=". */
+@media print {
+  math { font-size: min(1em, (100cqi - 2.5rem) / var(--width)) }
+}

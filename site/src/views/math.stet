@@ -7,7 +7,7 @@ import ../typesetting/layout { Piece, Sign, lay_out }
 pub view Math(formula: Formula, letter: Char = 'x', keeps_order: Bool = false) {
   live piece = lay_out(if keeps_order { formula } else { arranged(formula) }, letter)
 
-  <math displaystyle="true"><Drawn piece={@piece}/></math>
+  <math displaystyle="true" style.--width={width_of(@piece)}><Drawn piece={@piece}/></math>
 }
 
 // Each piece is exactly one element, because MathML counts a fraction's and a power's children.
@@ -60,6 +60,31 @@ fn is_tall(piece: Piece) -> Bool {
     :brackets(inner) | :power(inner, _) | :matched(inner) | :filled(_, inner) => is_tall(inner)
     else => false
   }
+}
+
+// The most ems that the piece takes up in a wide math font. It's reckoned and not measured, since
+// a browser lays a page out for printing without running any of its code.
+fn width_of(piece: Piece) -> F64 {
+  match piece {
+    :number(value) => 0.7 * F64("{value}".size)
+    :letter('A'..='Z' | 'm' | 'w' | 'φ' | 'ψ' | 'ω') => 1.3
+    :letter(_) => 0.85
+    :name(name) => 0.6 * F64(name.size)
+    :sign(:gap) => 0.2
+    :sign(_) => 1.4
+    :row(pieces) => pieces.map(width_of).sum()
+    :brackets(inner) => fenced_width(inner)
+    :fraction(top, bottom) => max(width_of(top), width_of(bottom)) + 0.3
+    :power(base, exponent) => width_of(base) + width_of(exponent)
+    :root(inner) => width_of(inner) + 1.2
+    :derivative(letter, inner) => width_of(:letter(letter)) + 1.0 + fenced_width(inner)
+    :blank(blank) => 1.3 * F64(label(blank).char_count()) + 0.8
+    :matched(inner) | :filled(_, inner) => width_of(inner) + 0.4
+  }
+}
+
+fn fenced_width(piece: Piece) -> F64 {
+  width_of(piece) + if is_tall(piece) { 1.6 } else { 1.0 }
 }
 
 // A blank and whatever fills it share a color, and ?a, ?b and ?c each have their own.

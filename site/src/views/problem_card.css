@@ -47,3 +47,7 @@
   .problem { grid-template-columns: auto minmax(0, 1fr); padding-inline: 0.9rem }
   .actions { grid-area: 3 / 1 / auto / -1; justify-content: end; margin-top: 0.4rem }
 }
+
+@media print {
+  .question { container-type: inline-size }
+}

@@ -49,3 +49,7 @@ small {
   li { padding-inline: 0.2rem }
   .line { font-size: 0.9rem }
 }
+
+@media print {
+  li { container-type: inline-size }
+}

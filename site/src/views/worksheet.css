@@ -51,5 +51,6 @@ header {
   .tools, .held, .paper :global(button) { display: none }
   .paper { padding: 0; border: 0; box-shadow: none }
   .questions .exercise { min-height: 3.6cm; padding-left: 0.6rem }
+  .formula { container-type: inline-size }
   .answers { break-before: page }
 }

@@ -141,8 +141,10 @@ test "a long answer is printed whole" {
   tab.click("Worksheet (1)")
   tab.click("Include the answers")
   lay_out_on_paper(tab)
-  expect tab.count(css(".answers math")) == 1
   expect not tab.overflows_horizontally(css(".formula"))
+
+  // It's shrunk no more than it has to be, give or take the font.
+  expect tab.bounding_box(css(".answers math")).width > 400.0
 }
 
 test "the copied LaTeX has just what the sheet shows" {
