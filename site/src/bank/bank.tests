@@ -2,7 +2,8 @@ import ../calculus/needs { expect_just_the_needed_rules }
 import ../calculus/numeric { are_close, sample_points, slope_at, value_at }
 import ../calculus/rules { Rule }
 import ../formulas/helpers { formula_of, width_of }
-import ../typesetting/plain_text { text_of }
+import ../typesetting/layout { lay_out }
+import ../typesetting/plain_text { spelled, text_of }
 
 test "the bank has the classics, and nothing that simplifies away" {
   formulas = Set.of(generate().map(problem => problem.formula))
@@ -34,8 +35,7 @@ test "no sum or product is wide enough to make matching slow" {
   expect generate().all(problem => width_of(problem.formula) <= 5)
 }
 
-fn has_right_answer(problem: Problem) -> Bool {
-  answer = problem.answer()
+fn is_slope_of(problem: Problem, answer: Formula) -> Bool {
   verdicts = sample_points.filter_map(
     x => slope_at(problem.formula, x).map(slope => are_close(slope, value_at(answer, x)))
   )
@@ -43,8 +43,24 @@ fn has_right_answer(problem: Problem) -> Bool {
 }
 
 test "every problem has a graph, and its answer is that graph's slope" {
-  expect generate().filter(problem => not has_right_answer(problem)).map(it => text_of(it.formula))
+  expect generate().filter(it => not is_slope_of(it, it.answer())).map(it => text_of(it.formula))
     == []
+}
+
+fn with_derivatives_done(line: Formula) -> Formula {
+  if line is :derivative(inner) { return Problem(inner).answer() }
+  line.map_parts(with_derivatives_done)
+}
+
+// The claims say which rules a line names, but not that it's true. It's read back from its layout,
+// so that a lost bracket shows too.
+test "so is every line on the way to the answer" {
+  for problem in generate() {
+    for line in problem.working {
+      text = spelled(lay_out(with_derivatives_done(line.formula), 'x'))
+      expect (text, is_slope_of(problem, formula_of(text))) == (text, true)
+    }
+  }
 }
 
 test "every problem lists the rules that it needs, and no others" {
