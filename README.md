@@ -25,6 +25,28 @@ in the device's own math font, and has only been tried in Chromium.
     stet prove
     stet release        # writes site/dist, to be served at the top of a site
 
+## Questions for the owner
+
+Each of these says what the page does today.
+
+1. **Should `d/dx y^2` be refused?** It's worked out in y, as 2y, and so is wrong for implicit
+   differentiation. Refusing a d/dx whose letter isn't the formula's would prevent that.
+2. **Should text that has two readings be refused, with a request for brackets?** The page picks
+   one, and shows it beside the field. `log10 x` is ln(10x), `e^2x` is e² times x, `sin x/2` is half
+   of sin(x), and `√2 x` is √(2x).
+3. **Should notation that the page doesn't know be refused?** Some of it is read as a product.
+   `10 000x` is 10 · 0 · x, `2 1/2` is 2 · ½, `sqrt[3](x)` is x√3, and `sinh(_)` is sin(h) times a
+   blank.
+4. **Should a formula that has no value be refused?** `x + 1/(1 - 1)` is given the answer 1, and
+   `(-2)^x` gets one with ln(−2) in it. Some of these could be caught, but not all.
+5. **Should `#x` find −x and x/2?** `e^(#x)` finds e⁻²ˣ but not e⁻ˣ, and `sin(#x)` doesn't find
+   sin(x/2). Nor does `sin(x)/x` find 2 sin(x)/x, whose 2 is above the bar.
+6. **Should a loosened search list its exact matches first?** It goes by overall likeness, so the
+   one or two problems that contain just what was typed can be on a later page.
+7. **Should damaged storage be announced on every screen?** If the saved rules can't be read, they're
+   all ticked again, with no notice. A damaged worksheet is only reported on its own tab, and the
+   next **Add** begins a new one. The page itself never saves either in that state.
+
 ## Copying a problem from a textbook
 
 - **A logarithm's base** goes straight after `log`. Write it after an underscore, with or without
@@ -89,9 +111,10 @@ problem is introduced.**
   formula has no blanks and fewer than three others contain it, and then it lists three or more.
 - Proved: the shortlist's pages hold just the matches that are taught and within the depths, in the
   search's order. The counts of those that are held back, and the rules that are blamed, are right.
-- Only tested: the ranking, the choice of looser patterns, and the measure of depth. So is finding a
-  named blank's expression when it's written in two different orders, since the proof compares them
-  after they've been put in order.
+- Only tested: the ranking, the measure of depth, and the choice of looser patterns, including that
+  they still find whatever contained the typed formula. So is finding a named blank's expression
+  when it's written in two different orders, since the proof compares them after they've been put in
+  order.
 
 **A problem that's added to the worksheet never goes missing without a word.**
 
@@ -99,14 +122,14 @@ problem is introduced.**
   the others is counted as held back, or is listed as unreadable.
 - Checked at run time: a problem is saved as text, and only gets an **Add** button if that text
   reads back as the same problem.
-- Only tested: that every problem passes that check, and the browser's storage. If what's stored is
-  damaged, the worksheet says so.
+- Only tested: that every problem passes that check, the browser's storage, and adding, removing and
+  moving problems. If what's stored is damaged, the worksheet says so until the next **Add**.
 
 Everything else is only tested, including all that the page draws, and what its views pass to the
 proved functions. So are the helpers that the claims share with the code, such as those that list a
-formula's parts and put them in order. Every answer in the bank is compared with the slope of its
-graph, measured numerically. The proofs cover calls that return, and don't show that the code never
-panics.
+formula's parts and put them in order. Nothing proves that an answer is right: each one in the bank,
+and each line on the way to it, is compared with the slope of its graph, measured numerically. The
+proofs cover calls that return, and don't show that the code never panics.
 
 ## What the brief left open
 
