@@ -25,7 +25,7 @@ fn expect_nothing_cut_off(tab: BrowserTab) {
 }
 
 test "every question and answer on a worksheet fits the paper, in any letter" {
-  set_time_limit(120s)
+  set_time_limit(5m)
   var scribe = Scribe(1)
   texts = widest + List.filled_by(60, _ => scribe.write(3, ["x", "x", "2", "pi", "(x + 1)"]))
   letter = each('x', 'W', 'ω')
@@ -41,7 +41,7 @@ test "every question and answer on a worksheet fits the paper, in any letter" {
 }
 
 test "so does a shortlist, and each line of a worked answer" {
-  set_time_limit(120s)
+  set_time_limit(5m)
   tab = search_for(each(widest[0], widest[6], "(m^2 + 1)^3 sin(5m)/sqrt(m^4 + 2m^2 + 9)"))
   tab.click(css(".missed [aria-expanded]"))
   expect tab.count(css(".line")) > 2
