@@ -106,3 +106,58 @@ test "a capital isn't the same variable as its small letter" {
   tab.type(field, "V = sin(R)")
   expect shortlisted(tab) == ["2 sin(R)", "sin(R)/5", "R + sin(R)"]
 }
+
+// The last line of the worked answer to the problem that was typed.
+fn answer(tab: BrowserTab) -> List<Text> {
+  if tab.count(css(".missed .line")) == 0 { tab.click(css(".missed [aria-expanded]")) }
+  symbols(tab, ".missed li:last-child .line")
+}
+
+test "a derivative in one letter of a formula in another is refused" {
+  set_time_limit(120s)
+  tab = search_for("d/dy y^2")
+  expect answer(tab) == ["=2y"]
+  for (typed, named, other) in [
+    ("d/dx y^2", 'x', 'y'),
+    ("dy/dx = y^2", 'x', 'y'),
+    ("f(x) = t^2", 'x', 't'),
+    ("d/dt sin(x)", 't', 'x'),
+    ("d/dX x^2", 'X', 'x'),
+    ("f(x) = d/dt t^2", 'x', 't'),
+  ] {
+    tab.type(field, typed)
+    expect is_refused(tab, "You named {named} as the variable, but I also found {other}.")
+  }
+
+  tab.type(field, "f(e) = e^2")
+  expect is_refused(tab, "“e” can’t be the variable. Name another letter.")
+}
+
+test "a name that agrees with the formula, or names no variable, is dropped" {
+  set_time_limit(120s)
+  tab = search_for("t^3")
+  expected = offer(tab)
+  expect expected[0] == "357 problems with this shape" and expected[1..].all(it => it.has('t'))
+  for typed in ["f(t) = t^3", "dV/dt = t^3", "y = t^3", "g'(t) = d/dt t^3"] {
+    tab.type(field, typed)
+    expect offer(tab) == expected and answer(tab) == ["=3t2"]
+  }
+
+  tab.type(field, "r(theta) = sin(θ^2)")
+  expect tab.is_visible("33 problems with this shape")
+}
+
+test "a formula with no letter of its own is shown in the one that's named" {
+  set_time_limit(120s)
+  tab = search_for("d/dt 5")
+  expect answer(tab) == ["=0"] and shortlisted(tab) == ["5/t", "t^5", "5 cos(t)"]
+  for (typed, letter) in [("d/dθ sin(_)", 'θ'), ("f(t) = sin(_)", 't'), ("y = sin(_)", 'x')] {
+    tab.type(field, typed)
+    expect offer(tab) == [
+      "502 problems with this shape",
+      "sin({letter})",
+      "sin(sin({letter}))",
+      "sin(ln({letter}))",
+    ]
+  }
+}
