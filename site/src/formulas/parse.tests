@@ -280,6 +280,65 @@ test "no order, letter or introduction changes a formula" (seed: Int, shuffle: I
   }
 }
 
+// Every way to name A as the variable.
+const namings: List<Str> = [
+  "d/dA ", "D/DA", "y = d/dA ", "f(A) = ", "g''[ A ] =", "dy/dA = ", "DV / DA=",
+]
+
+fn expect_one_variable(text: Str, named: Str, other: Str) {
+  (a, b) = (letter_of(named), letter_of(other))
+  if a == b {
+    expect parse(text).letter == a
+  } else {
+    expect parse(text) fails Mistake {
+      message: "You named {a} as the variable, but I also found {b}.",
+    }
+  }
+}
+
+test "a formula is read in the letter that's named, or is refused for having another" {
+  naming = each(0..namings.size)
+  for a in variables {
+    introduction = namings[naming].replace("A", a)
+    for formula in ["", "5", "e^pi", "sin(_)", "?a #"] {
+      expect parse("{introduction}{formula}")
+        == Lettered { formula: parse(formula).formula, letter: letter_of(a) }
+    }
+
+    for b in variables {
+      expect_one_variable("{introduction}{b}^2", a, b)
+      if not introduction.has('=') or introduction.contains("d/d") { continue }
+      for formula in ["5", "{a}^2", "{b}^2"] {
+        expect_one_variable("{introduction}d/d{b} {formula}", a, b)
+      }
+    }
+  }
+}
+
+test "a letter that can't be the variable can't be named as it" {
+  for naming in namings {
+    for letter in ["e", "E", "π", "Φ", "ϕ", "ℓ", "é"] {
+      for formula in ["", "5", "{letter}^2", "({letter})", "-{letter}", "sin(_)", "d^2", "x"] {
+        expect parse("{naming.replace("A", letter)}{formula}") fails Mistake { .. }
+      }
+    }
+  }
+
+  expect parse("d/dpi pi^2") fails Mistake {
+    message: "“π” can’t be the variable. Name another letter.",
+  }
+}
+
+test "a letter that's only the function's name names no variable" {
+  for a in variables + ["e", "π", "Φ"] {
+    for form in ["A = ", "A' = ", "A(t) = ", "dA/dt = ", "A = d/dt "] {
+      introduction = form.replace("A", a)
+      expect parse("{introduction}t^2") == Lettered { formula: square, letter: 't' }
+      expect parse("{introduction}5").letter == (if form.has('t') { 't' } else { 'x' })
+    }
+  }
+}
+
 test "d/d is dropped just when a variable follows it, however short the rest is" {
   (typed, plain) = each(
     ("d/dxx", "x"),
