@@ -29,8 +29,6 @@ in the device's own math font, and has only been tried in Chromium.
 
 Each of these says what the page does today.
 
-1. **Should `d/dx y^2` be refused?** It's worked out in y, as 2y, and so is wrong for implicit
-   differentiation. Refusing a d/dx whose letter isn't the formula's would prevent that.
 2. **Should text that has two readings be refused, with a request for brackets?** The page picks
    one, and shows it beside the field. `log10 x` is ln(10x), `e^2x` is e² times x, `sin x/2` is half
    of sin(x), and `√2 x` is √(2x).
@@ -61,7 +59,11 @@ Each of these says what the page does today.
   equation.
 - **`d/dx` may lead the formula, in any letter that can be the variable,** as in `d/dθ` and
   `d/dtheta`. That, and a name with its equals sign, are all that the page drops from what you type.
-  Their letters aren't compared with the formula's, so `d/dt sin(x)` is read as sin(x).
+- **The letter after `d/d`, and the one in the brackets of `f(x)`, name the variable.** The text is
+  refused if two such letters differ, or if one isn't the formula's, as in `d/dx y^2`. So is a letter
+  that can't be the variable, as in `f(e) = e^2` and `d/de e^2`. But with an exponent, `+`, `*` or
+  `/` after it, `d/de` begins a formula in d, as in `d/de^d`. A formula with no letter of its own is
+  shown in the named one. The `y` of `y =` names no variable.
 - **A function with no brackets takes a coefficient and one more factor.** So `sin 2x cos x` is
   sin(2x) cos(x), and `sin 2(x + 1)` is the sine of 2(x + 1). It stops at a `*`, a `/` or another
   function's name, other than sqrt and exp, so `sin x/2` is half of sin(x). `√2(x + 1)` is √2 times

@@ -1,7 +1,7 @@
 // Reads a formula as a tutor would type it: 3x^2 sin x, e^(-x)/(1 + x), sin²(?a).
 import ./formula { Formula, Function, negative_of, product_of, quotient_of, sum_of }
-import ./preamble { without_preamble }
-import ./tokens { Mistake, Token, max_typed_digits, respelled, tokenize }
+import ./preamble { cut_preamble }
+import ./tokens { Mistake, Token, can_be_variable, max_typed_digits, respelled, tokenize }
 
 // A formula, and what its variable is called.
 pub data Lettered { formula: Formula, letter: Char }
@@ -18,7 +18,10 @@ pub fn parse(
     fail Mistake { message: "A formula can have up to {max_characters} characters." }
   }
 
-  found = tokenize(without_preamble(respelled(text)), max_digits)
+  plain = respelled(text)
+  (named, rest) = cut_preamble(plain)
+  found = tokenize(rest, max_digits)
+  letter = variable_of(if found.letter is some(own) { named + [own] } else { named })
   var parser = Parser { tokens: found.list }
   whole = parser.read_sum()
   if parser.peek() is not none {
@@ -26,7 +29,25 @@ pub fn parse(
   }
 
   if is_over_zero(whole) { fail division_by_zero }
-  Lettered { formula: whole, letter: found.letter else 'x' }
+  Lettered { formula: whole, letter }
+}
+
+// `letters` are those that were named as the variable, and then the formula's own, if it has one.
+fn variable_of(letters: [Char]) -> Char {
+  claim succeeds == every letter in letters { can_be_variable(letter) and letter == letters[0] }
+
+  // An answer is never a derivative in any letter but the one that was named.
+  claim if succeeds {
+    every letter in letters { result == letter }
+  }
+
+  if letters.first_where(it => not can_be_variable(it)) is some(letter) {
+    fail Mistake { message: "“{letter}” can’t be the variable. Name another letter." }
+  }
+
+  named = letters.first() else return 'x'
+  other = letters.first_where(it => it != named) else return named
+  fail Mistake { message: "You named {named} as the variable, but I also found {other}." }
 }
 
 const division_by_zero = Mistake { message: "That divides by zero." }

@@ -202,7 +202,7 @@ test "every name may come before an equals sign, and nothing else may" {
 
   for left in texts_of(["d", "y", "'", "(", ")", "/", "2"], 6) {
     if names.has(left) {
-      expect parse("{left} = x^2").formula == square
+      expect parse("{left} = 2").formula == :number(2)
       expect parse("{left} = y = x^2") fails equation
     } else {
       expect parse("{left} = x^2") fails equation
@@ -212,7 +212,7 @@ test "every name may come before an equals sign, and nothing else may" {
 
 test "a name can have any letters, primes and spaces" {
   form =
-    each("A", " A ' ", "A′(A)", "A’’", "A\u{2033}", `A"`, "A ( A )", "A[A]", "dA/dA", "dA / dA")
+    each("A", " A ' ", "A′(t)", "A’’", "A\u{2033}", `A"`, "A ( t )", "A[t]", "dA/dt", "dA / dt")
   letter = each("V", "e", "π", "θ", "theta", "Theta", "Φ", "ϕ", "ℓ")
   expect parse("{form.replace("A", letter)}=t^2") == Lettered { formula: square, letter: 't' }
 }
@@ -256,7 +256,7 @@ test "a name can be in capitals, and leaves the variable beside it as it is" {
     for spelling in [word, word.upper_ascii(), word[..1].upper_ascii() + word[1..]] {
       formula = formula_of("x {word} x cos x")
       for letter in ["x", "C", "c", "S", "s", "T", "THETA"] {
-        found = parse("DY/DX = D/D{letter} {letter}{spelling}{letter}cos{letter}")
+        found = parse("DY/D{letter} = D/D{letter} {letter}{spelling}{letter}cos{letter}")
         expect canonical(found.formula) == formula and found.letter == letter_of(letter)
       }
     }
@@ -306,7 +306,9 @@ test "a formula is read in the letter that's named, or is refused for having ano
     }
 
     for b in variables {
-      expect_one_variable("{introduction}{b}^2", a, b)
+      // Side by side, these two pairs are names and not letters.
+      gap = if "{a}{b}".lower_ascii() is "ln" | "pi" { " " } else { "" }
+      expect_one_variable("{introduction}{gap}{b}^2", a, b)
       if not introduction.has('=') or introduction.contains("d/d") { continue }
       for formula in ["5", "{a}^2", "{b}^2"] {
         expect_one_variable("{introduction}d/d{b} {formula}", a, b)
@@ -339,7 +341,7 @@ test "a letter that's only the function's name names no variable" {
   }
 }
 
-test "d/d is dropped just when a variable follows it, however short the rest is" {
+test "d/d is dropped when a variable follows it, and can otherwise begin a formula in d" {
   (typed, plain) = each(
     ("d/dxx", "x"),
     ("d/dxsinx", "sin(x)"),
@@ -347,6 +349,9 @@ test "d/d is dropped just when a variable follows it, however short the rest is"
     ("x/xe^x", "x e^x/x"),
     ("x/xsin(x)", "x sin(x)/x"),
     ("x/xpi + 1", "pi x/x + 1"),
+    ("x/xe²", "x e^2/x"),
+    ("x/xπ * x", "pi x x/x"),
+    ("x/xe/2", "x e/(2x)"),
   )
   expect_any_letter_to_give(formula_of(plain), typed)
 }

@@ -50,12 +50,27 @@ pub fn tokenize(text: Str, max_digits: Int) -> Tokens {
   tokens
 }
 
-// The rest of the text, if it begins with d/d and then the variable.
-pub fn after_derivative(text: Str) -> Str? {
+pub fn can_be_variable(letter: Char) -> Bool {
+  letter is 'a'..='z' | 'A'..='Z' | 'α'..='ω' and letter is not 'e' | 'E' | 'π'
+}
+
+// The letter and the rest of the text, if it begins with d/d and then a letter.
+pub fn cut_derivative(text: Str) -> (Char, Str)? {
   var input = scan.new(text), tokens = Tokens {}
   if not eat_name(edit input, "d/d") { return none }
   tokens.read_one(edit input, max_typed_digits) catch Mistake(_) { return none }
-  if tokens.letter is none { none } else { input.rest }
+  if tokens.letter is some(letter) { return (letter, input.rest) }
+
+  // No formula begins with these, so d/de^d and d/dπ + 1 are formulas in d, as they'd be in x.
+  if input.rest.trim().chars.next() is some(next) {
+    if sign_for(next) is some('^' | '+' | '*' | '/') or raised_digit(next) is not none { return none }
+  }
+
+  match tokens.list {
+    [:value(:e)] => ('e', input.rest)
+    [:value(:pi)] => ('π', input.rest)
+    else => none
+  }
 }
 
 fn Tokens.read_one(edit self, edit input: scan.Scanner, max_digits: Int) {
@@ -82,7 +97,7 @@ fn Tokens.read_one(edit self, edit input: scan.Scanner, max_digits: Int) {
     '_' | '□' => :value(:blank(:anything))
     '#' => :value(:blank(:constant))
     '?' => :value(read_blank(edit input))
-    'a'..='z' | 'A'..='Z' | 'α'..='ω' => @read_variable(character)
+    _ if can_be_variable(character) => @read_variable(character)
     else => :sign(sign_for(character) else fail Mistake { message: "I can’t read “{character}”." })
   })
 }
