@@ -42,6 +42,12 @@ test "other spellings mean the same" {
     ("sin -0.5x", "sin(-x/2)"),
     ("sin x e^x", "e^x * sin(x)"),
     ("sin^2 x", "(sin(x))^2"),
+    ("sin^2x", "(sin(x))^2"),
+    ("tan^-1x", "arctan(x)"),
+    ("x^2e^x", "(x^2) * (e^x)"),
+    ("x^2(x + 1)", "(x^2) * (x + 1)"),
+    ("e^2 x", "(e^2) * x"),
+    ("e²x", "(e^2) * x"),
     ("sin(x)^2", "(sin(x))^2"),
     ("Sin²(3θ)", "(sin(3*theta))^2"),
     ("tan^-1(x)", "arctan(x)"),

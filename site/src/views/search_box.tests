@@ -161,3 +161,13 @@ test "a formula with no letter of its own is shown in the one that's named" {
     ]
   }
 }
+
+test "an exponent that runs into the variable is refused, until it has brackets" {
+  set_time_limit(120s)
+  tab = search_for("e^(2x)")
+  expect tab.is_visible("25 problems with this shape") and answer(tab) == ["=2e2x"]
+  for typed in ["e^2x", "e^-2t", "3^2x sin x", "e^0.5theta", "e^#x"] {
+    tab.type(field, typed)
+    expect is_refused(tab, "Put brackets around the whole exponent, as in e^(2x) or e^(2)x.")
+  }
+}
