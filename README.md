@@ -30,7 +30,7 @@ in the device's own math font, and has only been tried in Chromium.
 Each of these says what the page does today.
 
 2. **Should text that has two readings be refused, with a request for brackets?** The page picks
-   one, and shows it beside the field. `log10 x` is ln(10x), `e^2x` is e² times x, `sin x/2` is half
+   one, and shows it beside the field. `log10 x` is ln(10x), `sin x/2` is half
    of sin(x), and `√2 x` is √(2x).
 3. **Should notation that the page doesn't know be refused?** Some of it is read as a product.
    `10 000x` is 10 · 0 · x, `2 1/2` is 2 · ½, `sqrt[3](x)` is x√3, and `sinh(_)` is sin(h) times a
@@ -68,7 +68,10 @@ Each of these says what the page does today.
   sin(2x) cos(x), and `sin 2(x + 1)` is the sine of 2(x + 1). It stops at a `*`, a `/` or another
   function's name, other than sqrt and exp, so `sin x/2` is half of sin(x). `√2(x + 1)` is √2 times
   x + 1.
-- **Bracket an exponent that has several parts.** `e^2x` is e² times x, so write `e^(2x)` for e²ˣ.
+- **An exponent can't run into the variable.** A number or `#` after `^`, with or without a sign, is
+  refused if the variable comes straight after it, as in `e^2x` and `e^-2t`. Write `e^(2x)` for e²ˣ.
+  `e^2 x` and `e²x` are e² times x, and an exponent on a function's name, as in `sin^2x`, needs no
+  space.
 
 ## The rules that it keeps
 

@@ -1,6 +1,7 @@
 // Reads a formula as a tutor would type it: 3x^2 sin x, e^(-x)/(1 + x), sin²(?a).
 import ./formula { Formula, Function, negative_of, product_of, quotient_of, sum_of }
 import ./preamble { cut_preamble }
+import ./slips { check_product }
 import ./tokens { Mistake, Token, can_be_variable, max_typed_digits, respelled, tokenize }
 
 // A formula, and what its variable is called.
@@ -22,7 +23,7 @@ pub fn parse(
   (named, rest) = cut_preamble(plain)
   found = tokenize(rest, max_digits)
   letter = variable_of(if found.letter is some(own) { named + [own] } else { named })
-  var parser = Parser { tokens: found.list }
+  var parser = Parser { tokens: found.list, gaps: found.gaps }
   whole = parser.read_sum()
   if parser.peek() is not none {
     fail Mistake { message: "There’s a “)” with no “(” before it." }
@@ -57,7 +58,7 @@ fn is_over_zero(formula: Formula) -> Bool {
   formula is :quotient(_, :number(0)) or formula.parts().any(is_over_zero)
 }
 
-type Parser { tokens: [Token], at: Int = 0 }
+type Parser { tokens: [Token], gaps: [Int], at: Int = 0 }
 
 fn Parser.peek(self) -> Token? { @tokens.get(@at) }
 
@@ -78,7 +79,10 @@ fn Parser.read_product(edit self) -> Formula {
   loop {
     if @eat('/') {
       product = quotient_of(product, @read_divisor())
-    } else if @eat('*') or @is_at_factor() {
+    } else if @eat('*') {
+      product = product_of([product, @read_signed()])
+    } else if @is_at_factor() {
+      @check_silent_product()
       product = product_of([product, @read_signed()])
     } else {
       return product
@@ -88,6 +92,10 @@ fn Parser.read_product(edit self) -> Formula {
 
 fn Parser.is_at_factor(self) -> Bool {
   @peek() is some(:value(_) | :function(_) | :log(_) | :exp | :sign('('))
+}
+
+fn Parser.check_silent_product(self) {
+  check_product(@tokens[..@at], @tokens[@at..], @gaps.has(@at))
 }
 
 fn Parser.read_divisor(edit self) -> Formula {
@@ -168,9 +176,7 @@ fn Parser.read_bare_argument(edit self, is_root: Bool) -> Formula {
     else => false
   }
 
-  if is_coefficient and can_go_on {
-    product_of([first, @read_bare_argument(is_root)])
-  } else {
-    first
-  }
+  if not (is_coefficient and can_go_on) { return first }
+  @check_silent_product()
+  product_of([first, @read_bare_argument(is_root)])
 }

@@ -27,8 +27,8 @@ fn variables_in_name(text: Str) -> List<Char> {
   symbols = text.char_list().filter(c => not c.is_space()).map(c => sign_for(c) else c)
   match symbols {
     ['d' | 'D', top, '/', 'd' | 'D', bottom] if is_letter(top) and is_letter(bottom) => [bottom]
-    [.., '(', inside, ')'] if is_letter(inside) and is_primed_letter(symbols[..symbols.size - 3]) =>
-      [inside]
+    [.., '(', inside, ')']
+      if is_letter(inside) and is_primed_letter(symbols[..symbols.size - 3]) => [inside]
     else => if is_primed_letter(symbols) { [] } else { fail equation }
   }
 }

@@ -13,13 +13,23 @@ const settings: List<Str> = ["P", "1 - P + 1", "(P)^2", "sin(P)", "2^(P)", "1/(3
 const exponents: List<(Str, Str)> = [
   ("^2", "^(2)"), ("^10", "^(10)"), ("^0.5", "^(1/2)"), ("^.25", "^(1/4)"), ("^#", "^(#)"),
   ("^-2", "^(-2)"), ("^−1.5", "^(-3/2)"), ("^-#", "^(-#)"), ("^+2", "^(2)"), ("**2", "^(2)"),
-  (" ^ - 3", "^(-3)"), ("^2^3", "^(2^3)"),
+  (" ^ - 3", "^(-3)"),
 ]
 
 test "an exponent ends at a space, a bracket or a name, but can't run into the variable" {
   variable = each("x", "T", "θ", "theta")
   setting = each(0..settings.size)
-  for base in ["e", "3", "pi", variable, "(1 + {variable})", "sin({variable})", "ln 2", "_"] {
+  for base in [
+    "e",
+    "3",
+    "pi",
+    variable,
+    "(1 + {variable})",
+    "sin({variable})",
+    "ln 2",
+    "_",
+    "2^3",
+  ] {
     for (exponent, bracketed) in exponents {
       typed = settings[setting].replace("P", "{base}{exponent}R")
       plain = settings[setting].replace("P", "{base}{bracketed} * R")

@@ -7,8 +7,12 @@ pub data Mistake { message: Text }
 
 pub type Token = value(Formula) | function(Function) | log(base: Int) | exp | sign(Char)
 
-// `letter` is what the variable was called, if there was one.
-pub data Tokens { list: List<Token> = [], letter: Char? = none }
+// A decimal is read as a quotient.
+pub fn Token.is_number(self) -> Bool { self is :value(:number(_) | :quotient(_, _)) }
+
+// `letter` is what the variable was called, if there was one. `gaps` has the position of each token
+// that's set apart from the one before it, by a space or by the end of a superscript.
+pub data Tokens { list: List<Token> = [], letter: Char? = none, gaps: List<Int> = [] }
 
 const digits = ascii_set("0123456789.")
 pub const max_typed_digits = 9
@@ -46,8 +50,12 @@ fn eat_name(edit input: scan.Scanner, name: Str) -> Bool {
 
 pub fn tokenize(text: Str, max_digits: Int) -> Tokens {
   var input = scan.new(text), tokens = Tokens {}
-  while input.skip_to_token() is not none { tokens.read_one(edit input, max_digits) }
-  tokens
+  loop {
+    end_of_last = input.offset()
+    if input.skip_to_token() is none { return tokens }
+    if input.offset() > end_of_last { tokens.gaps.push(tokens.list.size) }
+    tokens.read_one(edit input, max_digits)
+  }
 }
 
 pub fn can_be_variable(letter: Char) -> Bool {
@@ -63,7 +71,9 @@ pub fn cut_derivative(text: Str) -> (Char, Str)? {
 
   // No formula begins with these, so d/de^d and d/dπ + 1 are formulas in d, as they'd be in x.
   if input.rest.trim().chars.next() is some(next) {
-    if sign_for(next) is some('^' | '+' | '*' | '/') or raised_digit(next) is not none { return none }
+    if sign_for(next) is some('^' | '+' | '*' | '/') or raised_digit(next) is not none {
+      return none
+    }
   }
 
   match tokens.list {
@@ -88,7 +98,8 @@ fn Tokens.read_one(edit self, edit input: scan.Scanner, max_digits: Int) {
 
   raised = input.eat_chars_while(c => raised_digit(c) is not none)
   if not raised.is_empty() {
-    return @list.extend([:sign('^'), :value(read_raised(raised))])
+    @list.extend([:sign('^'), :value(read_raised(raised))])
+    return @gaps.push(@list.size)
   }
 
   character = input.next() else return

@@ -1,0 +1,20 @@
+// Refuses text that could be read as a product, but most likely wasn't meant as one.
+import ./tokens { Mistake, Token }
+
+// The tokens `before` and `after` are about to be multiplied, with no sign between them. A function
+// isn't multiplied by its argument, so nothing here applies to the x in sin^2x.
+pub fn check_product(before: [Token], after: [Token], has_gap: Bool) {
+  // exp is a function's name too, though the reader takes an exponent on it for its argument.
+  is_exponent = before_exponent(before) is some(base) and base is not [.., :exp]
+  if is_exponent and not has_gap and after[0] == :value(:variable) {
+    fail Mistake { message: "Put brackets around the whole exponent, as in e^(2x) or e^(2)x." }
+  }
+}
+
+// If the tokens end in ^, any signs, and a number or #, this is all that comes before the ^.
+fn before_exponent(tokens: [Token]) -> [Token]? {
+  last = try tokens.last()
+  if not last.is_number() and last != :value(:blank(:constant)) { return none }
+  caret = try tokens[..tokens.size - 1].find_last_where(it => it is not :sign('+' | '-'))
+  if tokens[caret] == :sign('^') { tokens[..caret] } else { none }
+}
