@@ -48,6 +48,15 @@ test "other spellings mean the same" {
     ("x^2(x + 1)", "(x^2) * (x + 1)"),
     ("e^2 x", "(e^2) * x"),
     ("e²x", "(e^2) * x"),
+    ("x 2", "2x"),
+    ("x*2", "2x"),
+    ("x2^x", "x * (2^x)"),
+    ("sin2x", "sin(2x)"),
+    ("sqrt[x^2 + 1]", "(x^2 + 1)^(1/2)"),
+    ("log10 x", "ln(10x)"),
+    ("sin x/2", "sin(x)/2"),
+    ("√2 x", "sqrt(2x)"),
+    ("sinh(_)", "sin(h) * _"),
     ("sin(x)^2", "(sin(x))^2"),
     ("Sin²(3θ)", "(sin(3*theta))^2"),
     ("tan^-1(x)", "arctan(x)"),

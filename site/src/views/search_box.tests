@@ -171,3 +171,40 @@ test "an exponent that runs into the variable is refused, until it has brackets"
     expect is_refused(tab, "Put brackets around the whole exponent, as in e^(2x) or e^(2)x.")
   }
 }
+
+test "lost superscripts, spaced digits and cube roots are refused, with how to write them" {
+  set_time_limit(120s)
+  trailing = "That number needs a sign before it. Write x^2 for a power, or x*2 for a product."
+  spaced =
+    "I found two numbers in a row. Write 10000 with no space, 2 1/2 as 5/2, or 2*3 for a product."
+  index = "Write a root as a power, such as x^(1/3) for a cube root. For √3, write sqrt(3)."
+  tab = search_for("x")
+  for (typed, sentence) in [
+    ("3x2 + 1", trailing),
+    ("sin(x2)", trailing),
+    ("(x + 1)2", trailing),
+    ("e2x", trailing),
+    ("10 000x", spaced),
+    ("2 1/2 x", spaced),
+    ("sqrt[3](x)", index),
+    ("√[3]x", index),
+  ] {
+    tab.type(field, typed)
+    expect is_refused(tab, sentence)
+  }
+}
+
+test "a number with an exponent, after one or at the start of an argument is still worked out" {
+  set_time_limit(120s)
+  tab = search_for("x")
+  for (typed, expected) in [
+    ("3 2^x", "=3⋅2xln(2)"),
+    ("x^2 3", "=6x"),
+    ("sin^2 3x", "=6sin(3x)cos(3x)"),
+    ("log_2 3x", "=1xln(2)"),
+    (`log_{2}3x`, "=1xln(2)"),
+  ] {
+    tab.type(field, typed)
+    expect answer(tab) == [expected]
+  }
+}
