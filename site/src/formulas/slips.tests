@@ -57,3 +57,96 @@ test "an exponent on a function's name can run into its argument" {
     }
   }
 }
+
+const trailing_number = Mistake {
+  message: "That number needs a sign before it. Write x^2 for a power, or x*2 for a product.",
+}
+
+const spaced_numbers = Mistake {
+  message: "I found two numbers in a row. Write 10000 with no space, 2 1/2 as 5/2, or 2*3 for a product.",
+}
+
+const root_index = Mistake {
+  message: "Write a root as a power, such as x^(1/3) for a cube root. For √3, write sqrt(3).",
+}
+
+const numbers: List<Str> = ["2", "000", "12", "0.5", ".25"]
+
+// Tries each number after `left`, which a product with a * would read without any doubt.
+fn expect_before_a_number(left: Str, refusal: Mistake?) {
+  for setting in settings {
+    for number in numbers {
+      for (rest, has_exponent) in [
+        ("", false), ("x", false), ("/2 x", false), ("^x", true), (" ^ 3", true), ("²", true),
+      ] {
+        typed = setting.replace("P", "{left}{number}{rest}")
+        if refusal is some(mistake) and not has_exponent {
+          expect parse(typed) fails mistake
+        } else {
+          expect formula_of(typed) == formula_of(setting.replace("P", "{left} * {number}{rest}"))
+        }
+      }
+    }
+  }
+}
+
+test "a number can't come straight after the variable, e or a bracket, unless it has an exponent" {
+  left = each("x", "3x", "e", "1E", "e^x", "sin x", "(x + 1)", "[x]", `e^{x}`, "x^(2)", "ln(x)")
+  expect_before_a_number(left, trailing_number)
+  expect_before_a_number("{left} ", none)
+}
+
+test "it can come straight after anything else" {
+  expect_before_a_number(each("pi", "π", "_", "#", "x²", "x^#"), none)
+}
+
+test "a number can't follow another, unless that's an exponent or it has one" {
+  gap = each(" ", "   ")
+  for left in ["10", "2.5", "x + 2", "x - 2", "x/2", "x^2 3", "x^1/2"] {
+    expect_before_a_number("{left}{gap}", spaced_numbers)
+  }
+
+  for left in ["x^2", "x^-2", "x ** 0.5", "x²", "2^3^4", "#", "exp^2"] {
+    expect_before_a_number("{left}{gap}", none)
+  }
+}
+
+test "a number can begin any function's argument, but the rest of that is checked" {
+  function = each(
+    "sin",
+    "sec",
+    "exp",
+    "√",
+    "ln ",
+    "sin^2 ",
+    "sin²",
+    "sin^(2)",
+    `tan^{-1}`,
+    "cos^e",
+    "cos^x",
+    "log_2 ",
+    `log_{2}`,
+    "log_(10) ",
+    "log_2^3 ",
+  )
+  for number in numbers {
+    expect formula_of("{function}{number}x") == formula_of("{function}({number}x)")
+    expect parse("{function}{number} 3x") fails spaced_numbers
+    expect parse("{function}{number}x2") fails trailing_number
+  }
+}
+
+test "square brackets after a root can hold anything but a whole number" (whole: u16) {
+  for root in ["sqrt", "SQRT", "√", "2 + x√"] {
+    for rest in ["", "x", "(x)", ` {x + 1}`] {
+      for index in ["{whole}", " {whole} ", "{whole}.0"] {
+        expect parse("{root}[{index}]{rest}") fails root_index
+        expect formula_of("{root}\{{index}}{rest}") == formula_of("{root}({whole}){rest}")
+      }
+
+      for inside in ["", "x", "{whole}x", "{whole}.5", "{whole} + x", "{whole}^2", "pi", "#"] {
+        expect formula_of("{root}[{inside}]{rest}") == formula_of("{root}({inside}){rest}")
+      }
+    }
+  }
+}

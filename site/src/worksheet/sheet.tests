@@ -39,6 +39,31 @@ test "so can a typed problem, whatever its numbers" (seed: Int) {
   expect_all_to_reach_the_sheet(typed_problems(texts).map(formula => Problem(formula)))
 }
 
+// The texts are all bracketed, so that no refusal of a slip can keep a problem out of this test.
+test "so can any two things that are multiplied, divided or raised" {
+  pieces: List<Str> = [
+    "x", "e", "pi", "0", "1", "3", ".5", "-2", "x^2", "e^2", "e^x", "2^x", "2^3", "x^-2", "x + 1",
+    "(x + 1)^2", "sqrt(3)", "sqrt(x)", "sin(2)", "sin(x)^2", "ln(x)^2",
+  ]
+  form = each("(A)*(B)", "(A)*(B)*x", "(A)^((B)*x)", "sqrt((A)*(B))", "(A)^(B)*x", "x/(A + x)*(B)")
+  texts = pieces.flat_map(a => pieces.map(b => form.replace("A", a).replace("B", b)))
+  expect_all_to_reach_the_sheet(texts.map(text => Problem(formula_of(text))))
+}
+
+test "a worksheet that was saved before any slip was refused opens as the same problems" {
+  (saved, meant) = each(
+    ("e^2 x", "x*(e^2)"),
+    ("e^(2x)", "e^(2*x)"),
+    ("x^2 * 3 * 2^x", "3*(x^2)*(2^x)"),
+    ("2 * 3x", "2*3*x"),
+    ("2sqrt(3) sqrt(x)", "2*sqrt(3)*sqrt(x)"),
+    ("x^2 (x + 1) sin^2(3x)", "(x^2)*(x + 1)*(sin(3*x)^2)"),
+  )
+  sheet = sheet_of([Pick { text: saved, letter: 't' }], [])
+  expect sheet.exercises.map(it => it.question())
+    == [Lettered { formula: formula_of(meant), letter: 't' }]
+}
+
 test "the longest formulas read back, however much they grow when they're written out" {
   units = texts_of(["√", "x", "²", "+", "-", "/", "^", ".1", "log2(", "sin^-1"], 2)[1..]
   texts = units.map(unit => unit.repeat((max_typed_characters - 1) / unit.char_count()) + "x")
