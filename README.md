@@ -33,8 +33,7 @@ Each of these says what the page does today.
    one, and shows it beside the field. `log10 x` is ln(10x), `sin x/2` is half
    of sin(x), and `√2 x` is √(2x).
 3. **Should notation that the page doesn't know be refused?** Some of it is read as a product.
-   `10 000x` is 10 · 0 · x, `2 1/2` is 2 · ½, `sqrt[3](x)` is x√3, and `sinh(_)` is sin(h) times a
-   blank.
+   `sinh(_)` is sin(h) times a blank.
 4. **Should a formula that has no value be refused?** `x + 1/(1 - 1)` is given the answer 1, and
    `(-2)^x` gets one with ln(−2) in it. Some of these could be caught, but not all.
 5. **Should `#x` find −x and x/2?** `e^(#x)` finds e⁻²ˣ but not e⁻ˣ, and `sin(#x)` doesn't find
@@ -72,6 +71,13 @@ Each of these says what the page does today.
   refused if the variable comes straight after it, as in `e^2x` and `e^-2t`. Write `e^(2x)` for e²ˣ.
   `e^2 x` and `e²x` are e² times x, and an exponent on a function's name, as in `sin^2x`, needs no
   space.
+- **A number that may not be a factor is refused.** That's one straight after the variable, e or a
+  closing bracket, as in `3x2`, and one that follows another with only spaces between, as in
+  `10 000x` and `2 1/2`. But a number can follow an exponent, as in `x^2 3`. Neither rule applies to
+  one that has an exponent of its own, as in `x2^x`, or that begins a function's argument, as in
+  `log_{2}3x`. `x 2` is 2x.
+- **A root can't have an index.** A whole number in square brackets straight after `sqrt` or `√` is
+  refused, so write `x^(1/3)` for `sqrt[3](x)`.
 
 ## The rules that it keeps
 

@@ -85,7 +85,9 @@ pub fn cut_derivative(text: Str) -> (Char, Str)? {
 
 fn Tokens.read_one(edit self, edit input: scan.Scanner, max_digits: Int) {
   for (name, function) in function_names {
-    if eat_name(edit input, name) { return @list.push(:function(function)) }
+    if not eat_name(edit input, name) { continue }
+    if function == :sqrt { refuse_root_index(input.rest) }
+    return @list.push(:function(function))
   }
 
   if eat_name(edit input, "log") { return @list.push(read_log(edit input)) }
@@ -125,15 +127,29 @@ fn Tokens.read_variable(edit self, letter: Char) -> Token {
   :value(:variable)
 }
 
+// LaTeX writes a cube root as sqrt[3]{x}, which would be read as √3 times x.
+fn refuse_root_index(after_root: Str) {
+  (inside, some(_)) = (after_root.strip_prefix("[") else return).cut(']') else return
+  if whole_part(inside.trim()) is none { return }
+  fail Mistake {
+    message: "Write a root as a power, such as x^(1/3) for a cube root. For √3, write sqrt(3).",
+  }
+}
+
+// The digits before any point, if the text is a whole number such as 3 or 3.0.
+fn whole_part(text: Str) -> Str? {
+  (whole, decimals) = text.cut('.')
+  is_whole = whole.bytes.all(c => c.is_digit()) and (decimals else "").bytes.all(c => c == '0')
+  if is_whole and not whole.is_empty() { whole } else { none }
+}
+
 // Reads any base that follows "log". With none, it's the natural logarithm.
 fn read_log(edit input: scan.Scanner) -> Token {
   var ahead = input
   base = eat_log_base(edit ahead) else return :function(:ln)
   input = ahead
 
-  (whole, decimals) = base.cut('.')
-  is_whole = whole.bytes.all(c => c.is_digit()) and (decimals else "").bytes.all(c => c == '0')
-  if is_whole and not whole.is_empty() and read_number(whole) is :number(value) and value >= 2 {
+  if whole_part(base) is some(whole) and read_number(whole) is :number(value) and value >= 2 {
     return :log(value)
   }
 
