@@ -39,7 +39,7 @@ test "each line names the rules that it uses" {
 }
 
 test "every short problem lists the rules that it needs, and no others" {
-  keys: List<Str> = ["x ", "1 ", "2 ", "e ", "(", "+", "-", "/", "^", "sin", "√"]
+  keys: List<Str> = ["x ", "1 ", "2 ", "e ", "(", "+", "-", "*", "/", "^", "sin", "√"]
   formulas = typed_problems(texts_of(keys, 5))
   expect formulas.size > 5000
   for formula in formulas { expect_just_the_needed_rules(Problem(formula)) }

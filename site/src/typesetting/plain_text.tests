@@ -24,7 +24,8 @@ test "what's written reads back as the same formula" (seed: Int) {
 
 test "every short problem reads back, however it was spelled" {
   keys: List<Str> = [
-    "x ", "0 ", "1 ", "2 ", ".5 ", "e ", "(", ")", "+", "-", "/", "^", "sin", "exp", "√", "log_2 ",
+    "x ", "0 ", "1 ", "2 ", ".5 ", "e ", "(", ")", "+", "-", "*", "/", "^", "sin", "exp", "√",
+    "log_2 ",
   ]
   formulas = typed_problems(texts_of(keys, 4))
   expect formulas.size > 1000
