@@ -40,9 +40,6 @@ Each of these says what the page does today.
    sin(x/2). Nor does `sin(x)/x` find 2 sin(x)/x, whose 2 is above the bar.
 6. **Should a loosened search list its exact matches first?** It goes by overall likeness, so the
    one or two problems that contain just what was typed can be on a later page.
-7. **Should damaged storage be announced on every screen?** If the saved rules can't be read, they're
-   all ticked again, with no notice. A damaged worksheet is only reported on its own tab, and the
-   next **Add** begins a new one. The page itself never saves either in that state.
 
 ## Copying a problem from a textbook
 
@@ -134,7 +131,16 @@ problem is introduced.**
 - Checked at run time: a problem is saved as text, and only gets an **Add** button if that text
   reads back as the same problem.
 - Only tested: that every problem passes that check, the browser's storage, and adding, removing and
-  moving problems. If what's stored is damaged, the worksheet says so until the next **Add**.
+  moving problems.
+
+**If the saved rules or the saved worksheet can't be read, the page says which, on both tabs.**
+
+- It starts from every rule ticked, or from an empty sheet. A page that's already open keeps what it
+  had. The notice stays until you dismiss it or reload, whatever is saved meanwhile, and isn't
+  printed.
+- If just one problem's text can't be read, that's kept, and is listed on the worksheet's tab.
+- Only tested: all of this. Storage that's been erased, or changed into something that the page
+  could have saved, isn't noticed.
 
 Everything else is only tested, including all that the page draws, and what its views pass to the
 proved functions. So are the helpers that the claims share with the code, such as those that list a

@@ -34,9 +34,6 @@ pub view Worksheet() {
       "{@held.with_noun("problem that you added is", "problems that you added are")} held back for what’s not yet taught."
     </p>
   }
-  if picks.is_damaged {
-    <p class="held">"I can’t read the worksheet that was saved."</p>
-  }
   for i, pick in @unreadable key i { <Unreadable text={pick.text}/> }
   if @exercises.is_empty() {
     <p class="empty">"There’s nothing to print yet. Find a problem, and press Add."</p>

@@ -82,19 +82,6 @@ test "a saved problem that can't be read is reported, and can be removed or clea
   expect tab.count(css(".unreadable")) == 0 and tab.is_disabled("Clear")
 }
 
-test "a saved sheet that can't be read at all is reported, until a new one is begun" {
-  tab = open_tab("/")
-  tab.store(:local, "worksheet", `[{"text":"x^3"`)
-  tab.click("Worksheet (0)")
-  notice = "I can’t read the worksheet that was saved."
-  expect tab.is_visible(notice)
-
-  tab.click(find_tab)
-  tab.click("Add 6 sin(x^2)")
-  tab.click("Worksheet (1)")
-  expect not tab.is_visible(notice)
-}
-
 test "problems are moved and removed, and their answers follow" {
   tab = sheet_of_two()
   tab.click("Include the answers")

@@ -8,7 +8,16 @@ import ./sheet { Pick, sheet_of }
 live saved = storage.slot("worksheet", List<Pick>())
 
 pub live current_sheet = sheet_of(@saved.value, syllabus.untaught)
-pub live is_damaged = @saved.is_unreadable
+
+task report_damage {
+  run while @saved.is_unreadable
+
+  toasts.show(
+    "The saved worksheet couldn’t be read, so problems may be missing from it.",
+    kind: :warning,
+    duration: 0s,
+  )
+}
 
 pub fn has(text: Str) -> Bool { @saved.value.any(pick => pick.text == text) }
 
