@@ -32,7 +32,7 @@ test "damaged rules are all ticked again, with a notice that stays until it's di
   expect not tab.is_checked("Chain rule") and not tab.is_visible(lost_rules)
 }
 
-test "the notice of a damaged worksheet outlasts an Add, and isn't printed" {
+test "the notice of a damaged worksheet outlasts an Add and a link, and isn't printed" {
   set_time_limit(120s)
   tab = open_tab("/")
   tab.store(:local, "worksheet", `[{"text":"x^3"`)
@@ -40,6 +40,7 @@ test "the notice of a damaged worksheet outlasts an Add, and isn't printed" {
   expect tab.is_visible(lost_sheet) and not tab.is_visible(lost_rules)
 
   tab.click("Add 6 sin(x^2)")
+  tab.click("x^# e^_")
   tab.click("Worksheet (1)")
   expect tab.count(css(".questions .formula")) == 1 and tab.is_visible(lost_sheet)
   tab.set_printing(true)
