@@ -25,22 +25,6 @@ in the device's own math font, and has only been tried in Chromium.
     stet prove
     stet release        # writes site/dist, to be served at the top of a site
 
-## Questions for the owner
-
-Each of these says what the page does today.
-
-2. **Should text that has two readings be refused, with a request for brackets?** The page picks
-   one, and shows it beside the field. `log10 x` is ln(10x), `sin x/2` is half
-   of sin(x), and `√2 x` is √(2x).
-3. **Should notation that the page doesn't know be refused?** Some of it is read as a product.
-   `sinh(_)` is sin(h) times a blank.
-4. **Should a formula that has no value be refused?** `x + 1/(1 - 1)` is given the answer 1, and
-   `(-2)^x` gets one with ln(−2) in it. Some of these could be caught, but not all.
-5. **Should `#x` find −x and x/2?** `e^(#x)` finds e⁻²ˣ but not e⁻ˣ, and `sin(#x)` doesn't find
-   sin(x/2). Nor does `sin(x)/x` find 2 sin(x)/x, whose 2 is above the bar.
-6. **Should a loosened search list its exact matches first?** It goes by overall likeness, so the
-   one or two problems that contain just what was typed can be on a later page.
-
 ## Copying a problem from a textbook
 
 - **A logarithm's base** goes straight after `log`. Write it after an underscore, with or without
@@ -51,15 +35,15 @@ Each of these says what the page does today.
   ln(2x). An underscore with no base straight after it is a blank.
 - **Only a name may come before an equals sign.** That's one letter (`theta` counts as one), perhaps
   with primes, and perhaps then one letter in brackets, as in `y`, `V`, `y'` and `f(x)`. It can also
-  be `dy/dx`, in any letters. Any other text with an equals sign, or with two, is refused as an
-  equation.
+  be `dy/dx`, in other letters too. Any other text with an equals sign, or with two, is refused as
+  an equation.
 - **`d/dx` may lead the formula, in any letter that can be the variable,** as in `d/dθ` and
   `d/dtheta`. That, and a name with its equals sign, are all that the page drops from what you type.
 - **The letter after `d/d`, and the one in the brackets of `f(x)`, name the variable.** The text is
-  refused if two such letters differ, or if one isn't the formula's, as in `d/dx y^2`. So is a letter
-  that can't be the variable, as in `f(e) = e^2` and `d/de e^2`. But with an exponent, `+`, `*` or
-  `/` after it, `d/de` begins a formula in d, as in `d/de^d`. A formula with no letter of its own is
-  shown in the named one. The `y` of `y =` names no variable.
+  refused if two such letters differ, or if one isn't the formula's, as in `d/dx y^2`. So is a
+  letter that can't be the variable, as in `f(e) = e^2` and `d/de e^2`. But with an exponent, `+`,
+  `*` or `/` after it, `d/de` begins a formula in d, as in `d/de^d`. A formula with no letter of its
+  own is shown in the named one. The `y` of `y =` names no variable.
 - **A function with no brackets takes a coefficient and one more factor.** So `sin 2x cos x` is
   sin(2x) cos(x), and `sin 2(x + 1)` is the sine of 2(x + 1). It stops at a `*`, a `/` or another
   function's name, other than sqrt and exp, so `sin x/2` is half of sin(x). `√2(x + 1)` is √2 times
@@ -76,7 +60,27 @@ Each of these says what the page does today.
 - **A root can't have an index.** A whole number in square brackets straight after `sqrt` or `√` is
   refused, so write `x^(1/3)` for `sqrt[3](x)`.
 
+## Its limits
+
+- Some text has two readings, and the page picks one and shows it beside the field. `log10 x` is
+  ln(10x), `sin x/2` is half of sin(x), and `√2 x` is √(2x).
+- Other notation that it doesn't know may be read as a product. `sinh(_)` is sin(h) times a blank,
+  since h can be the variable, and `sqrt [3](x)`, with a space, is x√3.
+- A formula that has no value isn't always refused. `x + 1/(1 - 1)` is given the answer 1, and
+  `(-2)^x` gets one with ln(−2) in it.
+- `#x` doesn't find −x or x/2. So `e^(#x)` finds e⁻²ˣ but not e⁻ˣ, and `sin(#x)` doesn't find
+  sin(x/2). Nor does `sin(x)/x` find 2 sin(x)/x, whose 2 is above the bar.
+- A loosened search goes by overall likeness, so the one or two problems that contain just what was
+  typed can be on a later page.
+
 ## The rules that it keeps
+
+**A worked answer is always a derivative in the letter that you named, if you named one.**
+
+- Proved: given the letters that were named and the formula's own, the reader chooses a letter
+  that's the same as each of them. It refuses them just if two differ, or one can't be a variable.
+- Only tested: finding those letters in the text, for every pair of letters, and showing the
+  problems and answers in the one that's chosen.
 
 **Reordering a sum or product, or renaming the variable, never changes what matches, however the
 problem is introduced.**
@@ -130,8 +134,8 @@ problem is introduced.**
   the others is counted as held back, or is listed as unreadable.
 - Checked at run time: a problem is saved as text, and only gets an **Add** button if that text
   reads back as the same problem.
-- Only tested: that every problem passes that check, the browser's storage, and adding, removing and
-  moving problems.
+- Only tested: that every problem passes that check, and so that the reader refuses no text that the
+  page has saved. So are the browser's storage, and adding, removing and moving problems.
 
 **If the saved rules or the saved worksheet can't be read, the page says which, on both tabs.**
 
@@ -174,7 +178,7 @@ proofs cover calls that return, and don't show that the code never panics.
 
 | In site/src | |
 |-|-|
-| formulas/ | The formula tree, reading it from text, and its canonical and printed orders |
+| formulas/ | The formula tree, reading it from text, refusing likely slips, and its canonical and printed orders |
 | calculus/ | The rules of differentiation, worked answers and tidying |
 | bank/ | The recipes, and the bank that's generated from them |
 | search/ | Matching, highlighting, ranking, loosening and the shortlist |
