@@ -289,7 +289,10 @@ fn expect_any_letter_to_give(formula: Formula, text: Str) {
 test "no order, letter or introduction changes a formula" (seed: Int, shuffle: Int) {
   var plain = Scribe(seed), shuffled = Scribe(seed, shuffle: shuffle)
   leaves = ["x", "2x", "log2(x)", "log_(10)(x)"]
-  (formula, text) = (formula_of(plain.write(1, leaves)), shuffled.write(1, leaves))
+
+  // A leaf can be an exponent, where 2x is refused unless it has a space.
+  formula = formula_of(plain.write(1, leaves).replace("^2x", "^2 x"))
+  text = shuffled.write(1, leaves).replace("^2x", "^2 x")
   for introduction in ["", "d/dx", " d/dx ", "y = ", "f'(x) = ", "dy/dx = ", "x = d/dx "] {
     expect_any_letter_to_give(formula, "{introduction}{text}")
   }
