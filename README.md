@@ -60,6 +60,31 @@ in the device's own math font, and has only been tried in Chromium.
 - **A root can't have an index.** A whole number in square brackets straight after `sqrt` or `√` is
   refused, so write `x^(1/3)` for `sqrt[3](x)`.
 
+## Fresh problems
+
+A formula with a variable and no blanks gets up to twelve "Fresh problems like it", above the bank's
+list. Each is the missed problem with only these changes:
+
+- **A number becomes another,** from 2 to 9 or up to twice its size. Signs stay, and a fraction
+  stays a fraction, in lowest terms. e and π stay as they are.
+- **A function becomes another under the same tick,** as sin becomes cos.
+- **A term of a sum, or the whole formula, gains a coefficient** from 2 to 9. The variable, where it
+  has no exponent, gains such a coefficient or exponent.
+
+A piece that appears twice, other than a number or the bare variable, changes alike in both places.
+
+A fresh problem needs exactly the missed problem's rules under Functions and Combining, and has its
+depth or one more. It has real values on some interval and isn't a constant in disguise, and it's
+left out if the page can't tell. The changes create no like terms, repeated factors, or equal
+factors above and below a bar. Its answer differs from the missed problem's and from every other in
+the list.
+
+First come those where only numbers and functions changed, and then those that gained something.
+Last come those that are the missed problem, or an earlier one, with another coefficient in front.
+If the missed problem has three numbers or more, each of the first three changes at least two, if it
+can. The taught rules and the depths apply before the twelve are chosen. The page says when there
+are fewer than three, and why when there are none.
+
 ## Its limits
 
 - Some text has two readings, and the page picks one and shows it beside the field. `log10 x` is
@@ -173,6 +198,9 @@ proofs cover calls that return, and don't show that the code never panics.
 - A problem on the worksheet is hidden for as long as one of its rules is marked as untaught.
 - A formula that's too wide for the paper is printed smaller, however small that makes it.
 - Answers are tidied by algebra alone, with no trigonometric identities, and don't state a domain.
+  An answer's last line has its like terms collected.
+- A "loosen" link keeps your letter, and says how many problems it would offer. `_` is drawn as an
+  empty box.
 
 ## The code
 
