@@ -1,5 +1,5 @@
 import ../calculus/needs { expect_just_the_needed_rules }
-import ../calculus/numeric { are_close, sample_points, slope_at, value_at }
+import ../calculus/numeric { are_close, has_uncollected_terms, sample_points, slope_at, value_at }
 import ../calculus/rules { Rule }
 import ../formulas/helpers { formula_of, width_of }
 import ../typesetting/layout { lay_out }
@@ -45,6 +45,11 @@ fn is_slope_of(problem: Problem, answer: Formula) -> Bool {
 test "every problem has a graph, and its answer is that graph's slope" {
   expect generate().filter(it => not is_slope_of(it, it.answer())).map(it => text_of(it.formula))
     == []
+}
+
+test "an answer's terms are only alike where it takes a trigonometric identity to see it" {
+  expect generate().filter(it => has_uncollected_terms(it.answer())).map(it => text_of(it.formula))
+    == ["sin(x) csc(x)", "cos(x) sec(x)", "tan(x) cot(x)"]
 }
 
 fn with_derivatives_done(line: Formula) -> Formula {

@@ -53,3 +53,21 @@ pub fn slope_at(formula: Formula, x: F64) -> F64? {
   coarse = (value_at(formula, x + 3e-5) - value_at(formula, x - 3e-5)) / 6e-5
   if is_tame_at(formula, x, limit: 1e100) and are_close(fine, coarse) { fine } else { none }
 }
+
+// Whether one is a simple fraction of the other, wherever both have a value.
+fn are_like_terms(a: Formula, b: Formula) -> Bool {
+  ratios = sample_points
+    .filter(x => is_tame_at(a, x) and is_tame_at(b, x))
+    .map(x => value_at(a, x) / value_at(b, x) * 5040.0)
+  ratios.size >= 3 and ratios.all(ratio => (ratio / ratios[0].round() - 1.0).abs() < 1e-11)
+}
+
+// Whether some sum in the formula has two terms that could be added into one.
+pub fn has_uncollected_terms(formula: Formula) -> Bool {
+  terms = formula.terms()
+  for at, term in terms {
+    if terms[..at].any(earlier => are_like_terms(earlier, term)) { return true }
+  }
+
+  formula.parts().any(has_uncollected_terms)
+}

@@ -1,6 +1,6 @@
 import ../formulas/helpers { Scribe, formula_of, texts_of, typed_problems }
 import ./needs { expect_just_the_needed_rules }
-import ./numeric { are_close, is_tame_at, sample_points, slope_at, value_at }
+import ./numeric { are_close, has_uncollected_terms, is_tame_at, sample_points, slope_at, value_at }
 
 test "answers, rules and depths agree with those worked by hand" {
   (text, answer, rules, depth) = each(
@@ -21,6 +21,9 @@ test "answers, rules and depths agree with those worked by hand" {
     ("sin(2) x", "sin(2)", "multiple power", 1),
     ("arctan(e^x)", "e^x/(1 + e^(2x))", "exponential inverse_trig chain", 2),
     ("tan^2(3x)", "6 tan(3x) sec^2(3x)", "multiple power tangent chain", 3),
+    ("e^x/(1 + e^x)", "e^x/(e^x + 1)^2", "constant sum exponential quotient", 1),
+    ("x^2 (x + 1)^2", "2x(x + 1)(2x + 1)", "constant sum power product chain", 2),
+    ("e^x (e^x + 1)", "e^x + 2e^(2x)", "constant sum exponential product", 1),
     ("log10(x)", "1/(x ln(10))", "multiple logarithm", 1),
     ("x log2(x)", "(ln(x) + 1)/ln(2)", "multiple power logarithm product", 1),
     ("log2(x) x", "(ln(x) + 1)/ln(2)", "multiple power logarithm product", 1),
@@ -62,5 +65,22 @@ test "an answer gives the slope of the graph" (seed: Int) {
     if is_tame_at(problem.formula, x) and is_tame_at(answer, x) {
       expect are_close(slope, value_at(answer, x))
     }
+  }
+}
+
+test "an answer is right and has its like terms collected, whatever two pieces are combined" {
+  set_time_limit(120s)
+  pieces: List<Str> = [
+    "x", "x^2", "x + 1", "(x + 1)^2", "2x - 1", "e^x", "e^(2x)", "e^-x", "e^(x + 1)", "e^(x/2)",
+    "e^x + 1", "e^(2x) - e^-x", "sqrt(x)", "sqrt(x + 1)", "sqrt(2x)", "2^x", "(x^2 + 1)^(1/3)",
+    "x^x",
+  ]
+  form = each("(A)*(B)", "(A)/(B)", "(A)/(1 + B)", "(A)*(A + B)", "(A)*(B) + A")
+  for text in pieces.flat_map(a => pieces.map(b => form.replace("A", a).replace("B", b))) {
+    problem = Problem(formula_of(text))
+    answer = problem.answer()
+    expect (text, has_uncollected_terms(answer)) == (text, false)
+    expect slope_at(problem.formula, 0.81) is some(slope)
+      and are_close(slope, value_at(answer, 0.81))
   }
 }

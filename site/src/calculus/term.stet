@@ -60,9 +60,53 @@ pub fn Term.exponent_of(self, base: Formula) -> Fraction {
   @powers.first_where(power => power.base == base)?.exponent else zero
 }
 
-// Whether the two differ only in their coefficients.
-pub fn Term.is_like(self, other: Term) -> Bool {
-  @powers.size == other.powers.size and @powers.all(power => other.powers.has(power))
+// Whether one is a number times the other.
+pub fn Term.is_like(self, other: Term) -> Bool { @coefficient_as(other) is not none }
+
+// The coefficient that this term would have if it were written with the other's powers. It can be
+// if they're like terms, as are eˣ eˣ and e²ˣ, or x/√(2x) and √(2x).
+pub fn Term.coefficient_as(self, other: Term) -> Fraction? {
+  if @powers.size == other.powers.size and @powers.all(power => other.powers.has(power)) {
+    return @coefficient
+  }
+
+  ratio = @over(Term { powers: other.powers }).taken_apart() catch TooLarge(_) { return none }
+  if ratio.powers.is_empty() { ratio.coefficient } else { none }
+}
+
+// Breaks up whatever can be, so that e^(2x + 1) becomes (eˣ)² e, and (2x)² becomes 4x².
+fn Term.taken_apart(self) -> Term fails TooLarge {
+  var whole = Term { coefficient: @coefficient }
+  for Power { base, exponent } in @powers {
+    match base {
+      // The root of e²ˣ is eˣ, but the root of x² isn't x.
+      :power(inner, rate) if exponent.bottom == 1 or inner == :e => for part in addends(rate) {
+        whole = whole.times(power_by_term(inner, part.times(Term { coefficient: exponent })))
+      }
+      else => whole = whole.times(power_by_term(base, Term { coefficient: exponent }))
+    }
+  }
+
+  whole
+}
+
+fn power_by_term(base: Formula, exponent: Term) -> Term fails TooLarge {
+  Term { coefficient: number, powers } = exponent
+  if not powers.is_empty() {
+    return single(:power(base, Term { powers }.formula()), number)
+  }
+
+  if number.bottom == 1 { Term.of(base).raised(number.top) } else { single(base, number) }
+}
+
+// The terms of a sum, or of a number times a sum.
+pub fn addends(formula: Formula) -> List<Term> fails TooLarge {
+  formula.terms().flat_map(part => {
+    term = Term.of(part)
+    [Power { base: :sum(inside), exponent }] = term.powers else return [term]
+    if exponent != one { return [term] }
+    addends(:sum(inside)).map(it => it.times(Term { coefficient: term.coefficient }))
+  })
 }
 
 // The largest term that divides both and leaves no fraction in either.

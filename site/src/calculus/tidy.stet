@@ -2,7 +2,7 @@
 import ../formulas/formula { Formula, sum_of }
 import ../formulas/order { canonical }
 import ./fraction { TooLarge, one, zero }
-import ./term { Power, Term }
+import ./term { Power, Term, addends }
 
 // Multiplying out more terms than this would hardly ever shorten an answer.
 const max_expanded_terms = 16
@@ -49,17 +49,33 @@ fn shortest_sum(terms: [Term]) -> Formula {
 }
 
 // Adds up like terms.
-fn collected(terms: [Term]) -> Formula {
+fn collected(terms: [Term]) -> Formula fails TooLarge {
   var totals = List<Term>()
-  for term in terms {
-    if totals.find_where(total => total.is_like(term)) is some(at) {
-      totals[at].coefficient = totals[at].coefficient.plus(term.coefficient)
-    } else {
-      totals.push(term)
-    }
+  for term in terms { add_to(edit totals, term) }
+  parts = totals.filter(total => total.coefficient != zero).map(total => total.formula())
+
+  // Writing the totals out can show more, as in (x + 1) + x and 2(x + 1) + x.
+  opened = parts.flat_map(addends)
+  if has_like_terms(opened) { collected(opened) } else { canonical(sum_of(parts)) }
+}
+
+fn add_to(edit totals: List<Term>, take term: Term) {
+  for edit total in totals {
+    more = term.coefficient_as(total) else continue
+    total.coefficient = total.coefficient.plus(more)
+    total = Term.of(total.formula())  // This multiplies out a total such as half of (2x)¹.
+    return
   }
 
-  canonical(sum_of(totals.filter(total => total.coefficient != zero).map(total => total.formula())))
+  totals.push(term)
+}
+
+fn has_like_terms(terms: [Term]) -> Bool {
+  for at, term in terms {
+    if terms[..at].any(earlier => term.is_like(earlier)) { return true }
+  }
+
+  false
 }
 
 // Multiplies out the term's brackets.

@@ -22,6 +22,25 @@ test "answers come out as a textbook would give them" {
   expect tidy(formula_of(untidy)) == formula_of(tidied)
 }
 
+test "like terms are collected, however they're written" {
+  (untidy, tidied) = each(
+    ("(x + 1) * 1 + x", "2x + 1"),
+    ("3(x + sin x + cos x) + x", "4x + 3 sin x + 3 cos x"),
+    ("e^x e^x + e^(2x)", "2e^(2x)"),
+    ("e^x e^(2x) - e^(3x) + x", "x"),
+    ("e^x e^-x + 1", "2"),
+    ("e^(x + 1) e^(x + 1) - e^(2x + 2) + x", "x"),
+    ("sqrt(2x) + x/sqrt(2x)", "3 sqrt(2x)/2"),
+    ("sqrt(x + 1) sqrt(x + 1) + x", "2x + 1"),
+  )
+  expect tidy(formula_of(untidy)) == formula_of(tidied)
+}
+
+test "terms that aren't alike are kept apart" {
+  formula = formula_of(each("sqrt(x^2) + x", "e^x + e^(2x)", "2^x + 3^x", "3(x + sin x) + cos x"))
+  expect tidy(formula) == formula
+}
+
 test "what can't be worked out is left alone" {
   formula = formula_of(each("999999999 * 999999999x", "9^999999999", "x/(1 - 1)"))
   expect tidy(formula) == formula
