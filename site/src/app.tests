@@ -108,6 +108,15 @@ test "a looser shape offers as many problems as it said, under the same filters"
   expect tab.value(field) == "trig(t^#)" and tab.is_visible("{promised} problems with this shape")
 }
 
+test "a looser shape with no variable of its own keeps the letter, after a reload too" {
+  tab = search_for("sin(θ^2)")
+  tab.click("Loosen to sin(_)")
+  expect tab.is_visible("502 problems with this shape") and shortlisted(tab)[0] == "sin(θ)"
+  tab.reload()
+  tab.click("Loosen to trig(_)")
+  expect tab.value(field) == "d/dθ trig(_)" and shortlisted(tab)[0].contains("θ")
+}
+
 test "the page fits a phone, where the filters fold away" {
   tab = search_for("(x^2 + 1)^3 sin(5x)/sqrt(x^4 + 2x^2 + 9)")
   tab.resize(360, 740)

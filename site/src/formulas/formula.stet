@@ -163,6 +163,10 @@ pub fn Formula.is_constant(self) -> Bool {
 
 pub fn Formula.size(self) -> Int { 1 + @parts().sum(part => part.size()) }
 
+pub fn Formula.has_variable(self) -> Bool {
+  self is :variable or @parts().any(part => part.has_variable())
+}
+
 pub fn Formula.has_blank(self) -> Bool {
   self is :blank(_) | :call(:trig, _) or @parts().any(part => part.has_blank())
 }

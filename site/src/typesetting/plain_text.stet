@@ -7,6 +7,12 @@ pub fn text_of(formula: Formula, letter: Char = 'x') -> Text {
   spelled(lay_out(arranged(formula), letter))
 }
 
+// A formula with no variable has to name its letter, or it would be read back in x.
+pub fn text_keeping_letter(formula: Formula, letter: Char) -> Text {
+  text = text_of(formula, letter: letter)
+  if letter == 'x' or formula.has_variable() { text } else { "d/d{letter} {text}" }
+}
+
 pub fn spelled(piece: Piece) -> Text {
   match piece {
     :number(value) => "{value}"

@@ -1,5 +1,7 @@
 import ../calculus/problem { Problem }
 import ../formulas/helpers { Scribe, formula_of, texts_of, typed_problems }
+import ../formulas/order { canonical }
+import ../formulas/parse { parse }
 
 test "formulas are written in a textbook's order, with no spare brackets" {
   (typed, written) = each(
@@ -20,6 +22,15 @@ test "what's written reads back as the same formula" (seed: Int) {
   var scribe = Scribe(seed)
   formula = formula_of(scribe.write(3, ["x", "x", "1", "2", "e", "pi", "_", "#", "?a"]))
   expect formula_of(text_of(formula, letter: each('x', 's', 'θ'))) == formula
+}
+
+test "a pattern reads back in any letter, even if it has no variable" {
+  pattern = formula_of(each("sin(_)", "-_", "_ + #", "e^_", "1/?a", "pi _", "(_ + 1)^#", "x^#"))
+  letters = "abcdfghijklmnopqrstuvwxyzABDPSXαθφω".char_list()
+  for letter in letters {
+    found = parse(text_keeping_letter(pattern, letter))
+    expect (canonical(found.formula), found.letter) == (pattern, letter)
+  }
 }
 
 test "every short problem reads back, however it was spelled" {

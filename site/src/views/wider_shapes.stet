@@ -4,7 +4,7 @@ import ../formulas/formula { Formula }
 import ../search/search { search }
 import ../search/shortlist { Filters, shortlist }
 import ../search/widening { widenings }
-import ../typesetting/plain_text { text_of }
+import ../typesetting/plain_text { text_keeping_letter, text_of }
 import ./math { Math }
 
 // Only the patterns that offer more than `total` are shown.
@@ -24,8 +24,10 @@ pub view WiderShapes(
     <nav class="wider" aria-label="Looser shapes">
       "Or loosen it:"
       for (wider, count) in @choices key wider {
-        text = text_of(wider, letter: letter)
-        <a href="?q={text}" aria-label="Loosen to {text}">
+        <a
+          href="?q={text_keeping_letter(wider, letter)}"
+          aria-label="Loosen to {text_of(wider, letter: letter)}"
+        >
           <Math formula={wider} letter={letter}/>
           <small>{count.with_commas()}</small>
         </a>
