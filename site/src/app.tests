@@ -23,6 +23,13 @@ test "every kind of sign and bracket is drawn" {
   expect symbols(tab, "#reading msup > *") == ["(x+π)", "−2", "2", "x"]
 }
 
+test "an unnamed blank is an empty box, and a named one holds its name" {
+  tab = search_for("?a + #x^_")
+  expect symbols(tab, "#reading .blank") == ["a", "#", ""]
+  box = tab.bounding_box(css("#reading msup .blank"))
+  expect box.width > 10.0 and box.height > 10.0
+}
+
 test "another order and another letter find the same problems, in that letter" {
   tab = search_for("x sin(x^2 + _)")
   (heading, problems) = (tab.texts(css(".results h2")), shortlisted(tab))
@@ -100,12 +107,13 @@ test "every example fills a shortlist" {
 
 test "a looser shape offers as many problems as it said, under the same filters" {
   tab = search_for("sin(t^2)")
-  expect symbols(tab, ".wider math") == ["sin(t#)", "trig(t#)", "sin(?)", "trig(?)"]
+  expect symbols(tab, ".wider math") == ["sin(t#)", "trig(t#)", "sin()", "trig()"]
+  expect tab.texts(css(".wider small"))[2] == "502 problems"
 
   tab.click("Product rule")
   promised = tab.texts(css(".wider small"))[1]
   tab.click("Loosen to trig(t^#)")
-  expect tab.value(field) == "trig(t^#)" and tab.is_visible("{promised} problems with this shape")
+  expect tab.value(field) == "trig(t^#)" and tab.is_visible("{promised} with this shape")
 }
 
 test "a looser shape with no variable of its own keeps the letter, after a reload too" {

@@ -28,6 +28,9 @@ view Drawn(piece: Piece) {
       <mfrac displaystyle="false"><mi>"d"</mi><mrow><mi>"d"</mi><mi>"{letter}"</mi></mrow></mfrac>
       <Fenced piece={inner} open="[" close="]"/>
     </mrow>
+    :blank(:anything) => <mrow class="blank ink-0" aria-label="blank">
+      <mspace width="0.55em" height="0.7em"></mspace>
+    </mrow>
     :blank(blank) => <mn class="blank ink-{ink(blank)}">{label(blank)}</mn>
     :matched(inner) => <mrow class="matched"><Drawn piece={inner}/></mrow>
     :filled(blank, inner) => <mrow class="filled ink-{ink(blank)}"><Drawn piece={inner}/></mrow>
@@ -78,7 +81,7 @@ fn width_of(piece: Piece) -> F64 {
     :power(base, exponent) => width_of(base) + width_of(exponent)
     :root(inner) => width_of(inner) + 1.2
     :derivative(letter, inner) => width_of(:letter(letter)) + 1.0 + fenced_width(inner)
-    :blank(blank) => 1.3 * F64(label(blank).char_count()) + 0.8
+    :blank(blank) => 1.3 * F64(max(1, label(blank).char_count())) + 0.8
     :matched(inner) | :filled(_, inner) => width_of(inner) + 0.4
   }
 }
@@ -98,7 +101,7 @@ fn ink(blank: Blank) -> Int {
 
 fn label(blank: Blank) -> Str {
   match blank {
-    :anything => "?"
+    :anything => ""
     :constant => "#"
     :named(name) => name
   }

@@ -46,7 +46,8 @@ test "a bad base is refused, but an underscore with no base is a blank" {
 
   for typed in ["log(_)", "log _", "log_"] {
     tab.type(field, typed)
-    expect symbols(tab, "#reading") == ["ln(?)"] and tab.is_visible("281 problems with this shape")
+    expect symbols(tab, "#reading") == ["ln()"] and tab.count(css("#reading .blank")) == 1
+    expect tab.is_visible("281 problems with this shape")
   }
 }
 
@@ -63,7 +64,7 @@ test "an equation is refused, and nothing is left below it" {
 test "a name before the formula changes nothing" {
   set_time_limit(120s)
   tab = search_for("y =")
-  expect symbols(tab, "#reading") == ["?"]
+  expect symbols(tab, "#reading") == [""] and tab.count(css("#reading .blank")) == 1
   for typed in [
     "y = sin(x^2)",
     "f(t) = sin(t^2)",

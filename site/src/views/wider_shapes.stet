@@ -29,7 +29,7 @@ pub view WiderShapes(
           aria-label="Loosen to {text_of(wider, letter: letter)}"
         >
           <Math formula={wider} letter={letter}/>
-          <small>{count.with_commas()}</small>
+          <small>{count.with_noun("problem", "problems")}</small>
         </a>
       }
     </nav>
