@@ -1,0 +1,112 @@
+// Finds what a student would simplify before starting: like terms, repeated or canceling factors,
+// and fractions that aren't in lowest terms.
+import ../calculus/fraction { TooLarge }
+import ../calculus/term { Term }
+import ../formulas/formula { Formula }
+import ./spots { settled }
+
+// A part of the missed problem, and what the changes made of it.
+data Pair { before: Formula, after: Formula }
+
+// `after` is `before` with changes applied, and isn't yet settled. A clash that was already in the
+// missed problem, as in x √x, may stay. If the numbers are too large to tell, that counts as one.
+pub fn creates_clash(before: Formula, after: Formula) -> Bool {
+  has_new_clash(pair_of(before, after)) catch TooLarge(_) { true }
+}
+
+// A gained coefficient is left off, so that the parts line up. It makes no two things more alike.
+fn pair_of(before: Formula, after: Formula) -> Pair {
+  if before is not :product(_) and after is :product([_, factor]) {
+    return Pair { before, after: factor }
+  }
+
+  Pair { before, after }
+}
+
+fn Pair.parts(self) -> List<Pair> {
+  (before, after) = (@before.parts(), @after.parts())
+  List.filled_by(before.size, i => pair_of(before[i], after[i]))
+}
+
+// The factors on both sides of the bar.
+fn Pair.factors(self) -> List<Pair> {
+  if @before is :product(_) | :quotient(_, _) {
+    @parts().flat_map(part => part.factors())
+  } else {
+    [self]
+  }
+}
+
+fn has_new_clash(pair: Pair) -> Bool fails TooLarge {
+  if pair.before == pair.after { return false }
+  match pair.before {
+    :sum(_) => have_new_clash(pair.parts(), likeness_of_terms)
+    :product(_) | :quotient(_, _) => have_new_clash(pair.factors(), likeness_of_factors)
+    else => pair.parts().any(has_new_clash)
+  }
+}
+
+fn have_new_clash(pairs: [Pair], likeness: fn(Formula, Formula) -> Int fails TooLarge) -> Bool
+    fails TooLarge {
+  changed = pairs.map(pair => settled(pair.after))
+  for j, pair in pairs {
+    for i in 0..j {
+      now = likeness(changed[i], changed[j])
+      if now > 0 and now > likeness(pairs[i].before, pair.before) { return true }
+    }
+  }
+
+  pairs.any(has_new_clash)
+}
+
+fn likeness_of_terms(a: Formula, b: Formula) -> Int {
+  if Term.of(a).is_like(Term.of(b)) { 1 } else { 0 }
+}
+
+// Being equal is worse than sharing a base, so x² x³ can become x² x⁴, but not x³ x³.
+fn likeness_of_factors(a: Formula, b: Formula) -> Int {
+  if a == b { 2 } else if are_multiples(base_of(a), base_of(b)) { 1 } else { 0 }
+}
+
+fn base_of(factor: Formula) -> read Formula {
+  if factor is :power(base, _) | :call(:sqrt, base) { base_of(base) } else { factor }
+}
+
+// Whether they're the same but for a coefficient, as 2x + 4 and x + 2 are.
+fn are_multiples(a: Formula, b: Formula) -> Bool {
+  if a == b { return true }
+  if a.is_constant() or a.terms().size != b.terms().size { return false }
+
+  others = b.terms().map(Term.of)
+  ratios = a.terms().map(Term.of).map(term => {
+    like = others.first_where(other => term.is_like(other)) else return none
+    term.over(like).coefficient
+  })
+
+  ratios.all(ratio => ratio is not none and ratio == ratios[0])
+}
+
+// This rules out 4/6, 4x/6 and (2x + 4)/6.
+pub fn is_in_lowest_terms(formula: Formula) -> Bool {
+  if formula is :quotient(top, bottom) {
+    if divisors(top).any(above => divisors(bottom).any(below => above.gcd(below) > 1)) {
+      return false
+    }
+  }
+
+  formula.parts().all(is_in_lowest_terms)
+}
+
+// Numbers that can be seen to divide the formula.
+fn divisors(formula: Formula) -> List<Int> {
+  match formula {
+    :number(value) => [value]
+    :product(factors) => factors.flat_map(divisors)
+    :sum(terms) => {
+      var shared = 0
+      for term in terms { shared = shared.gcd(divisors(term).max() else 1) }
+      [shared]
+    }
+    else => []
+  }
+}
