@@ -31,6 +31,11 @@ pub fn Problem.new(formula: Formula) -> Problem {
   Problem { formula: sorted, working, rules, depth: max(1, layers(sorted)) }
 }
 
+// The worked answer of a formula with more symbols than this can take seconds to draw.
+const max_size = 40
+
+pub fn is_too_long(formula: Formula) -> Bool { formula.size() > max_size }
+
 pub fn Problem.answer(self) -> Formula { tidy(@working[@working.size - 1].formula) }
 
 pub fn uses(working: [Line], rule: Rule) -> Bool { working.any(line => line.rules.has(rule)) }

@@ -21,6 +21,9 @@ pub table Rule | title: Str {
   logarithmic  | "Log differentiation"
 }
 
+// The others come under Functions and Combining.
+pub fn Rule.is_first(self) -> Bool { self is :constant | :multiple | :sum | :power }
+
 pub fn titles(rules: [Rule]) -> Text { rules.map(rule => rule.title).join(" · ") }
 
 // `result` may hold derivatives of smaller parts, which later rewrites work out.

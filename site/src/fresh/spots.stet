@@ -6,11 +6,11 @@ pub type Change = number(Int) | function(Function) | coefficient(Int) | exponent
 
 // A path gives the position of a part at each level. A spot has several if it's in a piece that
 // appears several times. The mildest of its changes comes first.
-pub data Spot { paths: List<List<Int>>, changes: List<Change> }
+pub data Spot { paths: List<List<Int>>, changes: List<Change>, is_one: Bool = false }
 
 // `swaps` are the numbers and functions. `gains` are the terms and variables, and `whole` is the
 // whole formula, unless it has a coefficient already.
-pub data Spots { swaps: List<Spot>, gains: List<Spot>, whole: List<Spot> }
+pub data Spots { swaps: List<Spot>, gains: List<Spot>, whole: Spot? }
 
 // One of the smallest pieces that hold a spot, and the spot's path within it.
 data Setting { piece: Formula, path: List<Int> }
@@ -33,15 +33,11 @@ pub fn Spots.of(formula: Formula) -> Spots {
   Spots {
     swaps: spots.filter(spot => not spot.is_gain()),
     gains: spots.filter(spot => spot.is_gain()) + term_spots(formula),
-    whole: if front_of(formula) is some(path) {
-      [Spot { paths: [path], changes: coefficients }]
-    } else {
-      []
-    },
+    whole: front_of(formula).map(path => Spot { paths: [path], changes: coefficients }),
   }
 }
 
-fn Spot.is_gain(self) -> Bool { @changes[0] is :coefficient(_) | :exponent(_) }
+pub fn Spot.is_gain(self) -> Bool { @changes[0] is :coefficient(_) | :exponent(_) }
 
 fn found_in(
   formula: Formula,
@@ -53,7 +49,7 @@ fn found_in(
   changes = changes_to(formula, has_coefficient)
   if not changes.is_empty() {
     found.push(Found {
-      spot: Spot { paths: [path], changes },
+      spot: Spot { paths: [path], changes, is_one: formula == :number(1) },
       settings: if formula is :call(_, _) {
         [Setting { piece: formula, path: [] }]
       } else {
@@ -112,7 +108,7 @@ fn settings_of(parent: Formula, at: Int, around: [Setting]) -> List<Setting> {
     .map(piece => Setting { piece, path: [0] })
 }
 
-fn is_numeral(formula: Formula) -> Bool {
+pub fn is_numeral(formula: Formula) -> Bool {
   formula is :number(_) | :minus
     or (formula is :product(_) | :quotient(_, _) and formula.parts().all(is_numeral))
 }

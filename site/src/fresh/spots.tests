@@ -47,7 +47,8 @@ test "a term or a variable with no exponent gains something, and alike in a repe
 test "the whole formula gains a coefficient, unless it has one" {
   (text, changed) =
     each(("x + 1", "2(x + 1)"), ("-e^x sin(x)/3", "-2e^x sin(x)/3"), ("-3e^x", ""), ("1/x", ""))
-  expect mildest(text, Spots.of(formula_of(text)).whole) == formulas_of(changed)
+  expect mildest(text, [Spots.of(formula_of(text)).whole].filter_map(it => it))
+    == formulas_of(changed)
 }
 
 test "a number becomes another, from 2 to 9 or up to twice its size" {

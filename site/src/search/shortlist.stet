@@ -7,6 +7,8 @@ pub const deepest = 4
 
 pub data Filters { untaught: List<Rule> = [], least_depth: Int = 1, most_depth: Int = deepest }
 
+pub fn Filters.allows(self, depth: Int) -> Bool { @least_depth <= depth <= @most_depth }
+
 // `problems` is one page of the matches that pass the filters, of which there are `total`. The
 // others are counted once each, and `missing_rules` are the untaught rules that they need.
 pub data Shortlist {

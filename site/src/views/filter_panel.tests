@@ -4,6 +4,8 @@ import ../screen { search_for, shortlisted }
 
 test "every rule is listed once, beside a sample that needs it" {
   expect topics.flat_map(topic => topic.rules) == Rule.all
+  expect topics[0].title == "First rules"
+    and topics[0].rules == Rule.all.filter(it => it.is_first())
   expect Rule.all.all(rule => Problem(sample(rule)).rules.has(rule))
 }
 

@@ -1,18 +1,15 @@
 // The worked answer to the problem that was typed, to go over with the student.
-import ../calculus/problem { Problem }
+import ../calculus/problem { Problem, is_too_long }
 import ../calculus/rules { titles }
 import ../formulas/parse { Lettered }
 import ../search/shortlist { is_taught }
 import ../syllabus
 import ./problem_card { ProblemCard }
 
-// The worked answer of a formula with more symbols than this can take seconds to draw.
-const max_size = 40
-
 pub view MissedProblem(typed: Lettered) {
   <section class="missed">
     <h2>"The one they missed"</h2>
-    if typed.formula.size() > max_size {
+    if is_too_long(typed.formula) {
       <p class="held">"It’s too long to work out here."</p>
     } else {
       <IfTaught key={typed.formula} problem={Problem(typed.formula)} letter={typed.letter}/>

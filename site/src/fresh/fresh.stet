@@ -1,0 +1,141 @@
+// Chooses the fresh problems that are offered for a missed one.
+import ../calculus/problem { Problem, is_too_long, layers }
+import ../calculus/rules { Rule }
+import ../formulas/formula { Formula, product_of }
+import ../formulas/order { canonical, canonical_ignores_order, is_reordering }
+import ../search/shortlist { Filters, is_taught, uses_nothing_untaught }
+import ../typesetting/plain_text { text_of }
+import ../worksheet/sheet { Pick }
+import ./clashes { creates_clash, is_in_lowest_terms }
+import ./proposals { Proposal, gained, multiplied, swapped }
+import ./values { surely_varies }
+
+const max_problems = 12
+
+// If there are few problems, the other fields say what held more back.
+pub data Fresh {
+  problems: List<Problem> = [],
+  missing_rules: List<Rule> = [],
+  is_held_for_depth: Bool = false,
+  is_too_long: Bool = false,
+}
+
+pub fn fresh_problems(typed: Formula, filters: Filters) -> Fresh {
+  require not typed.has_blank()
+
+  fresh_for(canonical(typed), filters)
+}
+
+fn fresh_for(formula: Formula, filters: Filters) -> Fresh {
+  if is_too_long(formula) { return Fresh { is_too_long: true } }
+
+  // Every fresh problem would need such a rule too.
+  missed = Problem(formula)
+  missing_rules = untaught_in(missed, filters)
+  if missing_rules.any(rule => not rule.is_first()) {
+    return Fresh {
+      missing_rules,
+      is_held_for_depth: not filters.allows(missed.depth) and not filters.allows(missed.depth + 1),
+    }
+  }
+
+  var chooser = Chooser(missed, filters)
+  chooser.consider_new(swapped(formula))
+  if not chooser.is_full() { chooser.consider_new(gained(formula)) }
+  if not chooser.is_full() { chooser.consider_multiples() }
+  chooser.fresh
+}
+
+// `answers` and `cores` have the answers and the coefficientless forms of the problems that have
+// been chosen, and of the missed one.
+type Chooser {
+  missed: Problem,
+  filters: Filters,
+  fresh: Fresh = Fresh {},
+  answers: Set<Text>,
+  cores: Set<Formula>,
+  multiples: List<Proposal> = [],
+}
+
+fn Chooser.new(missed: Problem, filters: Filters) -> Chooser {
+  Chooser {
+    missed,
+    filters,
+    answers: Set.of([shown_answer(missed)]),
+    cores: Set.of([without_coefficient(missed.formula)]),
+  }
+}
+
+fn Chooser.is_full(self) -> Bool { @fresh.problems.size >= max_problems }
+
+// Those that only have another coefficient in front are put off until last.
+fn Chooser.consider_new(edit self, take proposals: List<Proposal>) {
+  for proposal in take proposals {
+    if @cores.has(without_coefficient(proposal.formula)) {
+      @multiples.push(proposal)
+    } else {
+      @consider(proposal)
+    }
+  }
+}
+
+fn Chooser.consider_multiples(edit self) {
+  earlier = [@missed.formula] + @fresh.problems.map(problem => problem.formula)
+  for proposal in @multiples.take() + multiplied(earlier) { @consider(proposal) }
+}
+
+// Working a problem out is slow, and tidying its answer is slower. So one that would be held back
+// is dropped as soon as it's known to give no new reason.
+fn Chooser.consider(edit self, proposal: Proposal) {
+  if @is_full() { return }
+  is_in_depths = @filters.allows(layers(proposal.formula))
+  if not is_in_depths and @fresh.is_held_for_depth { return }
+
+  problem = fit_problem(proposal, @missed) else return
+  missing = untaught_in(problem, @filters)
+  if is_in_depths
+      and not missing.is_empty()
+      and missing.all(rule => @fresh.missing_rules.has(rule)) {
+    return
+  }
+
+  answer = shown_answer(problem)
+  if @answers.has(answer) or Pick.of(problem, 'x') is none { return }
+  if not is_in_depths {
+    @fresh.is_held_for_depth = true
+  } else if not missing.is_empty() {
+    @fresh.missing_rules =
+      Rule.all.filter(rule => missing.has(rule) or @fresh.missing_rules.has(rule))
+  } else {
+    @answers.add(answer)
+    @cores.add(without_coefficient(problem.formula))
+    @fresh.problems.push(problem)
+  }
+}
+
+fn fit_problem(proposal: Proposal, missed: Problem) -> Problem? {
+  Proposal { before, changed, formula } = proposal
+  if not is_in_lowest_terms(formula) or creates_clash(before, changed) { return none }
+  if not surely_varies(formula) { return none }
+
+  problem = Problem(formula)
+  is_fit = problem.formula != missed.formula
+    and missed.depth <= problem.depth <= missed.depth + 1
+    and Rule.all.all(rule => rule.is_first() or problem.rules.has(rule) == missed.rules.has(rule))
+  if is_fit { problem } else { none }
+}
+
+fn untaught_in(problem: Problem, filters: Filters) -> List<Rule> {
+  problem.rules.filter(rule => filters.untaught.has(rule))
+}
+
+fn shown_answer(problem: Problem) -> Text { text_of(problem.answer()) }
+
+// A coefficient may be a fraction, with a part on each side of the bar.
+fn without_coefficient(formula: Formula) -> Formula {
+  match formula {
+    :minus | :number(_) => :number(1)
+    :product(_) | :quotient(_, _) => product_of([formula.map_parts(without_coefficient)])
+    else => formula
+  }
+}
