@@ -41,7 +41,7 @@
   color: inherit;
 }
 
-.column, .results, .missed {
+.column, .fresh, .results, .missed {
   display: grid;
   grid-template-columns: minmax(0, 1fr);
   gap: 0.6rem;
@@ -49,6 +49,15 @@
 
 .column { gap: 1.1rem }
 .column h2 { margin: 0; font: 700 1.4rem var(--font-heading) }
+
+.fresh > header, .results > header {
+  display: flex;
+  flex-wrap: wrap;
+  align-items: center;
+  justify-content: space-between;
+  gap: 0.4rem;
+  min-height: 2rem;
+}
 
 .held {
   margin: 0;

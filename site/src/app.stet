@@ -4,6 +4,7 @@ import widgets/toasts
 import ./search/shortlist { Filters, deepest }
 import ./syllabus
 import ./views/filter_panel { FilterPanel }
+import ./views/fresh_list { FreshList }
 import ./views/missed_problem { MissedProblem }
 import ./views/results { Results }
 import ./views/search_box { SearchBox, reading_of }
@@ -66,6 +67,9 @@ view Finder(edit text: Text, depths: Range) {
   <div class="column">
     <SearchBox text={edit @text} reading={@reading}/>
     if @reading is :understood(typed) {
+      if typed.formula.has_variable() and not typed.formula.has_blank() {
+        <FreshList typed={typed} filters={@filters}/>
+      }
       <Results typed={typed} filters={@filters}/>
       if not typed.formula.has_blank() { <MissedProblem typed={typed}/> }
     }

@@ -51,5 +51,5 @@ test "the depth narrows the shortlist from both ends, back on its first page" wi
 
   // Six functions go around sin(x²), as do a square, a cube and (1 + …)^N.
   expect tab.is_visible("9 problems with this shape")
-  expect tab.texts(css(".held")) == ["24 matches are outside your depth of nesting."]
+  expect tab.texts(css(".results .held")) == ["24 matches are outside your depth of nesting."]
 }

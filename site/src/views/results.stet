@@ -6,10 +6,9 @@ import ../search/highlighting { highlighted }
 import ../search/search { Search, search }
 import ../search/shortlist { Filters, Shortlist, shortlist }
 import ./math { Math }
+import ./pager { Pager, page_size }
 import ./problem_card { ProblemCard }
 import ./wider_shapes { WiderShapes }
-
-const page_size = 3
 
 var problems = generate()
 
@@ -40,15 +39,7 @@ view Pages(found: Search, filters: Filters, letter: Char) {
         "{@list.total.with_noun("problem", "problems")} with this shape"
       }
     </h2>
-    if @list.total > page_size {
-      <div class="pager">
-        <span class="range">"{@skipped + 1}–{@skipped + @list.problems.size}"</span>
-        <button class="ghost small" disabled={@page == 0} on.click={@page -= 1}>"Back"</button>
-        <button class="small" disabled={@skipped + page_size >= @list.total} on.click={@page += 1}>
-          "More"
-        </button>
-      </div>
-    }
+    <Pager page={edit @page} total={@list.total}/>
   </header>
   if found.is_widened {
     <p class="widened">

@@ -107,10 +107,11 @@ test "undoing Clear keeps what was added since, and repeats nothing" {
 test "a look at the worksheet doesn't lose the place in the shortlist" {
   tab = open_tab("/")
   tab.click("More")
+  tab.click("More fresh problems")
   tab.click("Worksheet (0)")
   expect not tab.is_visible(field)
   tab.click(find_tab)
-  expect tab.is_visible(field) and tab.texts(css(".range")) == ["4–6"]
+  expect tab.is_visible(field) and tab.texts(css(".range")) == ["4–6", "4–6"]
 }
 
 test "only the sheet is printed" {
