@@ -29,14 +29,13 @@ pub fn fresh_problems(typed: Formula, filters: Filters) -> Fresh {
 fn fresh_for(formula: Formula, filters: Filters) -> Fresh {
   if is_too_long(formula) { return Fresh { is_too_long: true } }
 
-  // Every fresh problem would need such a rule too.
+  // No change does away with a layer, or with any rule but the constant multiple in 3/√x. So these
+  // would hold back every proposal, and finding that out one by one would be slow.
   missed = Problem(formula)
   missing_rules = untaught_in(missed, filters)
-  if missing_rules.any(rule => not rule.is_first()) {
-    return Fresh {
-      missing_rules,
-      is_held_for_depth: not filters.allows(missed.depth) and not filters.allows(missed.depth + 1),
-    }
+  is_held_for_depth = not filters.allows(missed.depth) and not filters.allows(missed.depth + 1)
+  if is_held_for_depth or missing_rules.any(rule => rule != :multiple) {
+    return Fresh { missing_rules, is_held_for_depth }
   }
 
   var chooser = Chooser(missed, filters)

@@ -150,7 +150,8 @@ test "with none, it's known why" {
       Fresh { missing_rules: [:chain], is_held_for_depth: true },
     ),
     ("sqrt(-e^x)", Filters {}, Fresh {}),
-    ("sqrt(-e^x)", at_depth(4), Fresh {}),
+    ("sqrt(-e^x)", at_depth(3), Fresh {}),
+    ("sin(x^2)", at_depth(3), Fresh { is_held_for_depth: true }),
     ("x+".repeat(39) + "x", Filters {}, Fresh { is_too_long: true }),
   )
   expect fresh_problems(formula_of(text), filters) == why

@@ -117,7 +117,7 @@ fn best_first(take made: List<Proposal>, missed: Formula) -> List<Proposal> {
   made.sorted_by(
     it => (
       -min(wanted, count_gone(numerals, numerals_in(it.formula))),
-      signs_in(it.formula) != signs,
+      signs.has('-') and signs_in(it.formula) != signs,
       layers(it.formula),
     )
   )
