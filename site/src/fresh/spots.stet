@@ -43,10 +43,10 @@ fn found_in(
   formula: Formula,
   path: [Int],
   settings: [Setting],
-  has_coefficient: Bool = false,
+  takes_coefficient: Bool = true,
 ) -> List<Found> {
   var found = List<Found>()
-  changes = changes_to(formula, has_coefficient)
+  changes = changes_to(formula, takes_coefficient)
   if not changes.is_empty() {
     found.push(Found {
       spot: Spot { paths: [path], changes, is_one: formula == :number(1) },
@@ -60,16 +60,24 @@ fn found_in(
 
   for at, part in formula.parts() {
     if at == 0 and formula is :power(:variable, _) { continue }
-    is_multiple = formula is :product(factors) and factors.any(it => it is :number(_))
+
+    // A product has room for one coefficient, and the variables in x x would each gain one.
+    is_full = formula is :product(factors)
+      and (factors.any(it => it is :number(_)) or factors.count(it => it == :variable) > 1)
     found.append(
-      found_in(part, path + [at], settings_of(formula, at, settings), has_coefficient: is_multiple)
+      found_in(
+        part,
+        path + [at],
+        settings_of(formula, at, settings),
+        takes_coefficient: not is_full,
+      )
     )
   }
 
   found
 }
 
-fn changes_to(formula: Formula, has_coefficient: Bool) -> List<Change> {
+fn changes_to(formula: Formula, takes_coefficient: Bool) -> List<Change> {
   match formula {
     :number(value) => other_numbers(value).map(n => Change.number(n))
     :call(function, _) => families
@@ -77,7 +85,7 @@ fn changes_to(formula: Formula, has_coefficient: Bool) -> List<Change> {
       .flatten()
       .filter(other => other != function)
       .map(other => Change.function(other))
-    :variable if has_coefficient => exponents
+    :variable if not takes_coefficient => exponents
     :variable => small_numbers.flat_map(n => [Change.coefficient(n), :exponent(n)])
     else => []
   }

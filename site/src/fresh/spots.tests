@@ -35,6 +35,7 @@ test "a term or a variable with no exponent gains something, and alike in a repe
     ("x^x", "x^(2x)"),
     ("sin(x^2)", ""),
     ("3x", "3x^2"),
+    ("x x + 1", "x^2 x^2 + 1; 2x x + 1"),
     ("x^2 - sin(x)/x", "2x^2 - sin(x)/x; x^2 - 2sin(x)/x; x^2 - sin(2x)/x; x^2 - sin(x)/(2x)"),
     ("e^x/(1 + e^x)", "e^(2x)/(1 + e^(2x))"),
     ("(x^2 + 1)/(1 - x^2)", "(2x^2 + 1)/(1 - 2x^2)"),

@@ -1,0 +1,195 @@
+// Checks fresh problems against the rules for making them, by comparing each with the missed one.
+// It shares no code with what makes and chooses them.
+import ../bank/bank { generate }
+import ../calculus/needs { expect_just_the_needed_rules }
+import ../calculus/numeric { has_uncollected_terms, value_at }
+import ../calculus/problem { Problem }
+import ../calculus/rules { Rule }
+import ../formulas/formula { Formula, Function }
+import ../formulas/helpers { Scribe, formula_of, typed_problems }
+import ../formulas/parse { parse }
+import ../search/shortlist { Filters }
+import ../typesetting/plain_text { text_of }
+import ../worksheet/sheet { Pick, sheet_of }
+import ./fresh { fresh_problems }
+
+// A formula's sign and its factors. A lone 1 above the bar is one of them.
+data Factors { is_negative: Bool, above: List<Formula>, below: List<Formula> }
+
+fn factors_of(formula: Formula) -> Factors {
+  (is_negative, rest) =
+    (formula.factors().has(:minus), formula.factors().filter(it => it != :minus))
+  [:quotient(top, bottom)] = rest else return Factors { is_negative, above: rest, below: [] }
+  Factors { is_negative, above: top.factors(), below: bottom.factors() }
+}
+
+// Whether the changes can turn `a` into `b`. With `gains` false, only numbers and functions change.
+fn can_become(a: Formula, b: Formula, gains: Bool, is_term: Bool = false) -> Bool {
+  (from, to) = (factors_of(a), factors_of(b))
+  from.is_negative == to.is_negative
+    and can_multiply(from.above, to.above, gains, is_term)
+    and can_multiply(from.below, to.below, gains, false)
+}
+
+fn can_multiply(from: [Formula], to: [Formula], gains: Bool, is_term: Bool) -> Bool {
+  if gains and (is_term or from.has(:variable)) and to.size == from.size + 1 {
+    return to[0] is :number(2..=9) and can_pair(from, to[1..], gains, false)
+  }
+
+  can_pair(from, to, gains, false)
+}
+
+fn can_pair(from: [Formula], to: [Formula], gains: Bool, are_terms: Bool) -> Bool {
+  if from.is_empty() or from.size != to.size { return from.size == to.size }
+  for at, other in to {
+    fits = if are_terms {
+      can_become(from[0], other, gains, is_term: true)
+    } else {
+      can_factor_become(from[0], other, gains)
+    }
+
+    if fits and can_pair(from[1..], to[..at] + to[at + 1..], gains, are_terms) { return true }
+  }
+
+  false
+}
+
+fn can_factor_become(a: Formula, b: Formula, gains: Bool) -> Bool {
+  match (a, b) {
+    (:number(m), :number(n)) => m == n or 2 <= n <= max(9, 2 * m)
+    (:variable, :power(:variable, :number(2..=9))) => gains
+    (:call(f, u), :call(g, v)) => tick_of(f) == tick_of(g) and can_become(u, v, gains)
+    (:power(:variable, u), :power(base, v)) => base == :variable and can_become(u, v, gains)
+    (:power(p, u), :power(q, v)) => can_become(p, q, gains) and can_become(u, v, gains)
+    (:sum(us), :sum(vs)) => can_pair(us, vs, gains, true)
+    else => a == b
+  }
+}
+
+fn tick_of(function: Function) -> List<Rule> { Problem(:call(function, :variable)).rules }
+
+fn core_of(formula: Formula) -> (List<Formula>, List<Formula>) {
+  Factors { above, below, .. } = factors_of(formula)
+  (above.filter(it => it is not :number(_)), below.filter(it => it is not :number(_)))
+}
+
+fn pieces_of(formula: Formula) -> List<Formula> { [formula] + formula.parts().flat_map(pieces_of) }
+
+// How often the most repeated function or power of the variable appears.
+fn repeats_in(formula: Formula) -> Int {
+  pieces =
+    pieces_of(formula).filter(it => it is :call(_, _) | :power(_, _) and not it.is_constant())
+  pieces.map(piece => pieces.count(it => it == piece)).max() else 0
+}
+
+// This tries many more points than the page does, and none of the same ones.
+fn has_slope(formula: Formula) -> Bool {
+  sizes =
+    List.filled_by(1800, i => F64(1.017).powi(if i % 2 == 0 { i / 2 } else { -i / 2 }) * 0.9001)
+  sizes.any(size => [size, -size].any(x => {
+    (here, there) = (value_at(formula, x), value_at(formula, x * 1.0001))
+    (here - there).abs() > 1e-13 * here.abs()
+  }))
+}
+
+const named_rules = Rule.all.filter(rule => Int(rule) >= Int(Rule.sine))
+
+// The text is only there to say which problem failed.
+fn expect_of(text: Str, holds: Bool) {
+  expect (if holds { "" } else { text }) == ""
+}
+
+fn expect_all_allowed(typed: Formula, filters: Filters) {
+  missed = Problem(typed)
+  problems = fresh_problems(typed, filters).problems
+  var answers = Set.of([text_of(missed.answer())]), cores = Set.of([core_of(missed.formula)])
+  var stage = 0
+  for problem in problems {
+    text = "{text_of(typed)} became {text_of(problem.formula)}"
+    expect_of(text, can_become(missed.formula, problem.formula, true, is_term: true))
+    expect_of(text, repeats_in(problem.formula) >= repeats_in(typed))
+    expect_of(text, has_slope(problem.formula))
+    expect_of(text, answers.add(text_of(problem.answer())))
+
+    expect_just_the_needed_rules(problem)
+    expect named_rules.all(rule => problem.rules.has(rule) == missed.rules.has(rule))
+    expect not problem.rules.any(rule => filters.untaught.has(rule))
+    expect max(missed.depth, filters.least_depth)
+      <= problem.depth
+      <= min(missed.depth + 1, filters.most_depth)
+
+    // The page counts on this to know at once that the filters leave nothing.
+    expect missed.rules.all(rule => rule == :multiple or problem.rules.has(rule))
+
+    is_multiple = not cores.add(core_of(problem.formula))
+    next = if is_multiple {
+      2
+    } else if can_become(missed.formula, problem.formula, false) {
+      0
+    } else {
+      1
+    }
+
+    expect_of(text, next >= stage)
+    stage = next
+  }
+
+  picks = problems.filter_map(problem => Pick.of(problem, 't'))
+  expect sheet_of(picks, []).exercises.map(it => it.problem) == problems
+}
+
+test "the checker itself knows what's allowed" {
+  (missed, fresh, is_allowed) = each(
+    ("sin(x^2)", "3cos(x^9)", true),
+    ("sin(x^2)", "tan(x^2)", false),
+    ("sin(x^2)", "sin(3x^2)", false),
+    ("x^2 - 1", "x^2 + 2", false),
+    ("x^2 - 1/x", "2x^3 - 5/(3x)", true),
+    ("x^6", "x^13", false),
+    ("x^x", "(2x)^x", false),
+  )
+  expect can_become(formula_of(missed), formula_of(fresh), true, is_term: true) == is_allowed
+}
+
+test "the problems made from a spread of the bank's keep the rules, and have no like terms" {
+  set_time_limit(5m)
+  start = each(0..4)
+  for at, missed in generate() {
+    if at % 20 != start { continue }
+    expect_all_allowed(missed.formula, Filters {})
+    problems = fresh_problems(missed.formula, Filters {}).problems
+    expect_of(text_of(missed.formula), problems.size >= 3)
+    expect problems.filter(it => has_uncollected_terms(it.formula)).map(it => text_of(it.formula))
+      == []
+  }
+}
+
+test "so do those made from a random formula, under random filters" (
+  seed: Int,
+  rule: Rule,
+  depth: u8,
+) {
+  set_time_limit(2m)
+  var scribe = Scribe(seed)
+  leaves = [
+    "x", "x", "x", "x", "0", "1", "2", "3", "e", "pi", ".5", "100", "(1/x)", "log2(x)", "e^x",
+  ]
+  low = 1 + Int(depth) % 4
+  for typed in typed_problems(List.filled_by(4, _ => scribe.write(2, leaves))) {
+    if not typed.has_variable() { continue }
+    expect_all_allowed(typed, Filters {})
+    expect_all_allowed(typed, Filters { untaught: [rule], least_depth: low, most_depth: low })
+    expect_all_allowed(typed, Filters { untaught: [:multiple] })
+  }
+}
+
+test "so do these, which random formulas turned up" {
+  expect_all_allowed(formula_of(each("x x", "pi/(x x) + 1", "arctan(log2(x) - 2)")), Filters {})
+}
+
+test "another order and another letter get the same problems" (seed: Int, shuffle: Int) {
+  var first = Scribe(seed), second = Scribe(seed, shuffle: shuffle)
+  a = parse(first.write(2, ["x", "x", "2", "3"]), max_characters: 999).formula
+  b = parse(second.write(2, ["θ", "θ", "2", "3"]), max_characters: 999).formula
+  expect fresh_problems(a, Filters {}) == fresh_problems(b, Filters {})
+}
