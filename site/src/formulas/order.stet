@@ -50,6 +50,29 @@ pub proof fn canonical_ignores_order(a: Formula, b: Formula) {
   }
 }
 
+pub proof fn canonical_is_settled(formula: Formula) {
+  claim canonical(canonical(formula)) == canonical(formula)
+
+  match formula {
+    :sum(parts) | :product(parts) => {
+      prove every part in parts { canonical(canonical(part)) == canonical(part) } by {
+        canonical_is_settled(part)
+      }
+
+      spec sorted = in_order(parts.map(canonical))
+      prove every part in sorted { canonical(part) == part }
+      prove sorted.map(canonical) == sorted
+      shuffles_sort_alike(sorted, parts.map(canonical))
+    }
+    :quotient(a, b) | :power(a, b) => {
+      canonical_is_settled(a)
+      canonical_is_settled(b)
+    }
+    :call(_, argument) => canonical_is_settled(argument)
+    else => {}
+  }
+}
+
 fn in_order(take formulas: List<Formula>) -> List<Formula> {
   formulas.sort_with(is_before)
   formulas

@@ -1,9 +1,9 @@
 // Chooses the fresh problems that are offered for a missed one.
-import ../calculus/problem { Problem, is_too_long, layers }
+import ../calculus/problem { Problem, is_too_long, layers, uses }
 import ../calculus/rules { Rule }
 import ../formulas/formula { Formula, product_of }
-import ../formulas/order { canonical, canonical_ignores_order, is_reordering }
-import ../search/shortlist { Filters, is_taught, uses_nothing_untaught }
+import ../formulas/order { canonical, canonical_ignores_order, canonical_is_settled, is_reordering }
+import ../search/shortlist { Filters, uses_nothing_untaught }
 import ../typesetting/plain_text { text_of }
 import ../worksheet/sheet { Pick }
 import ./clashes { creates_clash, is_in_lowest_terms }
@@ -20,13 +20,55 @@ pub data Fresh {
   is_too_long: Bool = false,
 }
 
+// `typed` has no blanks.
 pub fn fresh_problems(typed: Formula, filters: Filters) -> Fresh {
-  require not typed.has_blank()
+  claim is_good_list(result.problems, Problem(canonical(typed)), filters)
 
+  // The tutor is never handed the problem that she has just explained.
+  claim every problem in result.problems { problem.formula != canonical(typed) }
+
+  proof canonical_is_settled(typed)
   fresh_for(canonical(typed), filters)
 }
 
+spec fn is_good_list(problems: [Problem], missed: Problem, filters: Filters) -> Bool {
+  problems.size <= 12
+    and (every problem in problems { is_like(problem, missed) and may_offer(problem, filters) })
+    and every later, problem in problems {
+      shown_answer(problem) != shown_answer(missed)
+        and every earlier in 0..later { shown_answer(problems[earlier]) != shown_answer(problem) }
+    }
+}
+
+// This goes by the lines of the two worked answers.
+spec fn is_like(problem: Problem, missed: Problem) -> Bool {
+  problem.formula != missed.formula
+    and missed.depth <= problem.depth <= missed.depth + 1
+    and every rule: Rule {
+      rule is :constant | :multiple | :sum | :power
+        or uses(problem.working, rule) == uses(missed.working, rule)
+    }
+}
+
+spec fn may_offer(problem: Problem, filters: Filters) -> Bool {
+  uses_nothing_untaught(problem, filters.untaught)
+    and filters.least_depth <= problem.depth <= filters.most_depth
+    and Pick.of(problem, 'x') is not none
+}
+
+// Reordering what's typed changes nothing. Nor can its letter, which a formula doesn't hold.
+pub proof fn order_never_matters(a: Formula, b: Formula, filters: Filters) {
+  require is_reordering(a, b)
+  claim if fresh_problems(a, filters) returns fresh { fresh_problems(b, filters) == fresh }
+
+  canonical_ignores_order(a, b)
+}
+
 fn fresh_for(formula: Formula, filters: Filters) -> Fresh {
+  require not formula.has_blank()
+  claim is_good_list(result.problems, Problem(formula), filters)
+  claim every problem in result.problems { problem.formula != canonical(formula) }
+
   if is_too_long(formula) { return Fresh { is_too_long: true } }
 
   // No change does away with a layer, or with any rule but the constant multiple in 3/√x. So these
@@ -39,8 +81,8 @@ fn fresh_for(formula: Formula, filters: Filters) -> Fresh {
   }
 
   var chooser = Chooser(missed, filters)
-  chooser.consider_new(swapped(formula))
-  if not chooser.is_full() { chooser.consider_new(gained(formula)) }
+  chooser.consider_new(swapped(missed.formula))
+  if not chooser.is_full() { chooser.consider_new(gained(missed.formula)) }
   if not chooser.is_full() { chooser.consider_multiples() }
   chooser.fresh
 }
@@ -55,6 +97,9 @@ type Chooser {
   cores: Set<Formula>,
   multiples: List<Proposal> = [],
 }
+  claim is_good_list(@fresh.problems, @missed, @filters)
+  claim @answers.has(shown_answer(@missed))
+  claim every problem in @fresh.problems { @answers.has(shown_answer(problem)) }
 
 fn Chooser.new(missed: Problem, filters: Filters) -> Chooser {
   Chooser {
@@ -87,11 +132,10 @@ fn Chooser.consider_multiples(edit self) {
 // is dropped as soon as it's known to give no new reason.
 fn Chooser.consider(edit self, proposal: Proposal) {
   if @is_full() { return }
-  is_in_depths = @filters.allows(layers(proposal.formula))
-  if not is_in_depths and @fresh.is_held_for_depth { return }
+  if @fresh.is_held_for_depth and not @filters.allows(layers(proposal.formula)) { return }
 
   problem = fit_problem(proposal, @missed) else return
-  missing = untaught_in(problem, @filters)
+  (is_in_depths, missing) = (@filters.allows(problem.depth), untaught_in(problem, @filters))
   if is_in_depths
       and not missing.is_empty()
       and missing.all(rule => @fresh.missing_rules.has(rule)) {
@@ -113,6 +157,8 @@ fn Chooser.consider(edit self, proposal: Proposal) {
 }
 
 fn fit_problem(proposal: Proposal, missed: Problem) -> Problem? {
+  claim if result is some(problem) { is_like(problem, missed) }
+
   Proposal { before, changed, formula } = proposal
   if not is_in_lowest_terms(formula) or creates_clash(before, changed) { return none }
   if not surely_varies(formula) { return none }
@@ -125,6 +171,8 @@ fn fit_problem(proposal: Proposal, missed: Problem) -> Problem? {
 }
 
 fn untaught_in(problem: Problem, filters: Filters) -> List<Rule> {
+  claim result.is_empty() == uses_nothing_untaught(problem, filters.untaught)
+
   problem.rules.filter(rule => filters.untaught.has(rule))
 }
 
