@@ -75,6 +75,16 @@ fn core_of(formula: Formula) -> (List<Formula>, List<Formula>) {
 
 fn pieces_of(formula: Formula) -> List<Formula> { [formula] + formula.parts().flat_map(pieces_of) }
 
+fn numbers_in(formula: Formula) -> List<Formula> {
+  pieces_of(formula).filter(it => it is :number(_))
+}
+
+fn changes_two(missed: Formula, fresh: Formula) -> Bool {
+  (before, after) = (numbers_in(missed), numbers_in(fresh))
+  Set.of(before).keys().sum(n => max(0, before.count(it => it == n) - after.count(it => it == n)))
+    >= 2
+}
+
 // How often the most repeated function or power of the variable appears.
 fn repeats_in(formula: Formula) -> Int {
   pieces =
@@ -159,6 +169,13 @@ test "the problems made from a spread of the bank's keep the rules, and have no 
     expect_all_allowed(missed.formula, Filters {})
     problems = fresh_problems(missed.formula, Filters {}).problems
     expect_of(text_of(missed.formula), problems.size >= 3)
+    if numbers_in(missed.formula).size >= 3 {
+      expect_of(
+        text_of(missed.formula),
+        problems[..3].all(it => changes_two(missed.formula, it.formula)),
+      )
+    }
+
     expect problems.filter(it => has_uncollected_terms(it.formula)).map(it => text_of(it.formula))
       == []
   }

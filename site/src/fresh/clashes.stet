@@ -3,6 +3,7 @@
 import ../calculus/fraction { TooLarge }
 import ../calculus/term { Term }
 import ../formulas/formula { Formula }
+import ./polynomials { share_a_factor }
 import ./spots { settled }
 
 // A part of the missed problem, and what the changes made of it.
@@ -65,7 +66,9 @@ fn likeness_of_terms(a: Formula, b: Formula) -> Int {
 
 // Being equal is worse than sharing a base, so x² x³ can become x² x⁴, but not x³ x³.
 fn likeness_of_factors(a: Formula, b: Formula) -> Int {
-  if a == b { 2 } else if are_multiples(base_of(a), base_of(b)) { 1 } else { 0 }
+  if a == b { return 3 }
+  (first, second) = (base_of(a), base_of(b))
+  if are_multiples(first, second) { 2 } else if share_a_factor(first, second) { 1 } else { 0 }
 }
 
 fn base_of(factor: Formula) -> read Formula {

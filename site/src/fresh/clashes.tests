@@ -20,6 +20,8 @@ test clashes {
   "(3x + 1)/(x + 2)", "(2x + 5)/(x + 2)"       => false
   "(x + 1) sqrt(2 + x)", "(x + 3) sqrt(3 + x)" => true
   "(x + 1)/(2x + 1)", "(2x + 1)/(2x + 1)"      => true
+  "(x^2 + 1)/(x + 1)", "(x^3 + 1)/(x + 1)"     => true
+  "(x^2 - 1)/(x + 1)", "(x^4 - 1)/(x + 1)"     => false
   "2^x 3^x", "3^x 3^x"                         => true
   "2^x 3^x", "4^x 3^x"                         => false
 }
