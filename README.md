@@ -1,8 +1,9 @@
 # Problems With This Shape
 
 A calculus exercise finder for tutors. Type the formula that a student couldn't differentiate, and
-the page shortlists three more of the same shape from a generated bank of about 2,500. The matching
-parts are highlighted, and each answer stays hidden until you ask to see it worked line by line.
+the page makes fresh problems like it. It also shortlists three of the same shape from a generated
+bank of about 2,500, with the matching parts highlighted. Each answer stays hidden until you ask to
+see it worked line by line.
 
 Untick the rules that you haven't taught, and choose a depth of nesting. Press **Add** to put a
 problem on a worksheet, which you can reorder, print with or without answers, or copy as LaTeX. The
@@ -24,6 +25,13 @@ in the device's own math font, and has only been tried in Chromium.
     stet test           # the page tests need Chromium
     stet prove
     stet release        # writes site/dist, to be served at the top of a site
+
+## Questions for the owner
+
+- **Should a depth of 4 mean "4 or more"?** The slider stops at 4, so a missed problem of depth 5
+  gets no fresh ones, and the page says that the depth is why.
+- **Is the x² in sin(x²) a term?** I took a term to be part of a sum. So `sin(x^2)` never gets
+  sin(3x²), and `e^(x^2)` has only seven fresh problems before its multiples.
 
 ## Copying a problem from a textbook
 
@@ -72,12 +80,16 @@ list. Each is the missed problem with only these changes:
   has no exponent, gains such a coefficient or exponent.
 
 A piece that appears twice, other than a number or the bare variable, changes alike in both places.
+Some of a sum's terms or a product's factors count as a piece, as 2x does in `e^(2x) + e^(-2x)`. A
+term that also appears as something else, as eˣ does in `e^x/(1 + e^x)`, gains no coefficient. A
+problem gains one thing at most, apart from a coefficient in front.
 
 A fresh problem needs exactly the missed problem's rules under Functions and Combining, and has its
 depth or one more. It has real values on some interval and isn't a constant in disguise, and it's
 left out if the page can't tell. The changes create no like terms, repeated factors, or equal
-factors above and below a bar. Its answer differs from the missed problem's and from every other in
-the list.
+factors above and below a bar. That includes a factor that two polynomials hide, as in
+(x³ + 1)/(x + 1). Any that the missed problem had may stay, as in `x^2 sqrt(x)`. Its answer differs
+from the missed problem's and from every other in the list.
 
 First come those where only numbers and functions changed, and then those that gained something.
 Last come those that are the missed problem, or an earlier one, with another coefficient in front.
@@ -95,6 +107,10 @@ are fewer than three, and why when there are none.
   `(-2)^x` gets one with ln(−2) in it.
 - `#x` doesn't find −x or x/2. So `e^(#x)` finds e⁻²ˣ but not e⁻ˣ, and `sin(#x)` doesn't find
   sin(x/2). Nor does `sin(x)/x` find 2 sin(x)/x, whose 2 is above the bar.
+- If a problem has many variants, the page tries a fixed sample of them. Where very few are fit, as
+  for x² + x³ + … + x¹⁴ with no constant multiples, it can say that there are no more when there are.
+- Terms aren't collected if it takes an identity to see that they're alike, as with ln(x²) and
+  ln(x). An answer isn't tidied at all if that would take a number over a billion, or divide by zero.
 - A loosened search goes by overall likeness, so the one or two problems that contain just what was
   typed can be on a later page.
 
@@ -140,6 +156,27 @@ problem is introduced.**
   those. It's compared with an independent reading of all 14 rules, for the whole bank, for over
   5,000 short typed problems and for random longer ones.
 - Only tested: that the page holds back the answer under "The one they missed".
+
+**A fresh problem needs exactly the Functions and Combining rules of the one that was missed, is
+never that problem, and uses no untaught rule.**
+
+- Proved: the lines of its worked answer name the same rules under Functions and Combining as the
+  missed problem's do, and name no untaught rule. It isn't the missed problem, even reordered.
+- Proved: there are at most twelve. Each has the missed problem's depth or one more, is within the
+  chosen depths, and can be added to the worksheet. No two have the same answer as text, and none
+  has the missed problem's.
+- These hold because each problem is checked before it's listed, and an empty list would pass.
+- Only tested: that there are enough, their order, and the reasons that are given for too few. So is
+  that only the allowed changes are made and create no clashes, and that each has real values and
+  isn't constant. An independent reading of the changes and the order is run on a fifth of the bank
+  and on random formulas.
+
+**With the same filters, a problem always gets the same fresh ones in the same order.**
+
+- Proved: once a formula has been read, shuffling its sums and products gives the same list.
+- By design: the list depends on nothing but the formula and the filters. Its seed is fixed, and it
+  can't see the variable's letter.
+- Only tested: reading the text, and that the page shows the same list after a reload.
 
 **A problem that matches, is taught and is within the chosen depths is offered.**
 
@@ -209,6 +246,7 @@ proofs cover calls that return, and don't show that the code never panics.
 | formulas/ | The formula tree, reading it from text, refusing likely slips, and its canonical and printed orders |
 | calculus/ | The rules of differentiation, worked answers and tidying |
 | bank/ | The recipes, and the bank that's generated from them |
+| fresh/ | Changing the missed problem, and choosing the results that are fit to set |
 | search/ | Matching, highlighting, ranking, loosening and the shortlist |
 | typesetting/ | Brackets and signs, plain text and LaTeX |
 | worksheet/, syllabus.stet | The worksheet, and what the browser remembers |
