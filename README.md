@@ -108,9 +108,9 @@ are fewer than three, and why when there are none.
 - `#x` doesn't find −x or x/2. So `e^(#x)` finds e⁻²ˣ but not e⁻ˣ, and `sin(#x)` doesn't find
   sin(x/2). Nor does `sin(x)/x` find 2 sin(x)/x, whose 2 is above the bar.
 - If a problem has many variants, the page tries a fixed sample of them. Where very few are fit, as
-  for x² + x³ + … + x¹⁴ with no constant multiples, it can say that there are no more when there are.
+  for x² + x³ + … + x¹⁴ with no constant multiples, it can wrongly say that there are no more.
 - Terms aren't collected if it takes an identity to see that they're alike, as with ln(x²) and
-  ln(x). An answer isn't tidied at all if that would take a number over a billion, or divide by zero.
+  ln(x). An answer isn't tidied at all if that takes a number over a billion, or divides by zero.
 - A loosened search goes by overall likeness, so the one or two problems that contain just what was
   typed can be on a later page.
 

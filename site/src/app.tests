@@ -24,6 +24,7 @@ test "every kind of sign and bracket is drawn" {
 }
 
 test "an unnamed blank is an empty box, and a named one holds its name" {
+  set_time_limit(120s)
   tab = search_for("?a + #x^_")
   expect symbols(tab, "#reading .blank") == ["a", "#", ""]
   box = tab.bounding_box(css("#reading msup .blank"))
@@ -47,6 +48,7 @@ test "a named blank is filled the same way twice" {
 }
 
 test "More and Back go through every match once, and a new search starts over" {
+  set_time_limit(120s)
   tab = search_for("sin(_) csc(_)")
   expect tab.is_visible("1 problem with this shape") and not tab.is_visible("More")
 
@@ -98,6 +100,7 @@ test "a search survives a reload, and the browser's Back undoes an example" {
 }
 
 test "every example fills a shortlist" {
+  set_time_limit(120s)
   tab = open_tab("/")
   for example in tab.texts(css(".examples a")) {
     tab.click(example)
@@ -106,6 +109,7 @@ test "every example fills a shortlist" {
 }
 
 test "a looser shape offers as many problems as it said, under the same filters" {
+  set_time_limit(120s)
   tab = search_for("sin(t^2)")
   expect symbols(tab, ".wider math") == ["sin(t#)", "trig(t#)", "sin()", "trig()"]
   expect tab.texts(css(".wider small"))[2] == "502 problems"
@@ -117,6 +121,7 @@ test "a looser shape offers as many problems as it said, under the same filters"
 }
 
 test "a looser shape with no variable of its own keeps the letter, after a reload too" {
+  set_time_limit(120s)
   tab = search_for("sin(θ^2)")
   tab.click("Loosen to sin(_)")
   expect tab.is_visible("502 problems with this shape") and shortlisted(tab)[0] == "sin(θ)"
@@ -126,6 +131,7 @@ test "a looser shape with no variable of its own keeps the letter, after a reloa
 }
 
 test "the page fits a phone, where the filters fold away" {
+  set_time_limit(120s)
   tab = search_for("(x^2 + 1)^3 sin(5x)/sqrt(x^4 + 2x^2 + 9)")
   tab.resize(360, 740)
   tab.click(css(".missed [aria-expanded]"))

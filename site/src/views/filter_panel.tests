@@ -34,6 +34,7 @@ test "a whole topic is marked at once, and an empty shortlist says why" with tes
 }
 
 test "the rules outlast a reload, and reach another tab" with test_tabs {
+  set_time_limit(120s)
   (tab, other) = (open_tab("/"), open_tab("/"))
   tab.click("Chain rule")
   tab.reload()

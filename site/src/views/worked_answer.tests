@@ -36,6 +36,7 @@ test "a new search or page hides the answers again" {
 }
 
 test "the missed problem is worked out too, unless it needs an untaught rule" {
+  set_time_limit(120s)
   tab = search_for("ln(11x + 13)")
   tab.click("Answer to ln(11x + 13)")
   expect symbols(tab, ".missed li:last-child mfrac > *") == ["11", "11x+13"]

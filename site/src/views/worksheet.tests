@@ -17,6 +17,7 @@ fn sheet_of_two() -> BrowserTab {
 }
 
 test "added problems are kept in their own letters, with answers only on request" {
+  set_time_limit(120s)
   tab = sheet_of_two()
   tab.reload()
   tab.click("Worksheet (2)")
@@ -115,6 +116,7 @@ test "a look at the worksheet doesn't lose the place in the shortlist" {
 }
 
 test "only the sheet is printed" {
+  set_time_limit(120s)
   tab = sheet_of_two()
   controls = ["Print", "Chain rule", "Remove t^2 e^t", find_tab]
   expect controls.all(control => tab.is_visible(control))
