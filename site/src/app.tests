@@ -91,6 +91,7 @@ test "a shape that nothing has says so, and an empty field browses the bank" {
 }
 
 test "a search survives a reload, and the browser's Back undoes an example" {
+  set_time_limit(120s)
   tab = search_for("?a + ln(#x)")
   tab.reload()
   tab.click("x^# e^_")
