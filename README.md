@@ -7,7 +7,8 @@ see it worked line by line.
 
 Untick the rules that you haven't taught, and choose a depth of nesting. Press **Add** to put a
 problem on a worksheet, which you can reorder, print with or without answers, or copy as LaTeX. The
-browser remembers the rules and the worksheet, and the search is in the page's address.
+browser remembers the rules and the worksheet, and the search is in the page's address. The top of
+the depth slider means "4 or more", though a card gives its own depth.
 
 | Type | For | So that | Finds |
 |-|-|-|-|
@@ -25,13 +26,6 @@ in the device's own math font, and has only been tried in Chromium.
     stet test           # the page tests need Chromium
     stet prove
     stet release        # writes site/dist, to be served at the top of a site
-
-## Questions for the owner
-
-- **Should a depth of 4 mean "4 or more"?** The slider stops at 4, so a missed problem of depth 5
-  gets no fresh ones, and the page says that the depth is why.
-- **Is the x² in sin(x²) a term?** I took a term to be part of a sum. So `sin(x^2)` never gets
-  sin(3x²), and `e^(x^2)` has only seven fresh problems before its multiples.
 
 ## Copying a problem from a textbook
 
@@ -68,6 +62,26 @@ in the device's own math font, and has only been tried in Chromium.
 - **A root can't have an index.** A whole number in square brackets straight after `sqrt` or `√` is
   refused, so write `x^(1/3)` for `sqrt[3](x)`.
 
+## A constant over a formula
+
+A fraction with the variable only below its bar is worked as a negative power, wherever the working
+comes to it:
+
+- **always,** if what's below is x, √x or a constant power of x, with or without constant factors
+- **whatever is below,** while Quotient rule is unticked.
+
+It then doesn't count as needing the quotient rule, in either list, under "The one they missed" or
+on the worksheet. It needs what the power does, so 5/(x + 1) needs the chain rule instead. Any other
+fraction with the variable below its bar takes the quotient rule. That includes the ln(x)/x that log
+differentiation makes of x^(1/x).
+
+One line rewrites it. Constant factors go in front, so 3/(4x²) becomes (3/4)x⁻². If what's left is a
+root or a constant power, its exponent changes sign, so 1/√(1 − x²) becomes (1 − x²)^(−1/2).
+Anything else gets the exponent −1, so 1/eˣ becomes (eˣ)⁻¹.
+
+The problem is still shown, searched for, printed and saved as a fraction, and keeps its depth. The
+page follows the tick at once.
+
 ## Fresh problems
 
 A formula with a variable and no blanks gets up to twelve "Fresh problems like it", above the bank's
@@ -77,7 +91,7 @@ list. Each is the missed problem with only these changes:
   stays a fraction, in lowest terms. e and π stay as they are.
 - **A function becomes another under the same tick,** as sin becomes cos.
 - **A term of a sum, or the whole formula, gains a coefficient** from 2 to 9. The variable, where it
-  has no exponent, gains such a coefficient or exponent.
+  has no exponent, gains such a coefficient or exponent. The x² in sin(x²) isn't a term.
 
 A piece that appears twice, other than a number or the bare variable, changes alike in both places.
 Some of a sum's terms or a product's factors count as a piece, as 2x does in `e^(2x) + e^(-2x)`. A
@@ -157,6 +171,10 @@ problem is introduced.**
   5,000 short typed problems and for random longer ones.
 - Only tested: that the page holds back the answer under "The one they missed".
 
+**A problem's answer has the same value whichever way it's worked.**
+
+**Ticking or unticking Quotient rule never changes what a pattern matches, or any problem's depth.**
+
 **A fresh problem needs exactly the Functions and Combining rules of the one that was missed, is
 never that problem, and uses no untaught rule.**
 
@@ -229,9 +247,9 @@ proofs cover calls that return, and don't show that the code never panics.
   and isn't huge.
 - If a formula has no blanks and fewer than three others contain it, it's loosened until there are
   three, if that can be done, and the page says so. A pattern with blanks is never loosened for you.
-- A problem has one worked answer, and is held back even if another method would avoid the untaught
-  rule. The derivative of x counts as the power rule, sin(3x) needs the chain rule, and 3/x² and x/2
-  don't need the quotient rule.
+- Apart from a constant over a formula, a problem has one worked answer, and is held back even if
+  another method would avoid the untaught rule. The derivative of x counts as the power rule,
+  sin(3x) needs the chain rule, and x/2 doesn't need the quotient rule.
 - A problem on the worksheet is hidden for as long as one of its rules is marked as untaught.
 - A formula that's too wide for the paper is printed smaller, however small that makes it.
 - Answers are tidied by algebra alone, with no trigonometric identities, and don't state a domain.
