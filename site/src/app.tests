@@ -138,9 +138,9 @@ test "the page fits a phone, where the filters fold away" {
   tab.click(css(".missed [aria-expanded]"))
   expect not tab.overflows_horizontally(css("html")) and not tab.is_visible("Inverse trig")
 
-  tab.click("14 of 14 rules taught, depth 1 to 4")
+  tab.click("14 of 14 rules taught, depth 1 to 4 or more")
   tab.click("Inverse trig")
-  expect tab.is_visible("13 of 14 rules taught, depth 1 to 4")
+  expect tab.is_visible("13 of 14 rules taught, depth 1 to 4 or more")
 }
 
 test "nothing that's clicked or typed at random breaks the page" {

@@ -124,9 +124,8 @@ fn expect_all_allowed(typed: Formula, filters: Filters) {
     expect_just_the_needed_rules(problem)
     expect named_rules.all(rule => problem.rules.has(rule) == missed.rules.has(rule))
     expect not problem.rules.any(rule => filters.untaught.has(rule))
-    expect max(missed.depth, filters.least_depth)
-      <= problem.depth
-      <= min(missed.depth + 1, filters.most_depth)
+    expect max(missed.depth, filters.least_depth) <= problem.depth <= missed.depth + 1
+    expect filters.most_depth == 4 or problem.depth <= filters.most_depth
 
     // The page counts on this to know at once that the filters leave nothing.
     expect missed.rules.all(rule => rule == :multiple or problem.rules.has(rule))
@@ -202,6 +201,11 @@ test "so do those made from a random formula, under random filters" (
 
 test "so do these, which random formulas turned up" {
   expect_all_allowed(formula_of(each("x x", "pi/(x x) + 1", "arctan(log2(x) - 2)")), Filters {})
+}
+
+test "so do those that are deeper than the slider's top" {
+  typed = formula_of(each("ln(sqrt(cos^2(3x) + 1))", "sin(cos(tan(ln(x))))", "e^e^e^e^sin(x^2)"))
+  expect_all_allowed(typed, Filters { least_depth: each(1, 4) })
 }
 
 test "another order and another letter get the same problems" (seed: Int, shuffle: Int) {

@@ -3,7 +3,7 @@ import ../calculus/problem { Problem, is_too_long, layers, uses }
 import ../calculus/rules { Rule }
 import ../formulas/formula { Formula, product_of }
 import ../formulas/order { canonical, canonical_ignores_order, canonical_is_settled, is_reordering }
-import ../search/shortlist { Filters, uses_nothing_untaught }
+import ../search/shortlist { Filters, is_in_depths, uses_nothing_untaught }
 import ../typesetting/plain_text { text_of }
 import ../worksheet/sheet { Pick }
 import ./clashes { creates_clash, is_in_lowest_terms }
@@ -52,7 +52,7 @@ spec fn is_like(problem: Problem, missed: Problem) -> Bool {
 
 spec fn may_offer(problem: Problem, filters: Filters) -> Bool {
   uses_nothing_untaught(problem, filters.untaught)
-    and filters.least_depth <= problem.depth <= filters.most_depth
+    and is_in_depths(problem, filters)
     and Pick.of(problem, 'x') is not none
 }
 
@@ -135,8 +135,8 @@ fn Chooser.consider(edit self, proposal: Proposal) {
   if @fresh.is_held_for_depth and not @filters.allows(layers(proposal.formula)) { return }
 
   problem = fit_problem(proposal, @missed) else return
-  (is_in_depths, missing) = (@filters.allows(problem.depth), untaught_in(problem, @filters))
-  if is_in_depths
+  (is_in_range, missing) = (@filters.allows(problem.depth), untaught_in(problem, @filters))
+  if is_in_range
       and not missing.is_empty()
       and missing.all(rule => @fresh.missing_rules.has(rule)) {
     return
@@ -144,7 +144,7 @@ fn Chooser.consider(edit self, proposal: Proposal) {
 
   answer = shown_answer(problem)
   if @answers.has(answer) or Pick.of(problem, 'x') is none { return }
-  if not is_in_depths {
+  if not is_in_range {
     @fresh.is_held_for_depth = true
   } else if not missing.is_empty() {
     @fresh.missing_rules =

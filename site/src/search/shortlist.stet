@@ -2,12 +2,15 @@
 import ../calculus/problem { Problem }
 import ../calculus/rules { Rule }
 
-// No problem in the bank has more layers than this.
+// The top of the slider, which stands for this depth or more. Only a typed problem, or one that's
+// made from it, can be deeper.
 pub const deepest = 4
 
 pub data Filters { untaught: List<Rule> = [], least_depth: Int = 1, most_depth: Int = deepest }
 
-pub fn Filters.allows(self, depth: Int) -> Bool { @least_depth <= depth <= @most_depth }
+pub fn Filters.allows(self, depth: Int) -> Bool {
+  @least_depth <= min(depth, deepest) <= @most_depth
+}
 
 // `problems` is one page of the matches that pass the filters, of which there are `total`. The
 // others are counted once each, and `missing_rules` are the untaught rules that they need.
@@ -29,10 +32,7 @@ pub fn shortlist(
   page_size: PageSize = 3,
 ) -> Shortlist {
   claim every problem in result.problems { uses_nothing_untaught(problem, filters.untaught) }
-  claim every problem in result.problems {
-    filters.least_depth <= problem.depth <= filters.most_depth
-  }
-
+  claim every problem in result.problems { is_in_depths(problem, filters) }
   claim every problem in result.problems {
     any place in matches { bank[place] == problem }
   }
@@ -52,7 +52,7 @@ pub fn shortlist(
       == (filters.untaught.has(rule) and in_depths.any(place => bank[place].rules.has(rule)))
   }
 
-  in_range = matches.filter(place => filters.least_depth <= bank[place].depth <= filters.most_depth)
+  in_range = matches.filter(place => filters.allows(bank[place].depth))
   offered = in_range.filter(place => is_taught(bank[place], filters.untaught))
   prove in_range == in_depths
   prove offered == suitable
@@ -68,7 +68,8 @@ pub fn shortlist(
   }
 }
 
-spec fn is_in_depths(problem: Problem, filters: Filters) -> Bool {
+pub spec fn is_in_depths(problem: Problem, filters: Filters) -> Bool {
+  if problem.depth >= 4 { return filters.least_depth <= 4 <= filters.most_depth }
   filters.least_depth <= problem.depth <= filters.most_depth
 }
 

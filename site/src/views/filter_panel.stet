@@ -95,7 +95,8 @@ view RuleChoices(topic: Topic) {
 }
 
 fn describe(depths: Range) -> Text {
-  if depths.low == depths.high { "{depths.low}" } else { "{depths.low} to {depths.high}" }
+  high = if depths.high == deepest { "{deepest} or more" } else { "{depths.high}" }
+  if depths.low == depths.high { high } else { "{depths.low} to {high}" }
 }
 
 fn sample(rule: Rule) -> Formula {

@@ -54,3 +54,9 @@ test "the depth narrows the shortlist from both ends, back on its first page" wi
   expect tab.is_visible("9 problems with this shape")
   expect tab.texts(css(".results .held")) == ["24 matches are outside your depth of nesting."]
 }
+
+test "the top of the slider says that it's 4 or more" {
+  (low, high, text) =
+    each((1, 4, "1 to 4 or more"), (4, 4, "4 or more"), (1, 3, "1 to 3"), (3, 3, "3"))
+  expect describe(Range { low, high }) == text
+}

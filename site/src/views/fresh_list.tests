@@ -123,3 +123,18 @@ test "with fewer than three the page says so, and with none it says why" {
     "There are none. They would be outside your depth of nesting, or need what’s not yet taught: Chain rule.",
   ]
 }
+
+test "a problem of depth 5 gets twelve while the slider reaches its top" {
+  set_time_limit(120s)
+  tab = search_for("ln(sqrt(cos^2(3x) + 1))")
+  expect tab.texts(css(".missed .depth")) == ["Depth 5"]
+  expect tab.texts(css(".fresh .depth")) == ["Depth 5", "Depth 5", "Depth 5"]
+  widest = all_twelve(tab)
+  tab.type("Least depth", "4")
+  expect all_twelve(tab) == widest
+
+  tab.type("Least depth", "1")
+  tab.type("Most depth", "3")
+  expect shown(tab) == []
+  expect note(tab) == ["There are none. They would be outside your depth of nesting."]
+}
