@@ -49,8 +49,10 @@ fn needed_for_quotient(top: Formula, bottom: Formula) -> List<Rule> {
   if not has_x(bottom) { return [Rule.multiple] + needed(top) }
 
   // Only a power of x needs nothing but the power rule, and a constant over one is another.
-  if not has_x(top) and needed(bottom) == [Rule.power] {
-    return if top == :number(1) { [:power] } else { [:multiple, :power] }
+  below = bottom.factors().filter(has_x)
+  if not has_x(top) and needed_for_product(below) == [Rule.power] {
+    has_coefficient = top != :number(1) or below != bottom.factors()
+    return if has_coefficient { [:multiple, :power] } else { [:power] }
   }
 
   [Rule.quotient] + needed(top) + needed(bottom)

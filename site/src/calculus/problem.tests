@@ -1,4 +1,6 @@
 import ../formulas/helpers { Scribe, formula_of, texts_of, typed_problems }
+import ../typesetting/layout { lay_out }
+import ../typesetting/plain_text { spelled }
 import ./needs { expect_just_the_needed_rules }
 import ./numeric { are_close, has_uncollected_terms, is_tame_at, sample_points, slope_at, value_at }
 
@@ -9,6 +11,12 @@ test "answers, rules and depths agree with those worked by hand" {
     ("4x^2 + 5", "8x", "constant multiple sum power", 1),
     ("3/x^2", "-6/x^3", "multiple power", 1),
     ("1/sqrt(x)", "-1/(2x^(3/2))", "power", 1),
+    ("3/(4x^2)", "-3/(2x^3)", "multiple power", 1),
+    ("1/(2 sqrt(x))", "-1/(4x^(3/2))", "multiple power", 1),
+    ("-2/(3 pi x)", "2/(3 pi x^2)", "multiple power", 1),
+    ("sin(1/(2x))", "-cos(1/(2x))/(2x^2)", "multiple power sine chain", 2),
+    ("1/(2x)^2", "-1/(2x^3)", "constant multiple power quotient chain", 2),
+    ("1/(2x sqrt(x))", "-3/(4x^(5/2))", "constant multiple power product quotient", 1),
     ("cos(x)/2", "-sin(x)/2", "multiple sine", 1),
     ("x ln(x)", "ln(x) + 1", "power logarithm product", 1),
     ("x/(x + 1)", "1/(x + 1)^2", "constant sum power quotient", 1),
@@ -39,6 +47,20 @@ test "each line names the rules that it uses" {
   working = Problem(formula_of("3 sin(x^2)")).working
   expect working.map(line => line.rules.map(rule => rule.name).join(" "))
     == ["multiple", "chain sine", "power"]
+}
+
+fn first_line(problem: Problem) -> Text { spelled(lay_out(problem.working[0].formula, 'x')) }
+
+test "one line, which names no rule, rewrites a constant over a power of x" {
+  (text, line) = each(
+    ("3/x^2", "3x^(-2)"),
+    ("1/x", "x^(-1)"),
+    ("3/(4x^2)", "3/4 * x^(-2)"),
+    ("1/(2 sqrt(x))", "1/2 * x^(-1/2)"),
+    ("2 pi/(3 ln(2) x^-3)", "(2π)/(3 ln(2)) * x^3"),
+  )
+  problem = Problem(formula_of(text))
+  expect first_line(problem) == "d/dx[{line}]" and problem.working[0].rules == []
 }
 
 test "every short problem lists the rules that it needs, and no others" {

@@ -1,6 +1,8 @@
 // The rules of differentiation. Each rewrite is made in one place together with the names of the
 // rules that it uses, so what a problem needs is read off its worked answer and never guessed.
-import ../formulas/formula { Formula, Function, negative_of, product_of, quotient_of, sum_of }
+import ../formulas/formula {
+  Formula, Function, negative_of, plain_product, product_of, quotient_of, sum_of,
+}
 import ./textbook { calls_for, leaves_pending }
 import ./tidy { tidy }
 
@@ -88,11 +90,15 @@ fn of_quotient(top: Formula, bottom: Formula) -> Rewrite {
     return by(:multiple, :product([quotient_of(one, bottom), :derivative(top)]))
   }
 
-  // A class meets 3/x² as 3x⁻², long before the quotient rule. Rewriting it takes no rule at all.
-  if top.is_constant() and exponent_of_variable(bottom) is some(exponent) {
-    return Rewrite {
-      result: :derivative(product_of([top, :power(:variable, negative_of(exponent))])),
-      rules: [],
+  // A class meets 3/(4x²) as (3/4)x⁻², long before the quotient rule. Rewriting it takes no rule.
+  if top.is_constant() {
+    rest = plain_product(bottom.factors().filter(factor => not factor.is_constant()))
+    if is_power_of_variable(rest) {
+      divisor = product_of(bottom.factors().filter(factor => factor.is_constant()))
+      return Rewrite {
+        result: :derivative(scaled(quotient_of(top, divisor), reciprocal(rest))),
+        rules: [],
+      }
     }
   }
 
@@ -103,13 +109,26 @@ fn of_quotient(top: Formula, bottom: Formula) -> Rewrite {
   by(:quotient, :quotient(difference, squared(bottom)))
 }
 
-fn exponent_of_variable(formula: Formula) -> Formula? {
+fn is_power_of_variable(formula: Formula) -> Bool {
   match formula {
-    :variable => one
-    :call(:sqrt, :variable) => quotient_of(one, :number(2))
-    :power(:variable, exponent) if exponent.is_constant() => exponent
-    else => none
+    :variable | :call(:sqrt, :variable) => true
+    :power(:variable, exponent) => exponent.is_constant()
+    else => false
   }
+}
+
+// One over the formula, written as a power.
+fn reciprocal(formula: Formula) -> Formula {
+  match formula {
+    :call(:sqrt, base) => :power(base, negative_of(quotient_of(one, :number(2))))
+    :power(base, exponent) if exponent.is_constant() => :power(base, negative_of(exponent))
+    else => :power(formula, negative_of(one))
+  }
+}
+
+// A fraction stays in front, where product_of would put the power above its bar.
+fn scaled(coefficient: Formula, power: Formula) -> Formula {
+  if coefficient == one { power } else { :product(coefficient.factors() + [power]) }
 }
 
 fn of_power(base: Formula, exponent: Formula) -> Rewrite {

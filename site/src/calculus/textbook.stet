@@ -22,7 +22,7 @@ pub spec fn calls_for(formula: Formula, rule: Rule) -> Bool {
     :product => formula is :product(factors) and every factor in factors { varies(factor) }
     :quotient => formula is :quotient(top, bottom)
       and varies(bottom)
-      and (varies(top) or not is_plain_power(bottom))
+      and (varies(top) or not is_scaled_power(bottom))
     :chain => match formula {
       :call(_, inside) => inside != :variable
       :power(:variable, other) | :power(other, :variable) => varies(other)
@@ -39,6 +39,11 @@ pub spec fn varies(formula: Formula) -> Bool { not is_fixed(formula) }
 pub spec fn is_plain_power(formula: Formula) -> Bool {
   formula is :variable | :call(:sqrt, :variable)
     or (formula is :power(:variable, exponent) and not varies(exponent))
+}
+
+// These are the plain powers, with or without constant factors.
+spec fn is_scaled_power(formula: Formula) -> Bool {
+  formula.factors().filter(varies) is [only] and is_plain_power(only)
 }
 
 // Whether the next step from a line of a worked answer uses the rule.

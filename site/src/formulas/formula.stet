@@ -90,7 +90,8 @@ spec fn Gathered.holds(self, inner: Formula) -> Bool {
   is_in_any(@above, inner) or is_in_any(@below, inner)
 }
 
-fn plain_product(factors: [Formula]) -> Formula {
+// Joins factors just as they are.
+pub fn plain_product(factors: [Formula]) -> Formula {
   match factors {
     [] => :number(1)
     [only] => only

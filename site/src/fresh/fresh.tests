@@ -52,9 +52,18 @@ test "x^x gains a depth if it may, and otherwise only a coefficient" {
   expect texts(offered("x^x", filters: at_depth(1))) == List.filled_by(8, i => "{i + 2}x^x")
 }
 
-test "a coefficient can't go under the bar if that would take the quotient rule" {
+test "a gain can go under the bar, unless that would take the quotient rule" {
   expect offered("5/x^3").all(problem => is_shaped(problem, ["#/x^#"]))
   expect offered("5/x").all(problem => is_shaped(problem, ["#/x^#", "#/x"]))
+  expect offered("x + 1/x").any(problem => is_shaped(problem, ["x + #/(#x)"]))
+  expect offered("5/sqrt(x)").all(problem => is_shaped(problem, ["#/sqrt(x)"]))
+}
+
+test "a constant over a multiple of a power gets more that need just the same two rules" {
+  text = each("3/(4x^2)", "1/(2 sqrt(x))")
+  problems = offered(text)
+  expect problems.size >= 3 and problems.all(problem => problem.rules == [Rule.multiple, :power])
+  expect texts(offered(text, filters: Filters { untaught: [:quotient] })) == texts(problems)
 }
 
 test "sec(x) tan(x) gets neither a constant nor a square" {
