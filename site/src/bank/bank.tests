@@ -59,15 +59,33 @@ fn with_derivatives_done(line: Formula) -> Formula {
 
 // The claims say which rules a line names, but not that it's true. It's read back from its layout,
 // so that a lost bracket shows too.
-test "so is every line on the way to the answer" {
-  for problem in generate() {
-    for line in problem.working {
-      text = spelled(lay_out(with_derivatives_done(line.formula), 'x'))
-      expect (text, is_slope_of(problem, formula_of(text))) == (text, true)
-    }
+fn expect_true_lines(problem: Problem) {
+  for line in problem.working {
+    text = spelled(lay_out(with_derivatives_done(line.formula), 'x'))
+    expect (text, is_slope_of(problem, formula_of(text))) == (text, true)
   }
+}
+
+test "so is every line on the way to the answer" {
+  for problem in generate() { expect_true_lines(problem) }
 }
 
 test "every problem lists the rules that it needs, and no others" {
   for problem in generate() { expect_just_the_needed_rules(problem) }
+}
+
+test "all that holds of the problems that are worked differently without the quotient rule" {
+  var count = 0
+  for usual in generate() {
+    problem = Problem(usual.formula, method: :negative_power)
+    expect_just_the_needed_rules(problem)
+    if problem.working == usual.working { continue }
+
+    count += 1
+    expect usual.rules.has(:quotient) and not problem.rules.has(:quotient)
+    expect problem.answer() == usual.answer()
+    expect_true_lines(problem)
+  }
+
+  expect count >= 30
 }

@@ -2,7 +2,7 @@
 import ../formulas/arrange { arranged }
 import ../formulas/formula { Formula }
 import ../formulas/order { canonical }
-import ./rules { Rule, differentiate_once }
+import ./rules { Method, Rule, differentiate_once }
 import ./textbook { calls_for, is_pending, line_calls_for, needs_own_step }
 import ./tidy { tidy }
 
@@ -11,6 +11,7 @@ pub data Line { formula: Formula, rules: List<Rule> }
 
 pub type Problem {
   pub readonly formula: Formula,
+  pub readonly method: Method,
   pub readonly working: List<Line>,
   pub readonly rules: List<Rule>,
   pub readonly depth: Int,
@@ -18,17 +19,17 @@ pub type Problem {
   // A problem is said to need just the rules that its worked answer uses.
   claim every rule: Rule { @rules.has(rule) == uses(@working, rule) }
   // The question is arranged, as it is when the student sees it.
-  claim names_its_rules(@working, :derivative(arranged(@formula)))
-  claim skips_nothing(@working, :derivative(arranged(@formula)))
+  claim names_its_rules(@working, :derivative(arranged(@formula)), @method)
+  claim skips_nothing(@working, :derivative(arranged(@formula)), @method)
 
-pub fn Problem.new(formula: Formula) -> Problem {
+pub fn Problem.new(formula: Formula, method: Method = :quotient_rule) -> Problem {
   require not formula.has_blank()
-  claim result.formula == canonical(formula)
+  claim result.formula == canonical(formula) and result.method == method
 
   sorted = canonical(formula)
-  working = work_out(:derivative(arranged(sorted)))
+  working = work_out(:derivative(arranged(sorted)), method)
   rules = Rule.all.filter(rule => uses(working, rule))
-  Problem { formula: sorted, working, rules, depth: max(1, layers(sorted)) }
+  Problem { formula: sorted, method, working, rules, depth: max(1, layers(sorted)) }
 }
 
 // The worked answer of a formula with more symbols than this can take seconds to draw.
@@ -41,21 +42,21 @@ pub fn Problem.answer(self) -> Formula { tidy(@working[@working.size - 1].formul
 pub fn uses(working: [Line], rule: Rule) -> Bool { working.any(line => line.rules.has(rule)) }
 
 // Whether each line names just the rules that the line above it calls for.
-pub spec fn names_its_rules(working: [Line], question: Formula) -> Bool {
+pub spec fn names_its_rules(working: [Line], question: Formula, method: Method) -> Bool {
   every i, line in working {
     every rule: Rule {
       line.rules.has(rule)
-        == line_calls_for(if i == 0 { question } else { working[i - 1].formula }, rule)
+        == line_calls_for(if i == 0 { question } else { working[i - 1].formula }, rule, method)
     }
   }
 }
 
 // Whether each sum, power and function in the question, however deep, has its rules named
 // somewhere.
-pub spec fn skips_nothing(working: [Line], question: Formula) -> Bool {
+pub spec fn skips_nothing(working: [Line], question: Formula, method: Method) -> Bool {
   every inner: Formula {
     every rule: Rule {
-      if needs_own_step(inner) and is_pending(question, inner) and calls_for(inner, rule) {
+      if needs_own_step(inner) and is_pending(question, inner) and calls_for(inner, rule, method) {
         uses(working, rule)
       }
     }
@@ -63,15 +64,15 @@ pub spec fn skips_nothing(working: [Line], question: Formula) -> Bool {
 }
 
 // Each line rewrites every derivative in the line above, until none is left.
-fn work_out(above: Formula) -> List<Line> {
-  claim names_its_rules(result, above)
-  claim skips_nothing(result, above)
+fn work_out(above: Formula, method: Method) -> List<Line> {
+  claim names_its_rules(result, above, method)
+  claim skips_nothing(result, above, method)
 
   if not has_derivative(above) { return [] }
 
   var rules = List<Rule>()
-  formula = rewritten(above, edit rules)
-  var lines = work_out(formula)
+  formula = rewritten(above, method, edit rules)
+  var lines = work_out(formula, method)
   lines.insert(0, Line { formula, rules })
   lines
 }
@@ -84,21 +85,22 @@ fn has_derivative(formula: Formula) -> Bool {
   formula is :derivative(_) or formula.parts().any(has_derivative)
 }
 
-fn rewritten(formula: Formula, edit used: List<Rule>) -> Formula {
+fn rewritten(formula: Formula, method: Method, edit used: List<Rule>) -> Formula {
   claim every rule: Rule {
-    used.has(rule) == ((old used).has(rule) or line_calls_for(formula, rule))
+    used.has(rule) == ((old used).has(rule) or line_calls_for(formula, rule, method))
   }
 
   claim every piece: Formula {
     every rule: Rule {
-      if needs_own_step(piece) and is_pending(formula, piece) and calls_for(piece, rule) {
+      if needs_own_step(piece) and is_pending(formula, piece) and calls_for(piece, rule, method) {
         used.has(rule) or is_pending(result, piece)
       }
     }
   }
 
-  :derivative(inner) = formula else return formula.map_parts(part => rewritten(part, edit used))
-  rewrite = differentiate_once(inner)
+  :derivative(inner) =
+    formula else return formula.map_parts(part => rewritten(part, method, edit used))
+  rewrite = differentiate_once(inner, method)
   for at, rule in rewrite.rules {
     // Without this, a fresh search doesn't always find the proof.
     invariant every other: Rule {

@@ -1,6 +1,6 @@
 import ../formulas/helpers { Scribe, formula_of, texts_of, typed_problems }
 import ../typesetting/layout { lay_out }
-import ../typesetting/plain_text { spelled }
+import ../typesetting/plain_text { spelled, text_of }
 import ./needs { expect_just_the_needed_rules }
 import ./numeric { are_close, has_uncollected_terms, is_tame_at, sample_points, slope_at, value_at }
 
@@ -59,22 +59,65 @@ test "one line, which names no rule, rewrites a constant over a power of x" {
     ("1/(2 sqrt(x))", "1/2 * x^(-1/2)"),
     ("2 pi/(3 ln(2) x^-3)", "(2π)/(3 ln(2)) * x^3"),
   )
-  problem = Problem(formula_of(text))
+  for method in Method.all {
+    problem = Problem(formula_of(text), method: method)
+    expect first_line(problem) == "d/dx[{line}]" and problem.working[0].rules == []
+  }
+}
+
+test "without the quotient rule, a constant over anything is worked as a negative power" {
+  (text, line, answer, depth) = each(
+    ("1/(x^2 + 1)^3", "(x^2 + 1)^(-3)", "-6x/(x^2 + 1)^4", 2),
+    ("5/(x + 1)", "5(x + 1)^(-1)", "-5/(x + 1)^2", 1),
+    ("2/(3(x + 1)^2)", "2/3 * (x + 1)^(-2)", "-4/(3(x + 1)^3)", 2),
+    ("1/sqrt(1 - x^2)", "(1 - x^2)^(-1/2)", "x/(1 - x^2)^(3/2)", 2),
+    ("1/(x + 1)^-2", "(x + 1)^2", "2(x + 1)", 2),
+    ("3/sin(x)", "3(sin(x))^(-1)", "-3cos(x)/sin^2(x)", 1),
+    ("1/e^x", "(e^x)^(-1)", "-e^x/e^(2x)", 1),  // The quotient rule's answer is no tidier.
+    ("1/(2x ln(x))", "1/2 * (x ln(x))^(-1)", "-(ln(x) + 1)/(2x^2 ln(x)^2)", 1),
+  )
+  problem = Problem(formula_of(text), method: :negative_power)
   expect first_line(problem) == "d/dx[{line}]" and problem.working[0].rules == []
+  expect problem.answer() == formula_of(answer) and problem.depth == depth
+  expect not problem.rules.has(:quotient) and problem.formula == formula_of(text)
+  expect Problem(formula_of(text), method: :quotient_rule).working[0].rules == [Rule.quotient]
+}
+
+test "that's so wherever the working comes to one" {
+  (text, answer) = each(
+    ("sin(1/(x + 1))", "-cos(1/(x + 1))/(x + 1)^2"),
+    ("x - 5/(x + 1)", "1 + 5/(x + 1)^2"),
+    ("1/(1 + 1/ln(x))", "1/(x ln(x)^2 (1 + 1/ln(x))^2)"),
+  )
+  problem = Problem(formula_of(text), method: :negative_power)
+  expect problem.answer() == formula_of(answer) and not problem.rules.has(:quotient)
+}
+
+// The last is worked through ln(x)/x.
+test "a fraction with the variable above its bar takes the quotient rule either way" {
+  formula = formula_of(each("x/(x + 1)", "sin x/x", "x^(1/x)"))
+  problem = Problem(formula, method: :negative_power)
+  expect problem.rules.has(:quotient)
+  expect problem.working == Problem(formula, method: :quotient_rule).working
 }
 
 test "every short problem lists the rules that it needs, and no others" {
   keys: List<Str> = ["x ", "1 ", "2 ", "e ", "(", "+", "-", "*", "/", "^", "sin", "√"]
   formulas = typed_problems(texts_of(keys, 5))
   expect formulas.size > 5000
-  for formula in formulas { expect_just_the_needed_rules(Problem(formula)) }
+  method = each(Method.quotient_rule, Method.negative_power)
+  for formula in formulas {
+    expect_just_the_needed_rules(Problem(formula, method: method))
+  }
 }
 
 test "so does a longer typed problem" (seed: Int) {
   var scribe = Scribe(seed)
   leaves = ["x", "x", "x", "x", "0", "1", "2", "e", "pi", ".5", "(1/x)", "log2(x)"]
   for formula in typed_problems(List.filled_by(10, _ => scribe.write(3, leaves))) {
-    expect_just_the_needed_rules(Problem(formula))
+    for method in Method.all {
+      expect_just_the_needed_rules(Problem(formula, method: method))
+    }
   }
 }
 
@@ -87,6 +130,42 @@ test "an answer gives the slope of the graph" (seed: Int) {
     if is_tame_at(problem.formula, x) and is_tame_at(answer, x) {
       expect are_close(slope, value_at(answer, x))
     }
+  }
+}
+
+// Returns how many points the two answers could be compared at.
+fn expect_one_value_either_way(formula: Formula) -> Int {
+  answers = Method.all.map(method => Problem(formula, method: method).answer())
+  points =
+    sample_points.filter(x => is_tame_at(formula, x) and answers.any(it => is_tame_at(it, x)))
+  for x in points {
+    slope = slope_at(formula, x) else continue
+    values = answers.map(answer => value_at(answer, x))
+    expect (text_of(formula), are_close(values[0], values[1])) == (text_of(formula), true)
+    expect (text_of(formula), are_close(slope, values[1])) == (text_of(formula), true)
+  }
+
+  points.size
+}
+
+test "an answer has the same value whichever way it's worked" (seed: Int) {
+  var scribe = Scribe(seed)
+  leaves = ["x", "x", "x", "2", "3", "(1/(x + 2))", "(3/(2x))"]
+  _ = expect_one_value_either_way(formula_of(scribe.write(3, leaves)))
+  _ = expect_one_value_either_way(
+    formula_of("{scribe.write(1, ["2", "pi"])}/{scribe.write(2, leaves)}")
+  )
+}
+
+// Several of these are negative at some of the points, where a root or a power can lose a sign.
+test "so it has for every kind of thing that can be below the bar" {
+  bases: List<Str> = ["x", "2x", "-x", "x^2", "x^3", "sqrt(x)", "1 - x", "e^x", "x sin(x)", "1/x"]
+  powers: List<Str> = [
+    "B", "sqrt(B)", "(B)^2", "(B)^-3", "(B)^(3/2)", "(B)^(-1/2)", "(B)^pi", "(B)^x",
+  ]
+  form = each("1/(P)", "-3/(4(P))", "(1 + pi)/(sqrt(2)(P))", "2/(x(P))", "1/(1 + 1/(P))")
+  for text in bases.flat_map(base => powers.map(it => form.replace("P", it.replace("B", base)))) {
+    expect expect_one_value_either_way(formula_of(text)) > 0
   }
 }
 

@@ -28,14 +28,21 @@ pub fn Rule.is_first(self) -> Bool { self is :constant | :multiple | :sum | :pow
 
 pub fn titles(rules: [Rule]) -> Text { rules.map(rule => rule.title).join(" · ") }
 
+// How a constant over a formula is worked. One over a power of x is a negative power either way.
+pub type Method = quotient_rule | negative_power
+
+pub fn method_for(untaught: [Rule]) -> Method {
+  if untaught.has(:quotient) { :negative_power } else { :quotient_rule }
+}
+
 // `result` may hold derivatives of smaller parts, which later rewrites work out.
 pub data Rewrite { result: Formula, rules: List<Rule> }
 
 const one = Formula.number(1)
 
 // Takes one step toward the derivative of a formula that has no blanks.
-pub fn differentiate_once(formula: Formula) -> Rewrite {
-  claim every rule: Rule { result.rules.has(rule) == calls_for(formula, rule) }
+pub fn differentiate_once(formula: Formula, method: Method) -> Rewrite {
+  claim every rule: Rule { result.rules.has(rule) == calls_for(formula, rule, method) }
   claim leaves_pending(result.result, formula.parts())
 
   if formula.is_constant() { return by(:constant, :number(0)) }
@@ -43,7 +50,7 @@ pub fn differentiate_once(formula: Formula) -> Rewrite {
     :variable => by(:power, one)
     :sum(terms) => by(:sum, :sum(terms.map(signed_derivative)))
     :product(factors) => of_product(factors)
-    :quotient(top, bottom) => of_quotient(top, bottom)
+    :quotient(top, bottom) => of_quotient(top, bottom, method)
     :power(base, exponent) => of_power(base, exponent)
     :call(function, argument) => chained(of_function(function, argument), argument)
     else => panic("a blank or a mark has no derivative")
@@ -83,7 +90,7 @@ fn of_product(factors: [Formula]) -> Rewrite {
   )
 }
 
-fn of_quotient(top: Formula, bottom: Formula) -> Rewrite {
+fn of_quotient(top: Formula, bottom: Formula, method: Method) -> Rewrite {
   claim leaves_pending(result.result, [top, bottom])
 
   if bottom.is_constant() {
@@ -93,7 +100,7 @@ fn of_quotient(top: Formula, bottom: Formula) -> Rewrite {
   // A class meets 3/(4x²) as (3/4)x⁻², long before the quotient rule. Rewriting it takes no rule.
   if top.is_constant() {
     rest = plain_product(bottom.factors().filter(factor => not factor.is_constant()))
-    if is_power_of_variable(rest) {
+    if method == :negative_power or is_power_of_variable(rest) {
       divisor = product_of(bottom.factors().filter(factor => factor.is_constant()))
       return Rewrite {
         result: :derivative(scaled(quotient_of(top, divisor), reciprocal(rest))),

@@ -1,10 +1,10 @@
 // When a textbook would use each rule. This goes only by the look of a formula, and is kept apart
 // from the code that differentiates, which is proved to agree with it.
 import ../formulas/formula { Formula, is_fixed, is_in_any }
-import ./rules { Rule }
+import ./rules { Method, Rule }
 
 // Whether the first step in differentiating the formula uses the rule.
-pub spec fn calls_for(formula: Formula, rule: Rule) -> Bool {
+pub spec fn calls_for(formula: Formula, rule: Rule, method: Method) -> Bool {
   if not varies(formula) { return rule == :constant }
   match rule {
     :constant => false
@@ -22,7 +22,7 @@ pub spec fn calls_for(formula: Formula, rule: Rule) -> Bool {
     :product => formula is :product(factors) and every factor in factors { varies(factor) }
     :quotient => formula is :quotient(top, bottom)
       and varies(bottom)
-      and (varies(top) or not is_scaled_power(bottom))
+      and (varies(top) or (method == :quotient_rule and not is_scaled_power(bottom)))
     :chain => match formula {
       :call(_, inside) => inside != :variable
       :power(:variable, other) | :power(other, :variable) => varies(other)
@@ -47,9 +47,9 @@ spec fn is_scaled_power(formula: Formula) -> Bool {
 }
 
 // Whether the next step from a line of a worked answer uses the rule.
-pub spec fn line_calls_for(line: Formula, rule: Rule) -> Bool {
-  if line is :derivative(inner) { return calls_for(inner, rule) }
-  any part in line.parts() { line_calls_for(part, rule) }
+pub spec fn line_calls_for(line: Formula, rule: Rule, method: Method) -> Bool {
+  if line is :derivative(inner) { return calls_for(inner, rule, method) }
+  any part in line.parts() { line_calls_for(part, rule, method) }
 }
 
 // Wherever one of these is in a problem, it has to be differentiated in a step of its own. A plain
