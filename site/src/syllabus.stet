@@ -2,7 +2,7 @@
 import json { Json }
 import storage
 import widgets/toasts
-import ./calculus/rules { Rule }
+import ./calculus/rules { Rule, method_for }
 
 data Syllabus { untaught: List<Rule> = [] }
 Syllabus is Json
@@ -10,6 +10,7 @@ Syllabus is Json
 live saved = storage.slot("syllabus", Syllabus {}, from_text: read_syllabus)
 
 pub live untaught = @saved.value.untaught
+pub live method = method_for(@untaught)
 
 task report_damage {
   run while @saved.is_unreadable

@@ -110,7 +110,10 @@ fn expect_of(text: Str, holds: Bool) {
 }
 
 fn expect_all_allowed(typed: Formula, filters: Filters) {
-  missed = Problem(typed)
+  missed = Problem(
+    typed,
+    method: if filters.untaught.has(:quotient) { :negative_power } else { :quotient_rule },
+  )
   problems = fresh_problems(typed, filters).problems
   var answers = Set.of([text_of(missed.answer())]), cores = Set.of([core_of(missed.formula)])
   var stage = 0
@@ -144,7 +147,7 @@ fn expect_all_allowed(typed: Formula, filters: Filters) {
   }
 
   picks = problems.filter_map(problem => Pick.of(problem, 't'))
-  expect sheet_of(picks, []).exercises.map(it => it.problem) == problems
+  expect sheet_of(picks, filters.untaught).exercises.map(it => it.problem) == problems
 }
 
 test "the checker itself knows what's allowed" {
@@ -196,6 +199,19 @@ test "so do those made from a random formula, under random filters" (
     expect_all_allowed(typed, Filters {})
     expect_all_allowed(typed, Filters { untaught: [rule], least_depth: low, most_depth: low })
     expect_all_allowed(typed, Filters { untaught: [:multiple] })
+  }
+}
+
+test "so do those made from a constant over a formula, with the quotient rule or without" (
+  seed: Int,
+) {
+  set_time_limit(2m)
+  var scribe = Scribe(seed)
+  text = "{scribe.write(0, ["1", "3", "-2", "pi"])}/{scribe.write(2, ["x", "x", "x", "2", "3", "(1/x)"])}"
+  for typed in typed_problems([text]).filter(it => it.has_variable()) {
+    expect_all_allowed(typed, Filters {})
+    expect_all_allowed(typed, Filters { untaught: [:quotient] })
+    expect_all_allowed(typed, Filters { untaught: [:quotient, :multiple] })
   }
 }
 

@@ -1,6 +1,6 @@
 // Chooses the fresh problems that are offered for a missed one.
 import ../calculus/problem { Problem, is_too_long, layers, uses }
-import ../calculus/rules { Rule }
+import ../calculus/rules { Rule, method_for }
 import ../formulas/formula { Formula, product_of }
 import ../formulas/order { canonical, canonical_ignores_order, canonical_is_settled, is_reordering }
 import ../search/shortlist { Filters, is_in_depths, uses_nothing_untaught }
@@ -22,7 +22,8 @@ pub data Fresh {
 
 // `typed` has no blanks.
 pub fn fresh_problems(typed: Formula, filters: Filters) -> Fresh {
-  claim is_good_list(result.problems, Problem(canonical(typed)), filters)
+  spec missed = Problem(canonical(typed), method: method_for(filters.untaught))
+  claim is_good_list(result.problems, missed, filters)
 
   // The tutor is never handed the problem that she has just explained.
   claim every problem in result.problems { problem.formula != canonical(typed) }
@@ -43,6 +44,7 @@ spec fn is_good_list(problems: [Problem], missed: Problem, filters: Filters) -> 
 // This goes by the lines of the two worked answers.
 spec fn is_like(problem: Problem, missed: Problem) -> Bool {
   problem.formula != missed.formula
+    and problem.method == missed.method
     and missed.depth <= problem.depth <= missed.depth + 1
     and every rule: Rule {
       rule is :constant | :multiple | :sum | :power
@@ -66,14 +68,18 @@ pub proof fn order_never_matters(a: Formula, b: Formula, filters: Filters) {
 
 fn fresh_for(formula: Formula, filters: Filters) -> Fresh {
   require not formula.has_blank()
-  claim is_good_list(result.problems, Problem(formula), filters)
+  claim is_good_list(
+    result.problems,
+    Problem(formula, method: method_for(filters.untaught)),
+    filters,
+  )
   claim every problem in result.problems { problem.formula != canonical(formula) }
 
   if is_too_long(formula) { return Fresh { is_too_long: true } }
 
   // No change does away with a layer, or with any rule but the constant multiple in 3/√x. So these
   // would hold back every proposal, and finding that out one by one would be slow.
-  missed = Problem(formula)
+  missed = Problem(formula, method: method_for(filters.untaught))
   missing_rules = untaught_in(missed, filters)
   is_held_for_depth = not filters.allows(missed.depth) and not filters.allows(missed.depth + 1)
   if is_held_for_depth or missing_rules.any(rule => rule != :multiple) {
@@ -163,7 +169,7 @@ fn fit_problem(proposal: Proposal, missed: Problem) -> Problem? {
   if not is_in_lowest_terms(formula) or creates_clash(before, changed) { return none }
   if not surely_varies(formula) { return none }
 
-  problem = Problem(formula)
+  problem = Problem(formula, method: missed.method)
   is_fit = problem.formula != missed.formula
     and missed.depth <= problem.depth <= missed.depth + 1
     and Rule.all.all(rule => rule.is_first() or problem.rules.has(rule) == missed.rules.has(rule))

@@ -66,6 +66,13 @@ test "a constant over a multiple of a power gets more that need just the same tw
   expect texts(offered(text, filters: Filters { untaught: [:quotient] })) == texts(problems)
 }
 
+test "without the quotient rule, a constant over a formula gets twelve that don't need it" {
+  text = each("1/(x^2 + 1)^3", "5/(t + 1)", "2/(3(x + 1)^2)", "1/sqrt(1 - x^2)", "sin(1/(x + 1))")
+  (without, usual) = (offered(text, filters: Filters { untaught: [:quotient] }), offered(text))
+  expect without.size == 12 and not without.any(problem => problem.rules.has(:quotient))
+  expect usual.size == 12 and usual.all(problem => problem.rules.has(:quotient))
+}
+
 test "sec(x) tan(x) gets neither a constant nor a square" {
   found = texts(offered("sec(x) tan(x)"))
   expect found[..4].sorted() == ["csc(x) cot(x)", "csc(x) tan(x)", "sec(x) cot(x)", "sec(x) csc(x)"]
@@ -149,6 +156,8 @@ test "the filters apply before the twelve are chosen" {
 test "with none, it's known why" {
   (text, filters, why) = each(
     ("e^x cos x", Filters { untaught: [:product, :chain] }, Fresh { missing_rules: [:product] }),
+    ("x/(x + 1)", Filters { untaught: [:quotient] }, Fresh { missing_rules: [:quotient] }),
+    ("5/(x + 1)", Filters { untaught: [:quotient, :chain] }, Fresh { missing_rules: [:chain] }),
     ("sqrt(x)", no_multiples, Fresh { missing_rules: [:multiple] }),
     ("sin(x^2)", Filters { untaught: [:power, :sum] }, Fresh { missing_rules: [:power] }),
     ("sin(x^2)", at_depth(4), Fresh { is_held_for_depth: true }),

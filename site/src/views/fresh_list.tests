@@ -138,3 +138,16 @@ test "a problem of depth 5 gets twelve while the slider reaches its top" {
   expect shown(tab) == []
   expect note(tab) == ["There are none. They would be outside your depth of nesting."]
 }
+
+test "a fraction with the variable above its bar still waits for the quotient rule" {
+  set_time_limit(120s)
+  tab = open_tab("/")
+  tab.click("Quotient rule")
+  for typed in ["x/(x + 1)", "sin x/x"] {
+    tab.type(field, typed)
+    expect tab.count(css(".fresh .problem, .missed .problem")) == 0
+    expect note(tab) == ["There are none. They would need what’s not yet taught: Quotient rule."]
+    expect tab.texts(css(".missed .held"))
+      == ["No wonder. It needs what’s not yet taught: Quotient rule."]
+  }
+}

@@ -53,3 +53,34 @@ test "a pattern has no answer of its own, and nor has a huge formula" {
   tab.type(field, "√".repeat(119) + "x")
   expect tab.texts(css(".missed p")) == ["It’s too long to work out here."]
 }
+
+test "a constant over a multiple of a power is worked the same, whatever the quotient rule's tick" {
+  set_time_limit(120s)
+  tab = search_for("3/(4x^2)")
+  tab.click(css(".missed [aria-expanded]"))
+  for _ in 0..2 {
+    expect tab.texts(css(".missed .needs li")) == ["Constant multiple", "Power rule", "Depth 1"]
+    expect symbols(tab, ".line")
+      == ["ddx[34x2]", "=ddx[34⋅x−2]", "=34⋅ddx[x−2]", "=34⋅(−2x−3)", "=−32x3"]
+    expect tab.count(css(".fresh .problem")) == 3
+    tab.click("Quotient rule")
+  }
+}
+
+test "the missed problem's open answer follows the quotient rule's tick, and stays a fraction" {
+  set_time_limit(120s)
+  tab = search_for("5/(t + 1)")
+  tab.click(css(".missed [aria-expanded]"))
+  usual = symbols(tab, ".missed")
+  expect tab.texts(css(".working small"))[0] == "Quotient rule"
+
+  tab.click("Quotient rule")
+  expect symbols(tab, ".missed .question mfrac > *") == ["5", "t+1"]
+  expect symbols(tab, ".line")[..2] == ["ddt[5t+1]", "=ddt[5(t+1)−1]"]
+  expect symbols(tab, ".line").last() == "=−5(t+1)2"
+  expect tab.texts(css(".missed .depth")) == ["Depth 1"]
+  expect not tab.has_text(css(".missed"), "Quotient rule")
+
+  tab.click("Quotient rule")
+  expect symbols(tab, ".missed") == usual
+}

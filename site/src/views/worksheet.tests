@@ -45,6 +45,39 @@ test "a problem leaves the sheet and its answers while its rule is untaught" {
   expect questions(tab) == ["6sin(x2)", "t2et"]
 }
 
+test "without the quotient rule, a constant over a formula stays on the sheet as a fraction" {
+  set_time_limit(120s)
+  tab = open_tab("/")
+  for typed in ["5/(x + 1)", "x/(x + 1)"] {
+    tab.type(field, typed)
+    tab.click(css(".missed .add"))
+  }
+
+  saved = tab.stored(:local, "worksheet")
+  tab.click("Quotient rule")
+  for _ in 0..2 {
+    tab.click("Worksheet (1)")
+    tab.click("Include the answers")
+    expect symbols(tab, ".formula mfrac > *") == ["5", "x+1", "5", "(x+1)2"]
+    expect tab.is_visible("1 problem that you added is held back for what’s not yet taught.")
+    tab.click("Copy as LaTeX")
+    latex = tab.copied() else panic("nothing was copied")
+    expect latex.lines().filter(line => line.contains(`\item`)) == [
+      `  \item $\displaystyle \frac{5}{x + 1}$`,
+      `  \item $\displaystyle -\frac{5}{\left(x + 1\right)^{2}}$`,
+    ]
+    tab.set_printing(true)
+    expect symbols(tab, ".questions mfrac > *") == ["5", "x+1"]
+    tab.set_printing(false)
+    tab.reload()
+  }
+
+  tab.click("Quotient rule")
+  tab.click("Worksheet (2)")
+  expect symbols(tab, ".questions mfrac > *") == ["5", "x+1", "x", "x+1"]
+  expect tab.stored(:local, "worksheet") == saved
+}
+
 test "a typed problem goes on the sheet, and is held back like any other" {
   set_time_limit(120s)
   tab = search_for(".123456789t")

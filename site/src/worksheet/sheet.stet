@@ -1,7 +1,7 @@
 // Turns the problems that a tutor has picked into a worksheet.
 import json { Json }
 import ../calculus/problem { Problem }
-import ../calculus/rules { Rule }
+import ../calculus/rules { Method, Rule, method_for }
 import ../formulas/formula { Formula }
 import ../formulas/order { canonical }
 import ../formulas/parse { Lettered, max_typed_characters, parse }
@@ -41,7 +41,9 @@ pub fn sheet_of(picks: [Pick], untaught: [Rule]) -> Sheet {
 
   // Every pick that can be read and is taught is on the sheet, in its order, and nothing else is.
   claim result.exercises
-    == picks.filter_map(exercise_of).filter(it => uses_nothing_untaught(it.problem, untaught))
+    == picks
+      .filter_map(pick => exercise_of(pick, method_for(untaught)))
+      .filter(it => uses_nothing_untaught(it.problem, untaught))
 
   // No pick goes missing without the tutor being told.
   claim result.exercises.size + result.held + result.unreadable.size == picks.size
@@ -49,7 +51,7 @@ pub fn sheet_of(picks: [Pick], untaught: [Rule]) -> Sheet {
 
   var sheet = Sheet { exercises: [], held: 0, unreadable: [] }
   for pick in picks {
-    match exercise_of(pick) {
+    match exercise_of(pick, method_for(untaught)) {
       none => sheet.unreadable.push(pick)
       some(exercise) if is_taught(exercise.problem, untaught) => sheet.exercises.push(exercise)
       some(_) => sheet.held += 1
@@ -59,11 +61,11 @@ pub fn sheet_of(picks: [Pick], untaught: [Rule]) -> Sheet {
   sheet
 }
 
-fn exercise_of(pick: Pick) -> Exercise? {
+fn exercise_of(pick: Pick, method: Method) -> Exercise? {
   claim result?.problem.formula == pick.formula().map(canonical)
-  claim if result is some(exercise) { exercise.pick == pick }
+  claim if result is some(exercise) { exercise.pick == pick and exercise.problem.method == method }
 
-  Exercise { pick, problem: Problem(try pick.formula()) }
+  Exercise { pick, problem: Problem(try pick.formula(), method: method) }
 }
 
 fn Pick.formula(self) -> Formula? {
