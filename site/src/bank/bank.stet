@@ -1,6 +1,7 @@
 // The bank of problems. Its seeds are fixed, so everyone gets the same one.
 import random
 import ../calculus/problem { Problem }
+import ../calculus/rules { Method }
 import ../calculus/tidy { tidy }
 import ../formulas/formula { Formula }
 import ../formulas/order { canonical }
@@ -13,6 +14,18 @@ pub fn generate() -> List<Problem> {
   var texts = recipes.recipes.flat_map(fillings).map(text => with_numbers(text, 0))
   for draw in 0..draws_of_staples { texts.append(staples.map(text => with_numbers(text, draw))) }
   Set.of(texts.map(formula_from)).keys().filter(is_worth_asking).map(formula => Problem(formula))
+}
+
+// Each problem keeps its place, so the places that a search has found in the bank still hold.
+pub fn worked_by(bank: [Problem], method: Method) -> List<Problem> {
+  claim result.size == bank.size
+  claim every place, problem in result {
+    problem.method == method
+      and problem.formula == bank[place].formula
+      and problem.depth == bank[place].depth
+  }
+
+  bank.map(problem => problem.worked_by(method))
 }
 
 fn formula_from(text: Str) -> Formula {

@@ -76,8 +76,10 @@ test "every problem lists the rules that it needs, and no others" {
 
 test "all that holds of the problems that are worked differently without the quotient rule" {
   var count = 0
-  for usual in generate() {
-    problem = Problem(usual.formula, method: :negative_power)
+  bank = generate()
+  for place, problem in worked_by(bank, :negative_power) {
+    usual = bank[place]
+    expect (problem.formula, problem.depth) == (usual.formula, usual.depth)
     expect_just_the_needed_rules(problem)
     if problem.working == usual.working { continue }
 

@@ -1,7 +1,7 @@
 // A problem is a formula to differentiate, together with its worked answer.
 import ../formulas/arrange { arranged }
 import ../formulas/formula { Formula }
-import ../formulas/order { canonical }
+import ../formulas/order { canonical, canonical_is_settled }
 import ./rules { Method, Rule, differentiate_once }
 import ./textbook { calls_for, is_pending, line_calls_for, needs_own_step }
 import ./tidy { tidy }
@@ -18,6 +18,8 @@ pub type Problem {
 }
   // A problem is said to need just the rules that its worked answer uses.
   claim every rule: Rule { @rules.has(rule) == uses(@working, rule) }
+  // Nothing but the formula decides what it matches and how deep it is.
+  claim @formula == canonical(@formula) and @depth == max(1, layers(@formula))
   // The question is arranged, as it is when the student sees it.
   claim names_its_rules(@working, :derivative(arranged(@formula)), @method)
   claim skips_nothing(@working, :derivative(arranged(@formula)), @method)
@@ -26,10 +28,15 @@ pub fn Problem.new(formula: Formula, method: Method = :quotient_rule) -> Problem
   require not formula.has_blank()
   claim result.formula == canonical(formula) and result.method == method
 
+  proof canonical_is_settled(formula)
   sorted = canonical(formula)
   working = work_out(:derivative(arranged(sorted)), method)
   rules = Rule.all.filter(rule => uses(working, rule))
   Problem { formula: sorted, method, working, rules, depth: max(1, layers(sorted)) }
+}
+
+pub fn Problem.worked_by(self, method: Method) -> Problem {
+  if @method == method { self } else { Problem(@formula, method: method) }
 }
 
 // The worked answer of a formula with more symbols than this can take seconds to draw.

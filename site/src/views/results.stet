@@ -1,19 +1,22 @@
 // The shortlist for what was typed, a page at a time.
-import ../bank/bank { generate }
+import ../bank/bank { generate, worked_by }
 import ../calculus/rules { titles }
 import ../formulas/parse { Lettered }
 import ../search/highlighting { highlighted }
 import ../search/search { Search, search }
 import ../search/shortlist { Filters, Shortlist, shortlist }
+import ../syllabus
 import ./math { Math }
 import ./pager { Pager, page_size }
 import ./problem_card { ProblemCard }
 import ./wider_shapes { WiderShapes }
 
-var problems = generate()
+// A search goes by `bank`, which no tick changes. What's offered comes from `problems`.
+var bank = generate()
+live problems = worked_by(@bank, syllabus.method)
 
 pub view Results(typed: Lettered, filters: Filters) {
-  live found = search(@problems, typed.formula)
+  live found = search(@bank, typed.formula)
 
   <section class="results" aria-label="Shortlist">
     // A new search or filter goes back to the first page.
