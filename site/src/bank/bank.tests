@@ -79,6 +79,7 @@ test "all that holds of the problems that are worked differently without the quo
   bank = generate()
   for place, problem in worked_by(bank, :negative_power) {
     usual = bank[place]
+    expect problem == Problem(usual.formula, method: :negative_power)
     expect (problem.formula, problem.depth) == (usual.formula, usual.depth)
     expect_just_the_needed_rules(problem)
     if problem.working == usual.working { continue }

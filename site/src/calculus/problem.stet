@@ -35,8 +35,13 @@ pub fn Problem.new(formula: Formula, method: Method = :quotient_rule) -> Problem
   Problem { formula: sorted, method, working, rules, depth: max(1, layers(sorted)) }
 }
 
+// Working the whole bank out again would be slow, and most of it does without the quotient rule.
 pub fn Problem.worked_by(self, method: Method) -> Problem {
-  if @method == method { self } else { Problem(@formula, method: method) }
+  claim result.method == method and result.formula == @formula and result.depth == @depth
+
+  if @method == method { return self }
+  if @method == :quotient_rule and not @rules.has(:quotient) { return Problem { ..self, method } }
+  Problem(@formula, method: method)
 }
 
 // The worked answer of a formula with more symbols than this can take seconds to draw.
