@@ -3,7 +3,7 @@ import ../formulas/arrange { arranged }
 import ../formulas/formula { Formula }
 import ../formulas/order { canonical, canonical_is_settled }
 import ./rules { Method, Rule, differentiate_once }
-import ./textbook { calls_for, is_pending, line_calls_for, needs_own_step }
+import ./textbook { calls_for, is_left, is_pending, line_calls_for, methods_agree, needs_own_step }
 import ./tidy { tidy }
 
 // One line of a worked answer, and the rules that lead to it from the line above.
@@ -40,8 +40,20 @@ pub fn Problem.worked_by(self, method: Method) -> Problem {
   claim result.method == method and result.formula == @formula and result.depth == @depth
 
   if @method == method { return self }
-  if @method == :quotient_rule and not @rules.has(:quotient) { return Problem { ..self, method } }
-  Problem(@formula, method: method)
+  if @method == :negative_power or @rules.has(:quotient) {
+    return Problem(@formula, method: method)
+  }
+
+  prove every line: Formula {
+    every rule: Rule {
+      line_calls_for(line, :quotient, @method)
+        or line_calls_for(line, rule, method) == line_calls_for(line, rule, @method)
+    }
+  } by {
+    if not line_calls_for(line, :quotient, @method) { methods_agree(line, rule) }
+  }
+
+  Problem { ..self, method }
 }
 
 // The worked answer of a formula with more symbols than this can take seconds to draw.
@@ -105,7 +117,7 @@ fn rewritten(formula: Formula, method: Method, edit used: List<Rule>) -> Formula
   claim every piece: Formula {
     every rule: Rule {
       if needs_own_step(piece) and is_pending(formula, piece) and calls_for(piece, rule, method) {
-        used.has(rule) or is_pending(result, piece)
+        used.has(rule) or is_left(result, piece)
       }
     }
   }

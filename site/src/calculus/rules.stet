@@ -3,7 +3,7 @@
 import ../formulas/formula {
   Formula, Function, negative_of, plain_product, product_of, quotient_of, sum_of,
 }
-import ./textbook { calls_for, leaves_pending }
+import ./textbook { calls_for, leaves_pending, needs_own_step, stands_in_for }
 import ./tidy { tidy }
 
 pub table Rule | title: Str {
@@ -126,6 +126,12 @@ fn is_power_of_variable(formula: Formula) -> Bool {
 
 // One over the formula, written as a power.
 fn reciprocal(formula: Formula) -> Formula {
+  claim every inner: Formula {
+    if needs_own_step(inner) and formula.holds(inner) {
+      result.holds(inner) or stands_in_for(result, inner)
+    }
+  }
+
   match formula {
     :call(:sqrt, base) => :power(base, negative_of(quotient_of(one, :number(2))))
     :power(base, exponent) if exponent.is_constant() => :power(base, negative_of(exponent))

@@ -67,6 +67,33 @@ pub spec fn is_pending(line: Formula, inner: Formula) -> Bool {
 // Whether a step leaves all of these, from among the formulas, for later lines.
 pub spec fn leaves_pending(line: Formula, formulas: [Formula]) -> Bool {
   every inner: Formula {
-    if needs_own_step(inner) and is_in_any(formulas, inner) { is_pending(line, inner) }
+    if needs_own_step(inner) and is_in_any(formulas, inner) { is_left(line, inner) }
+  }
+}
+
+// A root or a power that was below a bar is left with another exponent.
+pub spec fn is_left(line: Formula, inner: Formula) -> Bool {
+  is_pending(line, inner)
+    or any other: Formula { is_pending(line, other) and stands_in_for(other, inner) }
+}
+
+pub spec fn stands_in_for(other: Formula, inner: Formula) -> Bool {
+  needs_own_step(other) and every rule: Rule {
+    every method: Method {
+      calls_for(other, rule, method) == calls_for(inner, rule, method)
+    }
+  }
+}
+
+// The method only matters where the quotient rule would be used.
+pub proof fn methods_agree(line: Formula, rule: Rule) {
+  require not line_calls_for(line, :quotient, :quotient_rule)
+  claim line_calls_for(line, rule, :negative_power) == line_calls_for(line, rule, :quotient_rule)
+
+  if line is :derivative(_) { return }
+  prove every part in line.parts() {
+    line_calls_for(part, rule, :negative_power) == line_calls_for(part, rule, :quotient_rule)
+  } by {
+    methods_agree(part, rule)
   }
 }

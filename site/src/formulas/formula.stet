@@ -45,11 +45,15 @@ pub fn product_of(factors: [Formula]) -> Formula {
     if inner.is_solid() and is_in_any(factors, inner) { result.holds(inner) }
   }
 
+  claim if every factor in factors { is_fixed(factor) } { is_fixed(result) }
+
   var gathered = Gathered {}
   for at, factor in factors {
     invariant every inner: Formula {
       if inner.is_solid() and is_in_any(factors[..at], inner) { gathered.holds(inner) }
     }
+
+    invariant if every it in factors { is_fixed(it) } { gathered.is_fixed() }
 
     gathered.add(factor)
   }
@@ -74,6 +78,8 @@ fn Gathered.add(edit self, factor: Formula, is_above: Bool = true) {
     if inner.is_solid() and (factor.holds(inner) or (old self).holds(inner)) { @holds(inner) }
   }
 
+  claim if is_fixed(factor) and (old self).is_fixed() { @is_fixed() }
+
   match factor {
     :number(1) => {}
     :minus => @is_negative = not @is_negative
@@ -89,6 +95,8 @@ fn Gathered.add(edit self, factor: Formula, is_above: Bool = true) {
 spec fn Gathered.holds(self, inner: Formula) -> Bool {
   is_in_any(@above, inner) or is_in_any(@below, inner)
 }
+
+spec fn Gathered.is_fixed(self) -> Bool { @above.all(is_fixed) and @below.all(is_fixed) }
 
 // Joins factors just as they are.
 pub fn plain_product(factors: [Formula]) -> Formula {

@@ -80,6 +80,12 @@ pub proof fn order_never_matters(bank: [Problem], a: Formula, b: Formula) {
   canonical_ignores_order(a, b)
 }
 
+// Nor can the Quotient rule tick change whether a problem matches, or how deep it is.
+pub proof fn method_never_matters(a: Problem, b: Problem, pattern: Formula, typed: Formula) {
+  require a.formula == b.formula
+  claim is_match(a, pattern, typed) == is_match(b, pattern, typed) and a.depth == b.depth
+}
+
 // The problem that was just missed is left out, since the tutor wants others.
 fn ranked_matches(bank: [Problem], pattern: Formula, typed: Formula) -> List<Int> {
   claim lists_the_matches(result, bank, pattern, typed)

@@ -12,7 +12,11 @@ pub view MissedProblem(typed: Lettered) {
     if is_too_long(typed.formula) {
       <p class="held">"It’s too long to work out here."</p>
     } else {
-      <IfTaught key={typed.formula} problem={Problem(typed.formula, method: syllabus.method)} letter={typed.letter}/>
+      <IfTaught
+        key={typed.formula}
+        problem={Problem(typed.formula, method: syllabus.method)}
+        letter={typed.letter}
+      />
     }
   </section>
 }
