@@ -2,7 +2,7 @@
 import ../calculus/problem { Problem, is_too_long, layers, uses }
 import ../calculus/rules { Rule, method_for }
 import ../formulas/formula { Formula, product_of }
-import ../formulas/order { canonical, canonical_ignores_order, canonical_is_settled, is_reordering }
+import ../formulas/order { canonical, canonical_ignores_order, is_reordering }
 import ../search/shortlist { Filters, is_in_depths, uses_nothing_untaught }
 import ../typesetting/plain_text { text_of }
 import ../worksheet/sheet { Pick }
@@ -28,7 +28,6 @@ pub fn fresh_problems(typed: Formula, filters: Filters) -> Fresh {
   // The tutor is never handed the problem that she has just explained.
   claim every problem in result.problems { problem.formula != canonical(typed) }
 
-  proof canonical_is_settled(typed)
   fresh_for(canonical(typed), filters)
 }
 
