@@ -123,8 +123,10 @@ are fewer than three, and why when there are none.
   sin(x/2). Nor does `sin(x)/x` find 2 sin(x)/x, whose 2 is above the bar.
 - If a problem has many variants, the page tries a fixed sample of them. Where very few are fit, as
   for x² + x³ + … + x¹⁴ with no constant multiples, it can wrongly say that there are no more.
+- A formula that's nested a dozen deep or more can take a second or two to get its fresh problems.
 - Terms aren't collected if it takes an identity to see that they're alike, as with ln(x²) and
   ln(x). An answer isn't tidied at all if that takes a number over a billion, or divides by zero.
+  Powers of an exponential don't always cancel, so 1/eˣ gets −eˣ/e²ˣ by either method.
 - A loosened search goes by overall likeness, so the one or two problems that contain just what was
   typed can be on a later page.
 
@@ -162,18 +164,29 @@ problem is introduced.**
 - Proved: on the shortlist and on the worksheet, no line of a problem's worked answer names an
   untaught rule. The rules listed for a problem are exactly those that its lines name.
 - Proved, for typed problems too: each line names all the rules that the line above it calls for,
-  and no others. calculus/textbook.stet says what calls for each rule, and is taken on trust.
+  and no others. So a constant over a formula names the quotient rule only where that's its method.
+  calculus/textbook.stet says what calls for each rule, and is taken on trust.
 - Proved: no step skips a sum, a power or a function that holds the variable. However deep it is in
   the question, some line names its rules. This leaves out plain powers of x, since the one in 3/x²
   is rewritten first, and products and quotients, which are regrouped between lines.
 - Only tested: that a whole problem lists every rule that it needs and no others, including for
-  those. It's compared with an independent reading of all 14 rules, for the whole bank, for over
-  5,000 short typed problems and for random longer ones.
-- Only tested: that the page holds back the answer under "The one they missed".
+  those. It's compared with an independent reading of all 14 rules, by both methods, for the whole
+  bank, for over 5,000 short typed problems and for random longer ones.
+- Only tested: that the page holds back the answer under "The one they missed", that the tick
+  chooses the right method, and what a fraction is rewritten as.
 
 **A problem's answer has the same value whichever way it's worked.**
 
+- Only tested: the two answers are compared with each other and with the graph's slope, at sample
+  points, for random formulas and for 400 constants over roots and powers. In the bank they're the
+  same formula.
+
 **Ticking or unticking Quotient rule never changes what a pattern matches, or any problem's depth.**
+
+- Proved: two problems with the same formula have the same depth and match the same patterns,
+  however each is worked. Working the bank the other way leaves each formula and depth in its place.
+- By design: the shortlist's search is run on a bank that no tick changes.
+- Only tested: that the page lists the same matches in the same order.
 
 **A fresh problem needs exactly the Functions and Combining rules of the one that was missed, is
 never that problem, and uses no untaught rule.**
