@@ -102,8 +102,8 @@ A fresh problem needs exactly the missed problem's rules under Functions and Com
 depth or one more. It has real values on some interval and isn't a constant in disguise, and it's
 left out if the page can't tell. The changes create no like terms, repeated factors, or equal
 factors above and below a bar. That includes a factor that two polynomials hide, as in
-(x³ + 1)/(x + 1). Any that the missed problem had may stay, as in `x^2 sqrt(x)`. Its answer differs
-from the missed problem's and from every other in the list.
+(x³ + 1)/(x + 1). Any that the missed problem had may stay, as in `x^2 sqrt(x)`. Its answer, as it's
+shown, differs from the missed problem's and from every other in the list.
 
 First come those where only numbers and functions changed, and then those that gained something.
 Last come those that are the missed problem, or an earlier one, with another coefficient in front.
@@ -132,48 +132,52 @@ are fewer than three, and why when there are none.
 
 ## The rules that it keeps
 
+Three gaps apply to all of these rules:
+
+- **Nothing proves that an answer is right, or fully simplified.** Tests compare each answer in the
+  bank, and each line on the way to it, with the slope of its graph.
+- **The proofs start once your text has been read, and stop before anything is drawn.** Reading,
+  drawing and storage are only tested, as is passing your search and filters to the proved code.
+- **The proofs rely on some code that's only tested,** such as listing a formula's parts, putting
+  them in order and measuring depth. They don't show that the page never crashes or hangs.
+
 **A worked answer is always a derivative in the letter that you named, if you named one.**
 
-- Proved: given the letters that were named and the formula's own, the reader chooses a letter
-  that's the same as each of them. It refuses them just if two differ, or one can't be a variable.
-- Only tested: finding those letters in the text, for every pair of letters, and showing the
-  problems and answers in the one that's chosen.
+- Proved: the page chooses a letter that agrees with every one that you named, and with the
+  formula's own. It refuses the letters just when two differ, or one can't be a variable.
+- Only tested: finding those letters in your text.
 
-**Reordering a sum or product, or renaming the variable, never changes what matches, however the
-problem is introduced.**
+**Reordering a sum or product, or renaming the variable, never changes what matches.** Nor does
+putting `y =` or `d/dx` in front.
 
-- Proved: once a formula has been read, shuffling its sums and products at any depth gives the same
-  search results in the same order. The bank's problems are kept in a form that no shuffle changes.
-- By design: a formula doesn't hold its variable's letter, so the search can't see it.
-- Only tested: reading the text, which drops a leading name or d/dx, sets the letter aside, and
-  gathers signs and divisors.
+- Proved: shuffling a formula's sums and products, at any depth, gives the same matches in the same
+  order. That goes for what you type, and for the bank's problems.
+- By design: the search never sees the variable's letter.
+- Only tested: that a minus sign or a divisor can go anywhere among a product's factors.
 
 **A named blank used twice stands for the same expression both times.**
 
-- Proved: every problem that a search lists has a piece which is the pattern with its blanks filled
-  in, with one expression for each name. That piece is the whole problem, a part of it at any depth,
-  or some of the terms of one of its sums or the factors of one of its products.
-- Proved: a problem gets a highlight just if it matches. Each highlight is the pattern filled in
-  like that, with a blank's mark around whatever filled it. Without its marks, the highlighted
-  formula is the problem, up to the order and grouping of its sums and products.
-- Checked at run time: that a formula has no marks before it's highlighted.
+- Proved: every problem that a search finds contains your pattern with its blanks filled in, with
+  one expression for each name. That may be the whole problem, a part of it at any depth, or some of
+  a sum's terms or a product's factors.
+- Proved: a problem is highlighted just when it matches. Each highlight is such a match, and marks
+  what filled each blank. Highlighting may reorder or regroup a sum or product, but changes nothing
+  else.
 - Only tested: that a problem with several matches has each outermost one highlighted.
 
 **No problem is offered whose worked answer uses a rule marked as untaught.**
 
-- Proved: on the shortlist and on the worksheet, no line of a problem's worked answer names an
-  untaught rule. The rules listed for a problem are exactly those that its lines name.
-- Proved, for typed problems too: each line names all the rules that the line above it calls for,
-  and no others. So a constant over a formula names the quotient rule only where that's its method.
-  calculus/textbook.stet says what calls for each rule, and is taken on trust.
-- Proved: no step skips a sum, a power or a function that holds the variable. However deep it is in
-  the question, some line names its rules. This leaves out plain powers of x, since the one in 3/x²
-  is rewritten first, and products and quotients, which are regrouped between lines.
-- Only tested: that a whole problem lists every rule that it needs and no others, including for
-  those. It's compared with an independent reading of all 14 rules, by both methods, for the whole
-  bank, for over 5,000 short typed problems and for random longer ones.
-- Only tested: that the page holds back the answer under "The one they missed", that the tick
-  chooses the right method, and what a fraction is rewritten as.
+- Proved: in both lists and on the worksheet, no line of a worked answer names an untaught rule. The
+  rules on a card are exactly those that its lines name.
+- Proved: each line names just the rules that a textbook would use on the line above it. What a
+  textbook would use is written in calculus/textbook.stet, and is taken on trust.
+- Proved: the working skips no sum, function or power that holds the variable, however deep it is.
+  Some line names the rules for each. This doesn't cover x, √x or a constant power of x.
+- Only tested: that it doesn't skip those either, or a product, a quotient or a constant. Each
+  problem's rules are compared with an independent reading, with Quotient rule ticked and unticked,
+  for the whole bank, over 5,000 short typed problems and random longer ones.
+- Only tested: that "The one they missed" is held back when it's untaught, and that a constant over
+  a formula is rewritten as it should be for the Quotient rule tick.
 
 **A problem's answer has the same value whichever way it's worked.**
 
@@ -183,52 +187,53 @@ problem is introduced.**
 
 **Ticking or unticking Quotient rule never changes what a pattern matches, or any problem's depth.**
 
-- Proved: two problems with the same formula have the same depth and match the same patterns,
-  however each is worked. Working the bank the other way leaves each formula and depth in its place.
-- By design: the shortlist's search is run on a bank that no tick changes.
+- Proved: however a problem is worked, it keeps its depth, its place in the bank and the patterns
+  that it matches.
+- By design: the search is run on a bank that no tick changes.
 - Only tested: that the page lists the same matches in the same order.
 
 **A fresh problem needs exactly the Functions and Combining rules of the one that was missed, is
 never that problem, and uses no untaught rule.**
 
-- Proved: the lines of its worked answer name the same rules under Functions and Combining as the
-  missed problem's do, and name no untaught rule. It isn't the missed problem, even reordered.
+- Proved: its worked answer names the same Functions and Combining rules as the missed problem's,
+  and no untaught rule. It isn't the missed formula, even reordered.
 - Proved: there are at most twelve. Each has the missed problem's depth or one more, is within the
-  chosen depths, and can be added to the worksheet. No two have the same answer as text, and none
-  has the missed problem's.
-- These hold because each problem is checked before it's listed, and an empty list would pass.
-- Only tested: that there are enough, their order, and the reasons that are given for too few. So is
-  that only the allowed changes are made and create no clashes, and that each has real values and
-  isn't constant. An independent reading of the changes and the order is run on a fifth of the bank
-  and on random formulas.
+  chosen depths, and can be added to the worksheet. No two answers are written the same, and none is
+  written the same as the missed problem's.
+- These go by how a formula is written, and not by its value. So two answers can still be equal, and
+  `4^(1/x)` gets 2^(2/x), which is the same function.
+- They hold because each problem is checked before it's listed, so an empty list would pass too.
+- Only tested: that there are enough, their order, and the reasons that are given for too few.
+- Only tested: that just the allowed changes are made, that they create no like terms or repeated or
+  canceling factors, and that each problem has real values and isn't constant. The changes and the
+  order are compared with an independent reading, for a fifth of the bank and for random formulas.
 
 **With the same filters, a problem always gets the same fresh ones in the same order.**
 
-- Proved: once a formula has been read, shuffling its sums and products gives the same list.
-- By design: the list depends on nothing but the formula and the filters. Its seed is fixed, and it
-  can't see the variable's letter.
-- Only tested: reading the text, and that the page shows the same list after a reload.
+- Proved: shuffling its sums and products gives the same list.
+- By design: the list depends only on the formula and the filters, and not on the variable's letter.
+- Only tested: that the page shows the same list after a reload.
 
-**A problem that matches, is taught and is within the chosen depths is offered.**
+**A problem in the bank that matches, is taught and is within the chosen depths is offered.**
 
-- Proved: a search lists each problem that has such a piece exactly once, except the one that was
-  typed. If the search was loosened, that's true of the looser pattern. It's loosened only if the
-  formula has no blanks and fewer than three others contain it, and then it lists three or more.
+- Proved: a search finds each matching problem exactly once, except the one that you typed. If the
+  search was loosened, that's true of the looser pattern.
+- Proved: it's loosened only if the formula has no blanks and fewer than three others contain it,
+  and it then finds three or more. That's counted before your filters, which can hold them all back.
 - Proved: the shortlist's pages hold just the matches that are taught and within the depths, in the
-  search's order. The counts of those that are held back, and the rules that are blamed, are right.
-- Only tested: the ranking, the measure of depth, and the choice of looser patterns, including that
-  they still find whatever contained the typed formula. So is finding a named blank's expression
-  when it's written in two different orders, since the proof compares them after they've been put in
-  order.
+  search's order. The counts of those that are held back are right, and so are the rules it blames.
+- Only tested: the ranking, and the choice of looser patterns, including that they still find
+  whatever contained the typed formula.
+- Only tested: that a named blank finds an expression that's written in two orders, such as x + 1
+  and 1 + x.
 
 **A problem that's added to the worksheet never goes missing without a word.**
 
 - Proved: every saved problem that can be read and is taught is on the sheet, in its order. Each of
   the others is counted as held back, or is listed as unreadable.
-- Checked at run time: a problem is saved as text, and only gets an **Add** button if that text
+- Checked on every card: a problem is saved as text, and only gets an **Add** button if that text
   reads back as the same problem.
-- Only tested: that every problem passes that check, and so that the reader refuses no text that the
-  page has saved. So are the browser's storage, and adding, removing and moving problems.
+- Only tested: that every problem passes that check, and adding, removing and moving problems.
 
 **If the saved rules or the saved worksheet can't be read, the page says which, on both tabs.**
 
@@ -239,11 +244,7 @@ never that problem, and uses no untaught rule.**
 - Only tested: all of this. Storage that's been erased, or changed into something that the page
   could have saved, isn't noticed.
 
-Everything else is only tested, including all that the page draws, and what its views pass to the
-proved functions. So are the helpers that the claims share with the code, such as those that list a
-formula's parts and put them in order. Nothing proves that an answer is right: each one in the bank,
-and each line on the way to it, is compared with the slope of its graph, measured numerically. The
-proofs cover calls that return, and don't show that the code never panics.
+Anything else in this README is only tested.
 
 ## What the brief left open
 
@@ -258,8 +259,9 @@ proofs cover calls that return, and don't show that the code never panics.
   `?a`. But a name such as `SIN` can be in capitals, and `E` is e.
 - The problem that you typed is left off the shortlist, and is worked out below it if it's taught
   and isn't huge.
-- If a formula has no blanks and fewer than three others contain it, it's loosened until there are
-  three, if that can be done, and the page says so. A pattern with blanks is never loosened for you.
+- If a formula has no blanks and fewer than three others in the bank contain it, it's loosened until
+  there are three, if that can be done, and the page says so. Those that your filters hold back
+  count toward the three. A pattern with blanks is never loosened for you.
 - Apart from a constant over a formula, a problem has one worked answer, and is held back even if
   another method would avoid the untaught rule. The derivative of x counts as the power rule,
   sin(3x) needs the chain rule, and x/2 doesn't need the quotient rule.
