@@ -150,3 +150,30 @@ test "square brackets after a root can hold anything but a whole number" (whole:
     }
   }
 }
+
+test "an exponent with π in it can't run into the variable either" {
+  expect parse(each("e^πt", "e^pix", "e^-πx", "e^2πt")) fails bare_exponent
+}
+
+const lost_superscript = Mistake {
+  message: "That looks like an inverse. Write arcsin(x), arccos(x) or arctan(x), or else put the argument in brackets.",
+}
+
+test "an inverse that has lost its superscript is refused" {
+  expect parse(each("tan−1 x", "sin-1(x)", "cos -1x")) fails lost_superscript
+}
+
+test "what only looks like those is still read" {
+  (typed, plain) = each(
+    ("e^π x", "(e^pi) * x"),
+    ("x^π", "x^(pi)"),
+    ("x^2π", "(x^2) * pi"),
+    ("tan^-1 x", "arctan(x)"),
+    ("sin -x", "sin(-x)"),
+    ("sin -10x", "sin(-10x)"),
+    ("sin -1.5x", "sin(-3x/2)"),
+    ("sin(-1)x", "x * sin(-1)"),
+    ("ln(x + 1)^2", "(ln(x + 1))^2"),
+  )
+  expect formula_of(typed) == formula_of(plain)
+}
