@@ -1,4 +1,5 @@
-import ./helpers { formula_of }
+import ./formula { Function }
+import ./helpers { formula_of, texts_of }
 import ./parse { parse }
 import ./tokens { Mistake }
 
@@ -176,4 +177,50 @@ test "what only looks like those is still read" {
     ("ln(x + 1)^2", "(ln(x + 1))^2"),
   )
   expect formula_of(typed) == formula_of(plain)
+}
+
+// Every run of up to three numbers, #s and πs, with no two numbers side by side.
+const runs: List<Text> = texts_of(["2", "π", "pi", "#"], 3)
+  .filter(run => not run.is_empty() and not run.contains("22"))
+  .flat_map(run => [copy run, run.replace("2", "0.5")])
+
+test "no run of numbers and π after a ^ can touch the variable, unless it's on a function's name" {
+  caret = each("^", "^-", "**", " ^ ")
+  for setting in settings {
+    for run in runs {
+      for base in ["e", "3", "t", "(t + 1)", "sin(t)", "sin 2", "2^3"] {
+        power = setting.replace("P", "{base}{caret}{run}R")
+        expect parse(power.replace("R", "t")) fails bare_exponent
+        for rest in [" t", " πt", "*t", "(t)", "²t", "sin t"] {
+          expect parse(power.replace("R", rest)) succeeds
+        }
+      }
+
+      for name in ["sin", "arctan", "ln", "log_2", "√", "exp"] {
+        on_name = setting.replace("P", "{name}{caret}{run}R")
+        expect formula_of(on_name.replace("R", "t")) == formula_of(on_name.replace("R", " t"))
+      }
+    }
+  }
+}
+
+test "a function's name can be followed by any negative number, but a trig function's not by -1" {
+  minus = each("-", "−", "–", " -", " - ")
+  for name in Function.all.map(it => Text(it.name)) + ["TAN", "log", "log_2", "exp"] {
+    is_trig = name is "sin" | "cos" | "tan" | "sec" | "csc" | "cot" | "trig" | "TAN"
+    for setting in settings {
+      for rest in ["", "x", " x", "(x)", " (2x + 1)", " sqrt(x)", "/x", " + x"] {
+        typed = setting.replace("P", "{name}N{rest}")
+        if is_trig {
+          expect parse(typed.replace("N", "{minus}1")) fails lost_superscript
+        } else {
+          expect parse(typed.replace("N", "{minus}1")) succeeds
+        }
+
+        for other in ["M2", "M10", "M1.5", "M.1", "Mx", " 1", "(M1)", "^2M1", "²M1", " x M1"] {
+          expect parse(typed.replace("N", other.replace("M", minus))) succeeds
+        }
+      }
+    }
+  }
 }
