@@ -50,10 +50,13 @@ in the device's own math font, and has only been tried in Chromium.
   sin(2x) cos(x), and `sin 2(x + 1)` is the sine of 2(x + 1). It stops at a `*`, a `/` or another
   function's name, other than sqrt and exp, so `sin x/2` is half of sin(x). `√2(x + 1)` is √2 times
   x + 1.
-- **An exponent can't run into the variable.** A number or `#` after `^`, with or without a sign, is
-  refused if the variable comes straight after it, as in `e^2x` and `e^-2t`. Write `e^(2x)` for e²ˣ.
-  `e^2 x` and `e²x` are e² times x, and an exponent on a function's name, as in `sin^2x`, needs no
-  space.
+- **An exponent can't run into the variable.** Numbers and π after `^`, or a `#`, with or without a
+  sign, are refused if they run up to the variable with no space, as in `e^2x`, `e^-πt` and `e^2πt`.
+  Write `e^(2x)` for e²ˣ. `e^2 x` and `e²x` are e² times x, and an exponent on a function's name, as
+  in `sin^2x`, needs no space.
+- **An inverse can't lose its superscript.** sin, cos, tan, sec, csc, cot or `trig` is refused if a
+  minus sign and the number 1 come next, as in `tan−1 x`. Write `arctan(x)` or `tan^-1 x`. `sin -x`,
+  `sin -10x` and `sin(-1)` are read as they stand.
 - **A number that may not be a factor is refused.** That's one straight after the variable, e or a
   closing bracket, as in `3x2`, and one that follows another with only spaces between, as in
   `10 000x` and `2 1/2`. But a number can follow an exponent, as in `x^2 3`. Neither rule applies to
@@ -114,7 +117,8 @@ are fewer than three, and why when there are none.
 ## Its limits
 
 - Some text has two readings, and the page picks one and shows it beside the field. `log10 x` is
-  ln(10x), `sin x/2` is half of sin(x), and `√2 x` is √(2x).
+  ln(10x), `sin x/2` is half of sin(x), and `√2 x` is √(2x). `ln(x + 1)^2` is the square of the
+  logarithm, and `?ax` is one blank, named ax.
 - Other notation that it doesn't know may be read as a product. `sinh(_)` is sin(h) times a blank,
   since h can be the variable, and `sqrt [3](x)`, with a space, is x√3.
 - A formula that has no value isn't always refused. `x + 1/(1 - 1)` is given the answer 1, and

@@ -1,7 +1,7 @@
 // Reads a formula as a tutor would type it: 3x^2 sin x, e^(-x)/(1 + x), sin²(?a).
 import ./formula { Formula, Function, negative_of, product_of, quotient_of, sum_of }
 import ./preamble { cut_preamble }
-import ./slips { check_product }
+import ./slips { check_call, check_product }
 import ./tokens { Mistake, Token, can_be_variable, max_typed_digits, respelled, tokenize }
 
 // A formula, and what its variable is called.
@@ -95,7 +95,7 @@ fn Parser.is_at_factor(self) -> Bool {
 }
 
 fn Parser.check_silent_product(self) {
-  check_product(@tokens[..@at], @tokens[@at..], @gaps.has(@at))
+  check_product(@tokens[..@at], @tokens[@at..], @gaps)
 }
 
 fn Parser.read_divisor(edit self) -> Formula {
@@ -143,6 +143,7 @@ fn Parser.read_bracketed(edit self) -> Formula {
 // By convention, sin^2 x is the square of sin x, but sin^-1 x is its inverse.
 // A logarithm's base gives it a `divisor`, which is raised along with it.
 fn Parser.read_call(edit self, function: Function, divisor: Formula = :number(1)) -> Formula {
+  check_call(function, @tokens[@at..])
   exponent = if @eat('^') { @read_signed() } else { none }
   argument = @read_argument(is_root: function == :sqrt)
   if exponent == negative_of(:number(1)) { return :call(inverse_of(function), argument) }

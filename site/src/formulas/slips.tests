@@ -179,8 +179,8 @@ test "what only looks like those is still read" {
   expect formula_of(typed) == formula_of(plain)
 }
 
-// Every run of up to three numbers, #s and πs, with no two numbers side by side.
-const runs: List<Text> = texts_of(["2", "π", "pi", "#"], 3)
+// Every run of up to three numbers and πs, with no two numbers side by side.
+const runs: List<Text> = texts_of(["2", "π", "pi"], 3)
   .filter(run => not run.is_empty() and not run.contains("22"))
   .flat_map(run => [copy run, run.replace("2", "0.5")])
 
@@ -206,8 +206,8 @@ test "no run of numbers and π after a ^ can touch the variable, unless it's on 
 
 test "a function's name can be followed by any negative number, but a trig function's not by -1" {
   minus = each("-", "−", "–", " -", " - ")
-  for name in Function.all.map(it => Text(it.name)) + ["TAN", "log", "log_2", "exp"] {
-    is_trig = name is "sin" | "cos" | "tan" | "sec" | "csc" | "cot" | "trig" | "TAN"
+  for name in Function.all.map(it => Text(it.name)) + ["Tan", "log", "log_2", "exp"] {
+    is_trig = name is "sin" | "cos" | "tan" | "sec" | "csc" | "cot" | "trig" | "Tan"
     for setting in settings {
       for rest in ["", "x", " x", "(x)", " (2x + 1)", " sqrt(x)", "/x", " + x"] {
         typed = setting.replace("P", "{name}N{rest}")

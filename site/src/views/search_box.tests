@@ -167,10 +167,13 @@ test "an exponent that runs into the variable is refused, until it has brackets"
   set_time_limit(120s)
   tab = search_for("e^(2x)")
   expect tab.is_visible("25 problems with this shape") and answer(tab) == ["=2e2x"]
-  for typed in ["e^2x", "e^-2t", "3^2x sin x", "e^0.5theta", "e^#x"] {
+  for typed in ["e^2x", "e^-2t", "3^2x sin x", "e^0.5theta", "e^#x", "e^πt", "e^2pix"] {
     tab.type(field, typed)
     expect is_refused(tab, "Put brackets around the whole exponent, as in e^(2x) or e^(2)x.")
   }
+
+  tab.type(field, "e^(πt)")
+  expect answer(tab) == ["=πeπt"]
 }
 
 test "lost superscripts, spaced digits and cube roots are refused, with how to write them" {
@@ -179,8 +182,10 @@ test "lost superscripts, spaced digits and cube roots are refused, with how to w
   spaced =
     "I found two numbers in a row. Write 10000 with no space, 2 1/2 as 5/2, or 2*3 for a product."
   index = "Write a root as a power, such as x^(1/3) for a cube root. For √3, write sqrt(3)."
+  inverse = "That looks like an inverse. Write arcsin(x), arccos(x) or arctan(x), or else put the argument in brackets."
   tab = search_for("x")
   for (typed, sentence) in [
+    ("tan−1 x", inverse),
     ("3x2 + 1", trailing),
     ("sin(x2)", trailing),
     ("(x + 1)2", trailing),
