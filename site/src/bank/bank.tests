@@ -18,6 +18,17 @@ test "the bank has the classics, and nothing that simplifies away" {
   }
 }
 
+test "it leaves out eleven problems that collapse, and no others" {
+  formulas = Set.of(generate().map(problem => problem.formula))
+  collapsing: List<Str> = [
+    "sin(x) csc(x)", "cos(x) sec(x)", "tan(x) cot(x)", "(x - 1)/(1 - x)", "(1 - x)/(x - 1)",
+    "(x^2 - 1)/(x - 1)", "(x^2 - 1)/(x + 1)", "(x^2 - 1)/(1 - x)", "(x + 1)/(x^2 - 1)",
+    "(x - 1)/(x^2 - 1)", "(1 - x)/(x^2 - 1)",
+  ]
+  expect collapsing.filter(text => formulas.has(formula_of(text))) == []
+  expect formulas.size == 2472
+}
+
 test "every rule and every depth has problems" {
   problems = generate()
   for rule in Rule.all {
