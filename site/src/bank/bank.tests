@@ -1,6 +1,7 @@
 import ../calculus/needs { expect_just_the_needed_rules }
 import ../calculus/numeric { are_close, has_uncollected_terms, sample_points, slope_at, value_at }
 import ../calculus/rules { Rule }
+import ../calculus/shared { shares_a_polynomial }
 import ../formulas/helpers { formula_of, width_of }
 import ../typesetting/layout { lay_out }
 import ../typesetting/plain_text { spelled, text_of }
@@ -27,6 +28,18 @@ test "it leaves out eleven problems that collapse, and no others" {
   ]
   expect collapsing.filter(text => formulas.has(formula_of(text))) == []
   expect formulas.size == 2472
+}
+
+test "no problem's graph is flat" {
+  flat = generate().filter(
+    it => sample_points.filter_map(x => slope_at(it.formula, x)).all(slope => are_close(slope, 0.0))
+  )
+  expect flat.map(it => text_of(it.formula)) == []
+}
+
+test "no problem has polynomials with a factor in common on both sides of a bar" {
+  expect generate().filter(it => shares_a_polynomial(it.formula)).map(it => text_of(it.formula))
+    == []
 }
 
 test "every rule and every depth has problems" {
