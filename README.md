@@ -261,6 +261,9 @@ Anything else in this README is only tested.
 - The variable can be any one Latin or lowercase Greek letter except e, E and π, and the problems
   are shown in it. Capitals count, so `t/T` is refused for having two variables, and `?A` isn't
   `?a`. But a name such as `SIN` can be in capitals, and `E` is e.
+- The bank has 2,472 problems. None is a constant in disguise, such as sin(x) csc(x), or has a
+  factor that two polynomials hide on both sides of a bar. You can still type such a problem, and
+  keep it on the worksheet.
 - The problem that you typed is left off the shortlist, and is worked out below it if it's taught
   and isn't huge.
 - If a formula has no blanks and fewer than three others in the bank contain it, it's loosened until

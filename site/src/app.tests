@@ -49,11 +49,11 @@ test "a named blank is filled the same way twice" {
 
 test "More and Back go through every match once, and a new search starts over" {
   set_time_limit(120s)
-  tab = search_for("sin(_) csc(_)")
+  tab = search_for("cos(_) csc(_)")
   expect tab.is_visible("1 problem with this shape") and not tab.is_visible("More")
 
   // The recipe F(x)R(x) gives six of these, and M R(x) five. B R(x) gives one more.
-  tab.type(field, "_ csc(x)")
+  tab.type(field, "_ arcsin(x)")
   expect tab.is_visible("12 problems with this shape") and tab.is_disabled("Back")
   var seen = shortlisted(tab)
   for _ in 0..3 {
@@ -68,6 +68,14 @@ test "More and Back go through every match once, and a new search starts over" {
 
   tab.type(field, "_ sec(x)")
   expect tab.texts(css(".range")) == ["1–3"]
+}
+
+test "problems that collapse aren't offered" {
+  set_time_limit(120s)
+  tab = search_for("trig(x) trig(x)")
+  expect tab.is_visible("10 problems with this shape")
+  tab.type(field, "(x^# + #)/(x + #)")
+  expect tab.is_visible("10 problems with this shape")
 }
 
 test "an example that isn't in the bank is widened, and the page says so" {
@@ -113,7 +121,7 @@ test "a looser shape offers as many problems as it said, under the same filters"
   set_time_limit(120s)
   tab = search_for("sin(t^2)")
   expect symbols(tab, ".wider math") == ["sin(t#)", "trig(t#)", "sin()", "trig()"]
-  expect tab.texts(css(".wider small"))[2] == "502 problems"
+  expect tab.texts(css(".wider small"))[2] == "501 problems"
 
   tab.click("Product rule")
   promised = tab.texts(css(".wider small"))[1]
@@ -125,7 +133,7 @@ test "a looser shape with no variable of its own keeps the letter, after a reloa
   set_time_limit(120s)
   tab = search_for("sin(θ^2)")
   tab.click("Loosen to sin(_)")
-  expect tab.is_visible("502 problems with this shape") and shortlisted(tab)[0] == "sin(θ)"
+  expect tab.is_visible("501 problems with this shape") and shortlisted(tab)[0] == "sin(θ)"
   tab.reload()
   tab.click("Loosen to trig(_)")
   expect tab.value(field) == "d/dθ trig(_)" and shortlisted(tab)[0].contains("θ")

@@ -6,6 +6,8 @@ import ../calculus/tidy { tidy }
 import ../formulas/formula { Formula }
 import ../formulas/order { canonical }
 import ../formulas/parse { parse }
+import ../fresh/polynomials { share_a_factor }
+import ../fresh/values { surely_varies }
 import ./recipes { staples, slots }
 
 const draws_of_staples = 8
@@ -50,10 +52,12 @@ fn with_numbers(text: Str, draw: Int) -> Text {
     .replace("N", " {rng.between(2, 5)} ")
 }
 
-// A student would simplify x²/x or ln(eˣ) first, and then wouldn't practice the rules it's listed
-// for.
+// A student would simplify x²/x, ln(eˣ) or sin(x) csc(x) first, and then wouldn't practice the
+// rules it's listed for.
 fn is_worth_asking(formula: Formula) -> Bool {
-  variable_count(tidy(formula)) >= variable_count(formula) and not collapses(formula)
+  variable_count(tidy(formula)) >= variable_count(formula)
+    and not collapses(formula)
+    and surely_varies(formula)
 }
 
 fn variable_count(formula: Formula) -> Int {
@@ -66,6 +70,8 @@ fn collapses(formula: Formula) -> Bool {
     :call(:sqrt, :power(_, _) | :call(:sqrt, _)) => true
     :power(:power(_, _) | :call(:sqrt, _) | :product(_), _) => true
     :quotient(:number(top), :number(bottom)) => top.gcd(bottom) > 1
+    :quotient(top, bottom)
+      if (share_a_factor(top, bottom) catch _ { panic("a recipe's numbers are small") }) => true
     else => formula.parts().any(collapses)
   }
 }

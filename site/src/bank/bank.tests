@@ -71,9 +71,9 @@ test "every problem has a graph, and its answer is that graph's slope" {
     == []
 }
 
-test "an answer's terms are only alike where it takes a trigonometric identity to see it" {
+test "every answer has its like terms collected" {
   expect generate().filter(it => has_uncollected_terms(it.answer())).map(it => text_of(it.formula))
-    == ["sin(x) csc(x)", "cos(x) sec(x)", "tan(x) cot(x)"]
+    == []
 }
 
 fn with_derivatives_done(line: Formula) -> Formula {

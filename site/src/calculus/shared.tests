@@ -10,9 +10,8 @@ fn fractions_in(formula: Formula) -> List<(List<Formula>, List<Formula>)> {
 }
 
 pub fn shares_a_polynomial(formula: Formula) -> Bool {
-  fractions_in(formula).any(
-    ((above, below)) => above.any(a => below.any(b => have_a_common_root(a, b)))
-  )
+  fractions_in(formula)
+    .any(((above, below)) => above.any(a => below.any(b => have_a_common_root(a, b))))
 }
 
 // Polynomials are worked modulo this prime, and begin with their constant term.
@@ -63,7 +62,8 @@ fn inverse(n: Int) -> Int {
 }
 
 fn plus(a: [Int], b: [Int]) -> List<Int> {
-  var total = List.filled_by(max(a.size, b.size), i => ((a.get(i) else 0) + (b.get(i) else 0)) % prime)
+  var total =
+    List.filled_by(max(a.size, b.size), i => ((a.get(i) else 0) + (b.get(i) else 0)) % prime)
   while total.last() == 0 { total.pop() }
   total
 }
@@ -71,7 +71,9 @@ fn plus(a: [Int], b: [Int]) -> List<Int> {
 fn times(a: [Int], b: [Int]) -> List<Int> {
   var total = List<Int>()
   for i, n in b {
-    if n != 0 { total = plus(total, List.filled(i, 0) + a.map(m => m * n % prime)) }
+    if n != 0 {
+      total = plus(total, List.filled(i, 0) + a.map(m => m * n % prime))
+    }
   }
 
   total

@@ -94,9 +94,7 @@ fn Parser.is_at_factor(self) -> Bool {
   @peek() is some(:value(_) | :function(_) | :log(_) | :exp | :sign('('))
 }
 
-fn Parser.check_silent_product(self) {
-  check_product(@tokens[..@at], @tokens[@at..], @gaps)
-}
+fn Parser.check_silent_product(self) { check_product(@tokens[..@at], @tokens[@at..], @gaps) }
 
 fn Parser.read_divisor(edit self) -> Formula {
   divisor = @read_signed()

@@ -75,7 +75,6 @@ test "nor is any formula that's divided by itself, or taken from itself" (seed: 
   expect not surely_varies(formula_of("3({text}) + 1 - ({text}) - 2({text})"))
 }
 
-test "every problem in the bank varies, but for its five constants" {
-  expect generate().filter(it => not surely_varies(it.formula)).map(it => text_of(it.formula))
-    == ["sin(x) csc(x)", "cos(x) sec(x)", "tan(x) cot(x)", "(x - 1)/(1 - x)", "(1 - x)/(x - 1)"]
+test "every problem in the bank varies" {
+  expect generate().filter(it => not surely_varies(it.formula)).map(it => text_of(it.formula)) == []
 }

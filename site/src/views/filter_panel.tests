@@ -17,10 +17,10 @@ test "an untaught rule removes the problems that need it, until it's taught" wit
   expect tab.texts(css(".results .needs li"))
     == ["Constant multiple", "Tan, sec, csc, cot", "Depth 1"]
   expect tab.texts(css(".held"))
-    == ["11 matches are held back for what’s not yet taught: Product rule."]
+    == ["10 matches are held back for what’s not yet taught: Product rule."]
 
   tab.click("Product rule")
-  expect tab.is_visible("12 problems with this shape") and tab.count(css(".held")) == 0
+  expect tab.is_visible("11 problems with this shape") and tab.count(css(".held")) == 0
 }
 
 test "a whole topic is marked at once, and an empty shortlist says why" with test_tabs {

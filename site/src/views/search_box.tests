@@ -81,7 +81,7 @@ test "d/dθ finds what d/dx does, in θ" {
   set_time_limit(120s)
   (typed, letter) = each(("d/dθ sin(θ)", "θ"), ("d/dtheta sin(theta)", "θ"), ("d/dt sin(t)", "t"))
   expect offer(search_for(typed)) == [
-    "209 problems with this shape",
+    "208 problems with this shape",
     "2 sin({letter})",
     "sin({letter})/5",
     "{letter} + sin({letter})",
@@ -155,7 +155,7 @@ test "a formula with no letter of its own is shown in the one that's named" {
   for (typed, letter) in [("d/dθ sin(_)", 'θ'), ("f(t) = sin(_)", 't'), ("y = sin(_)", 'x')] {
     tab.type(field, typed)
     expect offer(tab) == [
-      "502 problems with this shape",
+      "501 problems with this shape",
       "sin({letter})",
       "sin(sin({letter}))",
       "sin(ln({letter}))",
