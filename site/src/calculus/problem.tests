@@ -185,3 +185,17 @@ test "an answer is right and has its like terms collected, whatever two pieces a
       and are_close(slope, value_at(answer, 0.81))
   }
 }
+
+fn answer_to(text: Str) -> Formula { Problem(formula_of(text)).answer() }
+
+test "a piece that would take a number over a billion stays, and the rest is tidied" {
+  (text, answer) = each(
+    ("(x/100)^5", "(x/100)^4/20"),
+    ("(3x)^20", "60(3x)^19"),
+    ("sin((3x)^20)", "60(3x)^19 cos((3x)^20)"),
+    ("x(x/100)^5", "6(x/100)^5"),
+    ("(3x)^20 + (3x)^2 + 5x^2", "60(3x)^19 + 28x"),
+    ("99999 sin(99998x)", "99999 * 99998 cos(99998x)"),
+  )
+  expect text_of(answer_to(text)) == text_of(formula_of(answer))
+}
