@@ -199,3 +199,39 @@ test "a piece that would take a number over a billion stays, and the rest is tid
   )
   expect text_of(answer_to(text)) == text_of(formula_of(answer))
 }
+
+// Whether some arithmetic that stays within a billion has been left undone.
+fn has_loose_ends(formula: Formula) -> Bool {
+  numbers = formula.parts().filter_map(part => if part is :number(n) { n } else { none }).sorted()
+  is_loose = match formula {
+    :number(value) => value > 1_000_000_000
+    :sum(terms) => numbers.has(0) or terms.any(it => it is :sum(_))
+    :product([:minus, :number(1) | :quotient(_, _)]) => false
+    :product(factors) => numbers is [0 | 1, ..]
+      or (numbers is [a, b, ..] and a * b <= 1_000_000_000)
+      or factors.any(it => it is :product(_) | :quotient(_, _))
+    :quotient(:number(0), _) | :quotient(_, :number(1)) | :power(_, :number(0 | 1)) => true
+    else => false
+  }
+
+  is_loose or formula.parts().any(has_loose_ends)
+}
+
+const large_pieces: List<Str> = [
+  "((3x)^20)", "((x/100)^5)", "((10x)^9)", "(7^11)", "99999", "99998", "999999999", ".00005",
+  "(x^999999999)",
+]
+
+test "however large its numbers, an answer is tidied and keeps its value" (seed: Int) {
+  var scribe = Scribe(seed)
+  problem = Problem(formula_of(scribe.write(2, large_pieces + ["x", "x", "x", "x", "2", "3"])))
+  (last, answer) = (problem.working[problem.working.size - 1].formula, problem.answer())
+  points = sample_points.filter(x => is_tame_at(last, x, limit: 1e100))
+  if points.is_empty() { return }
+
+  expect (text_of(answer), has_loose_ends(answer)) == (text_of(answer), false)
+  for x in points {
+    slope = slope_at(problem.formula, x) else continue
+    if are_close(slope, value_at(last, x)) { expect are_close(slope, value_at(answer, x)) }
+  }
+}
