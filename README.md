@@ -129,8 +129,10 @@ are fewer than three, and why when there are none.
   for x² + x³ + … + x¹⁴ with no constant multiples, it can wrongly say that there are no more.
 - A formula that's nested a dozen deep or more can take a second or two to get its fresh problems.
 - Terms aren't collected if it takes an identity to see that they're alike, as with ln(x²) and
-  ln(x). An answer isn't tidied at all if that takes a number over a billion, or divides by zero.
-  Powers of an exponential don't always cancel, so 1/eˣ gets −eˣ/e²ˣ by either method.
+  ln(x). An answer isn't tidied at all if it divides by zero.
+- A piece of an answer stays as it is if it would take a number over a billion, as in 60(3x)¹⁹ and
+  99998 · 99999. The rest is still tidied.
+- Powers of an exponential don't always cancel, so 1/eˣ gets −eˣ/e²ˣ by either method.
 - A loosened search goes by overall likeness, so the one or two problems that contain just what was
   typed can be on a later page.
 

@@ -1,10 +1,13 @@
 // Exact arithmetic for coefficients and exponents.
 import ../formulas/formula { Formula, negative_of, quotient_of }
 
+// Dividing by zero counts too.
 pub data TooLarge {}
 
+pub const largest = 1_000_000_000
+
 // Any two of these can be multiplied, and two such products added, without overflow.
-type Part = Int where -1_000_000_000 <= it <= 1_000_000_000
+type Part = Int where -largest <= it <= largest
 
 // It's always in its lowest terms, with a positive bottom.
 pub type Fraction { pub readonly top: Part, pub readonly bottom: Part }
@@ -32,12 +35,19 @@ pub fn Fraction.times(self, other: Fraction) -> Fraction {
 
 pub fn Fraction.negated(self) -> Fraction { Fraction { top: -@top, bottom: @bottom } }
 
-pub fn Fraction.raised(self, exponent: Int) -> Fraction fails TooLarge {
-  if exponent < 0 { return Fraction(@bottom, @top).raised(-exponent) }
-  if exponent == 0 { return one }
-  root = @raised(exponent / 2)
-  root.times(root).times(if exponent % 2 == 1 { self } else { one })
+// Only the result has to fit, and not the power itself. Unless the base is 0, 1 or -1, a long loop
+// soon fails.
+pub fn Fraction.times_power(self, base: Fraction, exponent: Int) -> Fraction fails TooLarge {
+  if exponent < 0 { return @times_power(Fraction(base.bottom, base.top), -exponent) }
+
+  var product = self
+  count = if @top == 0 or base.is_trivial() { min(exponent, 2 + exponent % 2) } else { exponent }
+  for _ in 0..count { product = product.times(base) }
+  product
 }
+
+// The powers of 0, 1 and -1 never grow.
+pub fn Fraction.is_trivial(self) -> Bool { @top.abs() <= 1 and @bottom == 1 }
 
 pub fn Fraction.lesser(self, other: Fraction) -> Fraction {
   if @top * other.bottom < other.top * @bottom { self } else { other }

@@ -1,5 +1,6 @@
 // Checks algebra against plain arithmetic, which shares none of its code.
 import ../formulas/formula { Formula, Function }
+import ../typesetting/plain_text { text_of }
 
 pub const sample_points = [-1.3, -0.4, 0.07, 0.37, 0.81, 1.9, 3.3, 11.2]
 
@@ -46,6 +47,30 @@ pub fn is_tame_at(formula: Formula, x: F64, limit: F64 = 1e5) -> Bool {
 }
 
 pub fn are_close(a: F64, b: F64) -> Bool { (a - b).abs() <= 1e-5 * (1.0 + a.abs()) }
+
+// Whether floats give the value at x to several digits, however large or small it is. They don't
+// where large terms cancel, or where a function or a power magnifies their rounding.
+fn is_precise_at(formula: Formula, x: F64) -> Bool {
+  size = value_at(formula, x).abs()
+  parts = formula.parts().map(part => value_at(part, x).abs())
+  is_precise = match formula {
+    :sum(_) => parts.all(part => part <= 1e4 * size)
+    :call(_, _) => parts[0] < 1e4 and 1e-9 < size < 1e9
+    :power(_, _) => parts[1] < 1e4 and size > 1e-100
+    else => true
+  }
+
+  is_precise and size < 1e100 and formula.parts().all(part => is_precise_at(part, x))
+}
+
+// `after` has to have a value wherever `before` does.
+pub fn expect_the_same_values(before: Formula, after: Formula) {
+  for x in sample_points {
+    if not is_precise_at(before, x) { continue }
+    (a, b) = (value_at(before, x), value_at(after, x))
+    expect (text_of(before), x, (a - b).abs() <= 1e-6 * a.abs()) == (text_of(before), x, true)
+  }
+}
 
 // The slope of the graph at x. It's none where the graph breaks or bends too sharply to measure.
 pub fn slope_at(formula: Formula, x: F64) -> F64? {

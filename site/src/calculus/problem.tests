@@ -2,7 +2,10 @@ import ../formulas/helpers { Scribe, formula_of, texts_of, typed_problems }
 import ../typesetting/layout { lay_out }
 import ../typesetting/plain_text { spelled, text_of }
 import ./needs { expect_just_the_needed_rules }
-import ./numeric { are_close, has_uncollected_terms, is_tame_at, sample_points, slope_at, value_at }
+import ./numeric {
+  are_close, expect_the_same_values, has_uncollected_terms, is_tame_at, sample_points, slope_at,
+  value_at,
+}
 
 test "answers, rules and depths agree with those worked by hand" {
   (text, answer, rules, depth) = each(
@@ -226,12 +229,8 @@ test "however large its numbers, an answer is tidied and keeps its value" (seed:
   var scribe = Scribe(seed)
   problem = Problem(formula_of(scribe.write(2, large_pieces + ["x", "x", "x", "x", "2", "3"])))
   (last, answer) = (problem.working[problem.working.size - 1].formula, problem.answer())
-  points = sample_points.filter(x => is_tame_at(last, x, limit: 1e100))
-  if points.is_empty() { return }
+  if not sample_points.any(x => is_tame_at(last, x, limit: 1e100)) { return }
 
   expect (text_of(answer), has_loose_ends(answer)) == (text_of(answer), false)
-  for x in points {
-    slope = slope_at(problem.formula, x) else continue
-    if are_close(slope, value_at(last, x)) { expect are_close(slope, value_at(answer, x)) }
-  }
+  expect_the_same_values(last, answer)
 }

@@ -2,21 +2,32 @@
 // multiplying and canceling are just arithmetic on exponents.
 import ../formulas/formula { Formula, product_of, quotient_of }
 import ../formulas/order { canonical }
-import ./fraction { Fraction, TooLarge, half, one, zero }
+import ./fraction { Fraction, TooLarge, half, largest, one, zero }
 
 pub data Power { base: Formula, exponent: Fraction }
+
+// Whatever would take a number over a billion is left among the powers, as (3x)¹⁹ is.
 pub data Term { coefficient: Fraction = one, powers: List<Power> = [] }
 
-pub fn Term.of(formula: Formula) -> Term fails TooLarge {
+pub fn Term.of(formula: Formula) -> Term fails TooLarge { Term.gathered(formula).opened() }
+
+// This fails where `of` would leave something that's too large.
+pub fn Term.in_full(formula: Formula) -> Term fails TooLarge {
+  term = Term.of(formula)
+  if term.powers.any(power => power.can_open()) { fail TooLarge {} }
+  term
+}
+
+fn Term.gathered(formula: Formula) -> Term fails TooLarge {
   match formula {
     :number(value) => Term { coefficient: Fraction(value, 1) }
     :minus => Term { coefficient: one.negated() }
     :product(factors) => {
       var product = Term {}
-      for factor in factors { product = product.times(Term.of(factor)) }
+      for factor in factors { product = product.times(Term.gathered(factor)) }
       product
     }
-    :quotient(top, bottom) => Term.of(top).over(Term.of(bottom))
+    :quotient(top, bottom) => Term.gathered(top).over(Term.gathered(bottom))
     :power(base, exponent) => term_of_power(base, exponent)
     :call(:sqrt, base) => single(base, half)
     else => single(formula, one)
@@ -28,32 +39,89 @@ fn term_of_power(base: Formula, exponent: Formula) -> Term {
   if not powers.is_empty() { return single(:power(base, exponent), one) }
 
   // Only a whole exponent can go inside, since the root of x² isn't x.
-  if number.bottom == 1 { Term.of(base).raised(number.top) } else { single(base, number) }
+  if number.bottom != 1 { return single(base, number) }
+
+  // Whether a coefficient's power will fit depends on the rest of the product.
+  inside = Term.gathered(base)
+  if inside.coefficient == zero { return inside.raised(number.top) }
+  if not inside.coefficient.is_trivial() { return single(base, number) }
+  inside.raised(number.top) catch TooLarge(_) { single(base, number) }
 }
 
 fn single(base: Formula, exponent: Fraction) -> Term { Term { powers: [Power { base, exponent }] } }
 
-pub fn Term.times(take self, other: Term) -> Term {
-  var powers = @powers
-  for power in other.powers {
-    if powers.find_where(it => it.base == power.base) is some(at) {
-      powers[at].exponent = powers[at].exponent.plus(power.exponent)
-    } else {
-      powers.push(power)
+// Multiplies out each whole power that fits, such as (3x)², or the (3x)¹ that √(3x) √(3x) makes.
+fn Term.opened(take self) -> Term fails TooLarge {
+  for at, power in @powers {
+    if not power.can_open() { continue }
+    rest = Term { coefficient: @coefficient, powers: @powers[..at] + @powers[at + 1..] }
+    product = rest.times_power(Term.gathered(power.base), power.exponent.top) catch TooLarge(_) {
+      continue
     }
+
+    return product.opened()
+  }
+
+  self
+}
+
+fn Power.can_open(self) -> Bool {
+  @exponent.bottom == 1 and match @base {
+    :number(_) | :product(_) | :quotient(_, _) | :minus | :call(:sqrt, _) => true
+    :power(_, exponent) => exponent is :number(_) | :quotient(:number(_), :number(_))
+    else => false
+  }
+}
+
+pub fn Term.times(take self, other: Term) -> Term fails TooLarge {
+  var powers = @powers
+  for power in other.powers { add_power(edit powers, power) }
+
+  (a, b) = (@coefficient, other.coefficient)
+  coefficient = a.times(b) catch TooLarge(_) {
+    (first, second) = (Fraction(a.top, b.bottom), Fraction(b.top, a.bottom))
+    Fraction(
+      product_or_smaller(first.top, second.top, one, edit powers),
+      product_or_smaller(first.bottom, second.bottom, one.negated(), edit powers),
+    )
   }
 
   powers.retain(power => power.exponent != zero)
-  Term { coefficient: @coefficient.times(other.coefficient), powers }
+  Term { coefficient, powers }
+}
+
+// If two exponents are too large to add, their base is there twice.
+fn add_power(edit powers: List<Power>, power: Power) {
+  for edit other in powers {
+    if other.base != power.base { continue }
+    other.exponent = other.exponent.plus(power.exponent) catch TooLarge(_) { continue }
+    return
+  }
+
+  powers.push(power)
+}
+
+// If the product is too large, the larger number joins the powers, with this exponent.
+fn product_or_smaller(a: Int, b: Int, exponent: Fraction, edit powers: List<Power>) -> Int {
+  if (a * b).abs() <= largest { return a * b }
+  larger = max(a.abs(), b.abs())
+  add_power(edit powers, Power { base: :number(larger), exponent })
+  a * b / larger
 }
 
 pub fn Term.over(self, other: Term) -> Term { @times(other.raised(-1)) }
 
-fn Term.raised(self, exponent: Int) -> Term {
-  Term {
-    coefficient: @coefficient.raised(exponent),
-    powers: @powers.map(it => Power { ..it, exponent: it.exponent.times(Fraction(exponent, 1)) }),
-  }
+fn Term.raised(self, exponent: Int) -> Term { Term {}.times_power(self, exponent) }
+
+// This fails if the result's coefficient or an exponent would be too large.
+fn Term.times_power(self, base: Term, exponent: Int) -> Term fails TooLarge {
+  Term { coefficient: @coefficient.times_power(base.coefficient, exponent), powers: @powers }.times(
+    Term {
+      powers: base.powers.map(
+        it => Power { ..it, exponent: it.exponent.times(Fraction(exponent, 1)) }
+      ),
+    }
+  )
 }
 
 pub fn Term.exponent_of(self, base: Formula) -> Fraction {
@@ -63,12 +131,18 @@ pub fn Term.exponent_of(self, base: Formula) -> Fraction {
 // Whether one is a number times the other.
 pub fn Term.is_like(self, other: Term) -> Bool { @coefficient_as(other) is not none }
 
+// This is none if they aren't like terms, or if their total is too large.
+pub fn Term.plus(self, other: Term) -> Term? {
+  total = @coefficient.plus(try other.coefficient_as(self)) catch TooLarge(_) { return none }
+  Term { coefficient: total, powers: @powers }
+}
+
 // The coefficient that this term would have if it were written with the other's powers. It can be
 // if they're like terms, as are eˣ eˣ and e²ˣ, or x/√(2x) and √(2x).
-pub fn Term.coefficient_as(self, other: Term) -> Fraction? {
-  if @powers.size == other.powers.size and @powers.all(power => other.powers.has(power)) {
-    return @coefficient
-  }
+fn Term.coefficient_as(self, other: Term) -> Fraction? {
+  has_same_powers = @powers.size == other.powers.size
+    and @powers.all(power => @powers.count(it => it == power) == other.powers.count(it => it == power))
+  if has_same_powers { return @coefficient }
 
   ratio = @over(Term { powers: other.powers }).taken_apart() catch TooLarge(_) { return none }
   if ratio.powers.is_empty() { ratio.coefficient } else { none }
@@ -120,17 +194,14 @@ pub fn Term.shared_with(self, other: Term) -> Term {
     }
   }
 
-  Term {
-    coefficient: Fraction(a.top.gcd(b.top), a.bottom * b.bottom / a.bottom.gcd(b.bottom)),
-    powers,
-  }
+  bottom = a.bottom * b.bottom / a.bottom.gcd(b.bottom)
+  Term { coefficient: Fraction(a.top.gcd(b.top), if bottom <= largest { bottom } else { 1 }), powers }
 }
 
 pub fn Term.formula(self) -> Formula fails TooLarge {
   if @coefficient == zero { return :number(0) }
-  canonical(
-    product_of([@coefficient.formula()] + @powers.map(it => power_of(it.base, it.exponent)))
-  )
+  Term { coefficient, powers } = @opened()
+  canonical(product_of([coefficient.formula()] + powers.map(it => power_of(it.base, it.exponent))))
 }
 
 fn power_of(take base: Formula, exponent: Fraction) -> Formula fails TooLarge {

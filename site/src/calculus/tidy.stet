@@ -7,7 +7,7 @@ import ./term { Power, Term, addends }
 // Multiplying out more terms than this would hardly ever shorten an answer.
 const max_expanded_terms = 16
 
-// A formula whose numbers are too large to work with is left as it is.
+// A formula that divides by zero is left as it is.
 pub fn tidy(formula: Formula) -> Formula {
   simplified(formula) catch TooLarge(_) { formula }
 }
@@ -17,7 +17,24 @@ fn simplified(formula: Formula) -> Formula fails TooLarge {
     :sum(parts) => simplified_sum(parts, Term {})
     :quotient(:sum(parts), bottom) => simplified_sum(parts, Term.of(simplified(bottom)))
     :call(:ln, :e) => :number(1)
+    :product(_) | :quotient(_, _) => Term.of(formula.map_parts(simplified_factor)).formula()
     else => Term.of(formula.map_parts(simplified)).formula()
+  }
+}
+
+// A power such as (x/100)⁴ isn't multiplied out until the rest of its product is known, since the
+// whole may not fit.
+fn simplified_factor(factor: Formula) -> Formula fails TooLarge {
+  if not has_scaled_power(factor) { return simplified(factor) }
+  if factor is :power(_, _) { factor.map_parts(simplified) } else { factor.map_parts(simplified_factor) }
+}
+
+fn has_scaled_power(factor: Formula) -> Bool {
+  match factor {
+    :power(:number(_) | :product(_) | :quotient(_, _), exponent) => exponent.is_constant()
+    :quotient(:sum(_), _) => false
+    :product(_) | :quotient(_, _) => factor.parts().any(has_scaled_power)
+    else => false
   }
 }
 
@@ -61,9 +78,8 @@ fn collected(terms: [Term]) -> Formula fails TooLarge {
 
 fn add_to(edit totals: List<Term>, take term: Term) {
   for edit total in totals {
-    more = term.coefficient_as(total) else continue
-    total.coefficient = total.coefficient.plus(more)
-    total = Term.of(total.formula())  // This multiplies out a total such as half of (2x)¹.
+    sum = total.plus(term) else continue
+    total = Term.of(sum.formula())  // This multiplies out a total such as half of (2x)¹.
     return
   }
 
@@ -72,7 +88,7 @@ fn add_to(edit totals: List<Term>, take term: Term) {
 
 fn has_like_terms(terms: [Term]) -> Bool {
   for at, term in terms {
-    if terms[..at].any(earlier => term.is_like(earlier)) { return true }
+    if terms[..at].any(earlier => earlier.plus(term) is not none) { return true }
   }
 
   false

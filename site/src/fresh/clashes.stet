@@ -61,7 +61,7 @@ fn have_new_clash(pairs: [Pair], likeness: fn(Formula, Formula) -> Int fails Too
 }
 
 fn likeness_of_terms(a: Formula, b: Formula) -> Int {
-  if Term.of(a).is_like(Term.of(b)) { 1 } else { 0 }
+  if Term.in_full(a).is_like(Term.in_full(b)) { 1 } else { 0 }
 }
 
 // Being equal is worse than sharing a base, so x² x³ can become x² x⁴, but not x³ x³.
@@ -80,8 +80,8 @@ fn are_multiples(a: Formula, b: Formula) -> Bool {
   if a == b { return true }
   if a.is_constant() or a.terms().size != b.terms().size { return false }
 
-  others = b.terms().map(Term.of)
-  ratios = a.terms().map(Term.of).map(term => {
+  others = b.terms().map(Term.in_full)
+  ratios = a.terms().map(Term.in_full).map(term => {
     like = others.first_where(other => term.is_like(other)) else return none
     term.over(like).coefficient
   })

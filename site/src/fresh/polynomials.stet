@@ -26,7 +26,7 @@ pub fn share_a_factor(a: Formula, b: Formula) -> Bool {
 // This is a multiple of the formula that has no fractions.
 fn polynomial_of(formula: Formula) -> Polynomial? {
   var coefficients = List<Int>(), scale = 1
-  for Term { coefficient, powers } in formula.terms().map(Term.of) {
+  for Term { coefficient, powers } in formula.terms().map(Term.in_full) {
     degree = match powers {
       [] => 0
       [Power { base: :variable, exponent }] if exponent.bottom == 1 => Int(exponent.top)
