@@ -1,7 +1,7 @@
 import ../calculus/needs { expect_just_the_needed_rules }
 import ../calculus/numeric { are_close, has_uncollected_terms, sample_points, slope_at, value_at }
 import ../calculus/rules { Rule }
-import ../calculus/shared { shares_a_polynomial }
+import ../calculus/shared { is_canceled, shares_a_polynomial }
 import ../formulas/helpers { formula_of, width_of }
 import ../typesetting/layout { lay_out }
 import ../typesetting/plain_text { spelled, text_of }
@@ -74,6 +74,10 @@ test "every problem has a graph, and its answer is that graph's slope" {
 test "every answer has its like terms collected" {
   expect generate().filter(it => has_uncollected_terms(it.answer())).map(it => text_of(it.formula))
     == []
+}
+
+test "every answer is canceled" {
+  expect generate().filter(it => not is_canceled(it.answer())).map(it => text_of(it.formula)) == []
 }
 
 fn with_derivatives_done(line: Formula) -> Formula {

@@ -1,9 +1,10 @@
 // How an answer's last line is canceled.
-import ../formulas/helpers { formula_of }
+import ../formulas/helpers { Scribe, formula_of }
 import ../typesetting/plain_text { text_of }
-import ./numeric { value_at }
+import ./numeric { expect_the_same_values, is_tame_at, sample_points, value_at }
 import ./problem { Problem }
 import ./rules { Method }
+import ./shared { is_canceled }
 
 fn expect_answer(text: Str, answer: Str) {
   for method in Method.all {
@@ -54,4 +55,48 @@ test "a factor that polynomials hide is canceled" {
 
 test "the root of a square keeps its sign" {
   expect value_at(Problem(formula_of("sqrt(x^2)")).answer(), -2.0) == -1.0
+}
+
+// The last line has to have the value of the line above it wherever that has one.
+fn expect_a_canceled_answer(text: Str) {
+  for method in Method.all {
+    problem = Problem(formula_of(text), method: method)
+    (last, answer) = (problem.working[problem.working.size - 1].formula, problem.answer())
+    if not sample_points.any(x => is_tame_at(last, x, limit: 1e100)) { continue }
+
+    expect (text, text_of(answer), is_canceled(answer)) == (text, text_of(answer), true)
+    expect_the_same_values(last, answer)
+  }
+}
+
+// Many of these have something in common, and some are negative at some of the points.
+const pieces: List<Str> = [
+  "x", "2x", "x^2", "x^3", "x + 1", "1 - x", "2x + 2", "x^2 - 1", "x^2 + x", "x^3 - 1", "(x + 1)^2",
+  "x/2 - 1/2", "1 + 1/x", "e^x", "e^(2x)", "e^-x", "e^(pi x)", "e^(x + 1)", "e^(2x + 2)", "2^x",
+  "x^x", "x^pi", "sqrt(2)", "2", "6",
+]
+
+test "an answer is canceled and keeps its value, whatever two pieces are combined" {
+  set_time_limit(2m)
+  form = each(
+    "(A)/(B)",
+    "ln((A)(B))",
+    "sqrt(A)/(B)",
+    "(A)/(B)^(1/3)",
+    "ln(sqrt((A)/(B)))",
+    "(A) sin(x)/(B)",
+    "e^((A)/(B))",
+  )
+  for a in pieces {
+    for b in pieces {
+      expect_a_canceled_answer(form.replace("A", a).replace("B", b))
+    }
+  }
+}
+
+test "so is the answer to a random formula" (seed: Int) {
+  var scribe = Scribe(seed)
+  leaves = pieces.map(piece => "({piece})")
+  expect_a_canceled_answer(scribe.write(2, leaves.map(it => it[..])))
+  expect_a_canceled_answer(scribe.write(3, ["x", "x", "x", "2", "3", "4"]))
 }

@@ -1,18 +1,55 @@
 // Finds what a fraction still has on both sides of its bar. It shares no code with what cancels.
 import ../formulas/formula { Formula }
 import ../typesetting/plain_text { text_of }
+import ./numeric { value_at }
 
-// The factors above and below each bar in the formula, at any depth.
-fn fractions_in(formula: Formula) -> List<(List<Formula>, List<Formula>)> {
-  inside = formula.parts().flat_map(fractions_in)
-  :quotient(top, bottom) = formula else return inside
-  inside + [(top.factors(), bottom.factors())]
+pub fn is_canceled(formula: Formula) -> Bool {
+  not shares_a_number(formula) and not shares_a_base(formula) and not shares_a_polynomial(formula)
 }
 
-pub fn shares_a_polynomial(formula: Formula) -> Bool {
-  fractions_in(formula)
-    .any(((above, below)) => above.any(a => below.any(b => have_a_common_root(a, b))))
+// Whether it's true of a factor above some bar, at any depth, and a factor below that bar.
+fn any_pair(formula: Formula, is_shared: fn(Formula, Formula) -> Bool) -> Bool {
+  formula.parts().any(part => any_pair(part, is_shared))
+    or (formula is :quotient(top, bottom)
+      and top.factors().any(a => bottom.factors().any(b => is_shared(a, b))))
 }
+
+fn shares_a_number(formula: Formula) -> Bool {
+  any_pair(formula, (a, b) => divisor_of(a).gcd(divisor_of(b)) > 1)
+}
+
+fn divisor_of(formula: Formula) -> Int {
+  var divisor = if formula is :sum(_) { 0 } else { 1 }
+  match formula {
+    :number(value) => divisor = value
+    :sum(terms) => for term in terms { divisor = divisor.gcd(divisor_of(term)) }
+    :product(factors) => for factor in factors { divisor *= divisor_of(factor) }
+    :quotient(top, _) => divisor = divisor_of(top)
+    else => {}
+  }
+
+  divisor
+}
+
+fn shares_a_base(formula: Formula) -> Bool {
+  any_pair(formula, (a, b) => {
+    ((first, m), (second, n)) = (as_power(a), as_power(b))
+    ratios = [-0.83, 0.13, 0.29, 0.57, 0.91, 1.37]
+      .map(x => value_at(m, x) / value_at(n, x))
+      .filter(ratio => 1e-9 < ratio.abs() < 1e9)
+    first == second and ratios.size >= 3 and ratios.all(it => (it / ratios[0] - 1.0).abs() < 1e-12)
+  })
+}
+
+fn as_power(factor: Formula) -> (Formula, Formula) {
+  match factor {
+    :power(base, exponent) => (base, exponent)
+    :call(:sqrt, base) => (base, :quotient(:number(1), :number(2)))
+    else => (factor, :number(1))
+  }
+}
+
+pub fn shares_a_polynomial(formula: Formula) -> Bool { any_pair(formula, have_a_common_root) }
 
 // Polynomials are worked modulo this prime, and begin with their constant term.
 const prime = 2_147_483_647
