@@ -28,6 +28,8 @@ test "a whole number is canceled, unless it's inside a power" {
   (text, answer) = each(
     ("4 ln(4x + 6)", "8/(2x + 3)"),
     ("sqrt(x^2 + 2x + 6)", "(x + 1)/sqrt(x^2 + 2x + 6)"),
+    ("ln(6x^2 + 3 sin(x))", "(4x + cos(x))/(2x^2 + sin(x))"),
+    ("sin((2x + 4)/6)", "cos((x + 2)/3)/3"),
     ("1/(4x + 6)", "-4/(4x + 6)^2"),
   )
   expect_answer(text, answer)

@@ -12,7 +12,7 @@ pub fn tidy(formula: Formula) -> Formula {
   simplified(formula) catch TooLarge(_) { formula }
 }
 
-fn simplified(formula: Formula) -> Formula fails TooLarge {
+pub fn simplified(formula: Formula) -> Formula fails TooLarge {
   match formula {
     :sum(parts) => simplified_sum(parts, Term {})
     :quotient(:sum(parts), bottom) => simplified_sum(parts, Term.of(simplified(bottom)))
