@@ -39,6 +39,14 @@ test "powers of one base are canceled" {
   (text, answer) = each(
     ("x/e^x", "(1 - x)/e^x"),
     ("1/e^x", "-1/e^x"),
+    ("e^x/e^-x", "2e^(2x)"),
+    ("x/sqrt(e^x)", "(2 - x)/(2 sqrt(e^x))"),
+    ("x/e^(pi x)", "(1 - pi x)/e^(pi x)"),
+    ("e^(pi x)/e^x", "(pi - 1) e^(pi x - x)"),
+    ("ln(x^pi)", "pi/x"),
+    ("x/x^x", "(1 - x(ln(x) + 1))/x^x"),
+    ("x e^2/e^pi", "e^(2 - pi)"),
+    ("2x/sqrt(2)", "sqrt(2)"),
     ("x/2^x", "(1 - x ln(2))/2^x"),
     ("x/e^(x^2 + 1)", "(1 - 2x^2)/e^(x^2 + 1)"),
   )

@@ -1,8 +1,9 @@
-// Cancels whatever a fraction has on both sides of its bar, a pair of factors at a time. No step
-// changes a value, or takes one away.
-import ../formulas/formula { Formula, plain_product, product_of, quotient_of, sum_of }
+// Cancels whatever a fraction has on both sides of its bar. No step changes a value, or takes one
+// away.
+import ../formulas/formula { Formula, negative_of, plain_product, product_of, quotient_of, sum_of }
 import ../formulas/order { canonical }
 import ./fraction { TooLarge }
+import ./raised { Raised }
 import ./term { Term }
 import ./tidy { simplified }
 
@@ -11,7 +12,7 @@ pub fn tidy_and_cancel(formula: Formula) -> Formula {
   in_lowest_terms(formula) catch TooLarge(_) { formula }
 }
 
-fn in_lowest_terms(formula: Formula) -> Formula fails TooLarge {
+pub fn in_lowest_terms(formula: Formula) -> Formula fails TooLarge {
   tidied = simplified(formula)
   var best = canceled(tidied)
   if best == tidied { return best }
@@ -36,22 +37,61 @@ fn one_step_on(formula: Formula) -> Formula? fails TooLarge {
 
   :quotient(top, bottom) = formula else return none
   (above, below) = (top.factors(), bottom.factors())
+  Term.of(try (with_a_pair_canceled(above, below) else with_powers_joined(above, below))).formula()
+}
+
+fn with_a_pair_canceled(above: [Formula], below: [Formula]) -> Formula? fails TooLarge {
   for i, a in above {
     for j, b in below {
-      ratio = canceled_pair(a, b) else continue
-      rest = Formula.quotient(
-        plain_product(above[..i] + [ratio] + above[i + 1..]),
-        plain_product(below[..j] + below[j + 1..]),
-      )
-      return Term.of(rest).formula()
+      ratio = without_a_number(a, b) else continue
+      return fraction(above[..i] + above[i + 1..], below[..j] + below[j + 1..], ratio)
     }
   }
 
   none
 }
 
-// This is a/b with something canceled, if anything can be.
-fn canceled_pair(a: Formula, b: Formula) -> Formula? { without_a_number(a, b) }
+fn fraction(above: [Formula], below: [Formula], factor: Formula) -> Formula {
+  :quotient(plain_product(above + [factor]), plain_product(below))
+}
+
+// Joins all the powers of one base whose exponents are constant multiples of each other.
+fn with_powers_joined(above: [Formula], below: [Formula]) -> Formula? fails TooLarge {
+  for power in below.map(Raised.of) {
+    (tops, other_tops) = multiples_and_others(above, power)
+    if tops.is_empty() { continue }
+
+    (bottoms, other_bottoms) = multiples_and_others(below, power)
+    exponent = simplified(:sum(tops + bottoms.map(negative_of)))
+
+    // eˣ/e²ˣ becomes 1/eˣ, and not e⁻ˣ.
+    stays_below = not power.exponent.factors().has(:minus)
+      and Raised { base: power.base, exponent }.fraction_of(power) is some(it)
+      and it.top < 0
+    return fraction(other_tops, other_bottoms, if stays_below {
+      :quotient(:number(1), :power(power.base, simplified(negative_of(exponent))))
+    } else {
+      :power(power.base, exponent)
+    })
+  }
+
+  none
+}
+
+// The exponents of the factors that can be joined to the power, and the factors that can't.
+fn multiples_and_others(factors: [Formula], power: Raised) -> (List<Formula>, List<Formula>) {
+  var exponents = List<Formula>(), others = List<Formula>()
+  for factor in factors {
+    raised = Raised.of(factor)
+    if factor != :number(1) and raised.multiple_of(power) is not none {
+      exponents.push(raised.exponent)
+    } else {
+      others.push(factor)
+    }
+  }
+
+  (exponents, others)
+}
 
 fn without_a_number(a: Formula, b: Formula) -> Formula? {
   divisor = try numbers_in(b).filter(n => n > 1).map(n => divisor_of(a, divisor_of(b, n))).first_where(it => it > 1)

@@ -76,7 +76,7 @@ test "without the quotient rule, a constant over anything is worked as a negativ
     ("1/sqrt(1 - x^2)", "(1 - x^2)^(-1/2)", "x/(1 - x^2)^(3/2)", 2),
     ("1/(x + 1)^-2", "(x + 1)^2", "2(x + 1)", 2),
     ("3/sin(x)", "3(sin(x))^(-1)", "-3cos(x)/sin^2(x)", 1),
-    ("1/e^x", "(e^x)^(-1)", "-e^x/e^(2x)", 1),  // The quotient rule's answer is no tidier.
+    ("1/e^x", "(e^x)^(-1)", "-1/e^x", 1),
     ("1/(2x ln(x))", "1/2 * (x ln(x))^(-1)", "-(ln(x) + 1)/(2x^2 ln(x)^2)", 1),
   )
   problem = Problem(formula_of(text), method: :negative_power)

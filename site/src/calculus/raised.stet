@@ -1,0 +1,36 @@
+// A factor, seen as a base with any exponent at all. A Term's exponents are only fractions.
+import ../formulas/formula { Formula }
+import ./cancel { in_lowest_terms }
+import ./fraction { Fraction, TooLarge, half }
+import ./term { Term }
+
+pub data Raised { base: Formula, exponent: Formula }
+
+pub fn Raised.of(factor: Formula) -> Raised {
+  (base, exponent) = match factor {
+    :power(base, exponent) => (base, exponent)
+    :call(:sqrt, base) => (base, half.formula())
+    else => return Raised { base: factor, exponent: :number(1) }
+  }
+
+  // The root of e²ˣ is eˣ, but the root of x² isn't x.
+  if base is :power(inner, rate) and (inner is :e | :pi | :number(_) or rate.has_variable()) {
+    return Raised { base: inner, exponent: :product([rate, exponent]) }
+  }
+
+  Raised { base, exponent }
+}
+
+// What the other's exponent is multiplied by to give this one's. It's none unless that's a constant,
+// and the bases are the same.
+pub fn Raised.multiple_of(self, other: Raised) -> Formula? {
+  if @base != other.base { return none }
+  ratio = in_lowest_terms(:quotient(@exponent, other.exponent)) catch TooLarge(_) { return none }
+  if ratio.is_constant() { ratio } else { none }
+}
+
+// The same, but only if that constant is a whole number or a fraction.
+pub fn Raised.fraction_of(self, other: Raised) -> Fraction? fails TooLarge {
+  term = Term.of(try @multiple_of(other))
+  if term.powers.is_empty() { term.coefficient } else { none }
+}
