@@ -47,6 +47,8 @@ test "powers of one base are canceled" {
     ("x/x^x", "(1 - x(ln(x) + 1))/x^x"),
     ("x e^2/e^pi", "e^(2 - pi)"),
     ("2x/sqrt(2)", "sqrt(2)"),
+    ("1/e^(1 - x)", "1/e^(1 - x)"),
+    ("x e^(x + 1)/e^(2x + 2)", "(1 - x)/e^(x + 1)"),
     ("x/2^x", "(1 - x ln(2))/2^x"),
     ("x/e^(x^2 + 1)", "(1 - 2x^2)/e^(x^2 + 1)"),
   )
@@ -59,8 +61,32 @@ test "a factor that polynomials hide is canceled" {
     ("(x^2 - 1)/(x - 1)", "1"),
     ("(x^3 - 1)/(x - 1)", "2x + 1"),
     ("(x + 1)/(x^2 - 1)", "-1/(x - 1)^2"),
+    ("(x - 1)/(1 - x^2)", "1/(x + 1)^2"),
+    ("(x^2/4 - 1/9)/(3x + 2)", "1/12"),
+    ("((x + 1)^2 - 4)/(x - 1)", "1"),
+    ("ln(x^3 + x^2)", "(3x + 2)/(x^2 + x)"),
+    ("sin((x^2 - 1)/(x - 1))", "cos(x + 1)"),
+    ("x + (x^2 - 1)/(x - 1)", "2"),
   )
   expect_answer(text, answer)
+}
+
+test "so it is if their coefficients hold π or a function, or they're polynomials in one" {
+  (text, answer) = each(
+    ("(x^2 - pi^2)/(x - pi)", "1"),
+    ("(x^2 - 1) sin(x)/(x - 1)", "x cos(x) + sin(x) + cos(x)"),
+    ("(e^(2x) - 1)/(e^x - 1)", "e^x"),
+    ("ln(e^(2x) + e^x)", "(2e^x + 1)/(e^x + 1)"),
+    ("(x - 1)/(sqrt(x) - 1)", "1/(2 sqrt(x))"),
+  )
+  expect_answer(text, answer)
+}
+
+test "a hidden factor is looked for up to degree 100, and by no identity" {
+  expect Problem(formula_of("(x^100 - 1)/(x - 1)")).answer().terms().size == 99
+  expect_answer("(x^101 - 1)/(x - 1)", "(100x^101 - 101x^100 + 1)/(x - 1)^2")
+  expect_answer("ln(x^200 + x^300)", "(300x^100 + 200)/(x^101 + x)")
+  expect_answer("ln(tan(x))", "sec(x)^2/tan(x)")
 }
 
 test "the root of a square keeps its sign" {

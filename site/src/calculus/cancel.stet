@@ -2,6 +2,7 @@
 // away.
 import ../formulas/formula { Formula, negative_of, plain_product, product_of, quotient_of, sum_of }
 import ../formulas/order { canonical }
+import ./common_factor { Split, shared_polynomial, shared_power }
 import ./fraction { TooLarge }
 import ./raised { Raised }
 import ./term { Term }
@@ -37,13 +38,13 @@ fn one_step_on(formula: Formula) -> Formula? fails TooLarge {
 
   :quotient(top, bottom) = formula else return none
   (above, below) = (top.factors(), bottom.factors())
-  Term.of(try (with_a_pair_canceled(above, below) else with_powers_joined(above, below))).formula()
+  Term.of(try (with_powers_joined(above, below) else with_a_pair_canceled(above, below))).formula()
 }
 
 fn with_a_pair_canceled(above: [Formula], below: [Formula]) -> Formula? fails TooLarge {
   for i, a in above {
     for j, b in below {
-      ratio = without_a_number(a, b) else continue
+      ratio = without_a_number(a, b) else without_a_factor(a, b) else continue
       return fraction(above[..i] + above[i + 1..], below[..j] + below[j + 1..], ratio)
     }
   }
@@ -63,19 +64,20 @@ fn with_powers_joined(above: [Formula], below: [Formula]) -> Formula? fails TooL
 
     (bottoms, other_bottoms) = multiples_and_others(below, power)
     exponent = simplified(:sum(tops + bottoms.map(negative_of)))
-
-    // eˣ/e²ˣ becomes 1/eˣ, and not e⁻ˣ.
-    stays_below = not power.exponent.factors().has(:minus)
-      and Raised { base: power.base, exponent }.fraction_of(power) is some(it)
-      and it.top < 0
-    return fraction(other_tops, other_bottoms, if stays_below {
-      :quotient(:number(1), :power(power.base, simplified(negative_of(exponent))))
-    } else {
-      :power(power.base, exponent)
-    })
+    return fraction(other_tops, other_bottoms, written_like(power, exponent))
   }
 
   none
+}
+
+// The power's base with this exponent. What's left of eˣ/e²ˣ is written as 1/eˣ, and not as e⁻ˣ.
+fn written_like(power: Raised, exponent: Formula) -> Formula fails TooLarge {
+  share = Raised { ..power, exponent }.fraction_of(power) else return :power(power.base, exponent)
+  if share.top >= 0 or power.exponent.factors().has(:minus) {
+    return :power(power.base, simplified(:product([share.formula(), power.exponent])))
+  }
+
+  :quotient(:number(1), written_like(power, negative_of(exponent)))
 }
 
 // The exponents of the factors that can be joined to the power, and the factors that can't.
@@ -91,6 +93,25 @@ fn multiples_and_others(factors: [Formula], power: Raised) -> (List<Formula>, Li
   }
 
   (exponents, others)
+}
+
+// This is a/b, if one is a sum or a whole power of one, and they have a factor in common.
+fn without_a_factor(a: Formula, b: Formula) -> Formula? {
+  ((top, m), (bottom, n)) = (sum_and_count(a), sum_and_count(b))
+  if top is :number(_) or bottom is :number(_) { return none }
+  if top is not :sum(_) and bottom is not :sum(_) { return none }
+
+  Split { factor, first, second } = try (
+    (shared_power(top, bottom) else shared_polynomial(top, bottom)) catch TooLarge(_) { none }
+  )
+  Formula.quotient(
+    :product([:power(factor, :number(m)), :power(first, :number(m))]),
+    :product([:power(factor, :number(n)), :power(second, :number(n))]),
+  )
+}
+
+fn sum_and_count(factor: Formula) -> (Formula, Int) {
+  if factor is :power(base, :number(count)) and base is :sum(_) { (base, count) } else { (factor, 1) }
 }
 
 fn without_a_number(a: Formula, b: Formula) -> Formula? {

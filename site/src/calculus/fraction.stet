@@ -33,6 +33,15 @@ pub fn Fraction.times(self, other: Fraction) -> Fraction {
   Fraction(@top * other.top, @bottom * other.bottom)
 }
 
+pub fn Fraction.over(self, other: Fraction) -> Fraction {
+  Fraction(@top * other.bottom, @bottom * other.top)
+}
+
+// The largest fraction that goes into both a whole number of times.
+pub fn Fraction.common_divisor(self, other: Fraction) -> Fraction {
+  Fraction(@top.gcd(other.top), @bottom * other.bottom / @bottom.gcd(other.bottom))
+}
+
 pub fn Fraction.negated(self) -> Fraction { Fraction { top: -@top, bottom: @bottom } }
 
 // Only the result has to fit, and not the power itself. Unless the base is 0, 1 or -1, a long loop

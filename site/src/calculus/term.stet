@@ -185,7 +185,6 @@ pub fn addends(formula: Formula) -> List<Term> fails TooLarge {
 
 // The largest term that divides both and leaves no fraction in either.
 pub fn Term.shared_with(self, other: Term) -> Term {
-  (a, b) = (@coefficient, other.coefficient)
   var powers = List<Power>()
   for Power { base, .. } in copy @powers + other.powers {
     exponent = @exponent_of(base).lesser(other.exponent_of(base))
@@ -194,8 +193,7 @@ pub fn Term.shared_with(self, other: Term) -> Term {
     }
   }
 
-  bottom = a.bottom * b.bottom / a.bottom.gcd(b.bottom)
-  Term { coefficient: Fraction(a.top.gcd(b.top), if bottom <= largest { bottom } else { 1 }), powers }
+  Term { coefficient: @coefficient.common_divisor(other.coefficient) catch TooLarge(_) { one }, powers }
 }
 
 pub fn Term.formula(self) -> Formula fails TooLarge {
