@@ -85,6 +85,20 @@ Anything else gets the exponent −1, so 1/eˣ becomes (eˣ)⁻¹.
 The problem is still shown, searched for, printed and saved as a fraction, and keeps its depth. The
 page follows the tick at once.
 
+## An answer's last line
+
+It's tidied by algebra alone, with no identities, and has its like terms collected. Within the limits
+below, none of its fractions has any of these on both sides of the bar:
+
+- **a whole number above 1.** One that divides every term of a sum counts, unless it's inside a
+  power, a root or a function. So 16/(4x + 6) becomes 8/(2x + 3), but −4/(4x + 6)² stays.
+- **powers of one base, where one exponent is a constant multiple of the other.** So eˣ/e²ˣ becomes
+  1/eˣ, and √2/2 becomes 1/√2.
+- **a factor that two polynomials share,** written out or hidden. They can be polynomials in x, or in
+  whatever else they hold, such as π, eˣ and sin(x).
+
+It doesn't state a domain, and can have values where the problem has none.
+
 ## Fresh problems
 
 A formula with a variable and no blanks gets up to twelve "Fresh problems like it", above the bank's
@@ -132,7 +146,11 @@ are fewer than three, and why when there are none.
   ln(x). An answer isn't tidied at all if it divides by zero.
 - A piece of an answer stays as it is if it would take a number over a billion, as in 60(3x)¹⁹ and
   99998 · 99999. The rest is still tidied.
-- Powers of an exponential don't always cancel, so 1/eˣ gets −eˣ/e²ˣ by either method.
+- A hidden factor is only found in polynomials up to degree 100 in the answer, with up to 200 terms
+  and no number over a billion once they're multiplied out. The degree is lower if they hold high
+  powers of several things, such as x and sin(x). The √2 in (x² − 2)/(x − √2) hides one too.
+- A root only cancels if all that's under it does, or if it's a root of one power and no sign would
+  be lost. So x/√(x²), x/√(x² + x) and √x/√(2x) stay.
 - A loosened search goes by overall likeness, so the one or two problems that contain just what was
   typed can be on a later page.
 
@@ -276,8 +294,6 @@ Anything else in this README is only tested.
   sin(3x) needs the chain rule, and x/2 doesn't need the quotient rule.
 - A problem on the worksheet is hidden for as long as one of its rules is marked as untaught.
 - A formula that's too wide for the paper is printed smaller, however small that makes it.
-- Answers are tidied by algebra alone, with no trigonometric identities, and don't state a domain.
-  An answer's last line has its like terms collected.
 - A "loosen" link keeps your letter, and says how many problems it would offer. `_` is drawn as an
   empty box.
 
@@ -286,7 +302,7 @@ Anything else in this README is only tested.
 | In site/src | |
 |-|-|
 | formulas/ | The formula tree, reading it from text, refusing likely slips, and its canonical and printed orders |
-| calculus/ | The rules of differentiation, worked answers and tidying |
+| calculus/ | The rules of differentiation, worked answers, tidying and canceling |
 | bank/ | The recipes, and the bank that's generated from them |
 | fresh/ | Changing the missed problem, and choosing the results that are fit to set |
 | search/ | Matching, highlighting, ranking, loosening and the shortlist |

@@ -1,7 +1,7 @@
 // How an answer's last line is canceled.
 import ../formulas/helpers { Scribe, formula_of }
 import ../typesetting/plain_text { text_of }
-import ./numeric { expect_the_same_values, is_tame_at, sample_points, value_at }
+import ./numeric { expect_the_same_values, is_precise_at, sample_points, value_at }
 import ./problem { Problem }
 import ./rules { Method }
 import ./shared { is_canceled }
@@ -89,6 +89,22 @@ test "a hidden factor is looked for up to degree 100, and by no identity" {
   expect_answer("ln(tan(x))", "sec(x)^2/tan(x)")
 }
 
+test "a root cancels where no sign can be lost" {
+  (text, answer) = each(
+    ("sqrt(x^3)", "3 sqrt(x)/2"),
+    ("sqrt(2x^3)", "3 sqrt(2x)/2"),
+    ("sqrt(x^4)", "2x"),
+    ("sqrt(x^6)", "3x sqrt(x^2)"),
+    ("sqrt((x + 1)^3)", "3 sqrt(x + 1)/2"),
+    ("x/sqrt(2x)", "1/(2 sqrt(2x))"),
+    ("(x^2 - 1)/sqrt(x + 1)", "(3x + 1)/(2 sqrt(x + 1))"),
+    ("(x + 1)/sqrt(x^2 - 1)", "-1/((x - 1) sqrt(x^2 - 1))"),
+    ("1/sqrt(x^2)", "-1/(x sqrt(x^2))"),
+    ("(3x)^20/x", "171(3x)^18"),
+  )
+  expect_answer(text, answer)
+}
+
 test "the root of a square keeps its sign" {
   expect value_at(Problem(formula_of("sqrt(x^2)")).answer(), -2.0) == -1.0
 }
@@ -98,7 +114,7 @@ fn expect_a_canceled_answer(text: Str) {
   for method in Method.all {
     problem = Problem(formula_of(text), method: method)
     (last, answer) = (problem.working[problem.working.size - 1].formula, problem.answer())
-    if not sample_points.any(x => is_tame_at(last, x, limit: 1e100)) { continue }
+    if not sample_points.any(x => is_precise_at(last, x)) { continue }
 
     expect (text, text_of(answer), is_canceled(answer)) == (text, text_of(answer), true)
     expect_the_same_values(last, answer)
@@ -109,7 +125,7 @@ fn expect_a_canceled_answer(text: Str) {
 const pieces: List<Str> = [
   "x", "2x", "x^2", "x^3", "x + 1", "1 - x", "2x + 2", "x^2 - 1", "x^2 + x", "x^3 - 1", "(x + 1)^2",
   "x/2 - 1/2", "1 + 1/x", "e^x", "e^(2x)", "e^-x", "e^(pi x)", "e^(x + 1)", "e^(2x + 2)", "2^x",
-  "x^x", "x^pi", "sqrt(2)", "2", "6",
+  "x^6", "-x^3", "x^x", "x^pi", "sqrt(2)", "2", "6",
 ]
 
 test "an answer is canceled and keeps its value, whatever two pieces are combined" {

@@ -5,6 +5,7 @@ import ../formulas/order { canonical }
 import ./common_factor { Split, shared_polynomial, shared_power }
 import ./fraction { TooLarge }
 import ./raised { Raised }
+import ./roots { root_over }
 import ./term { Term }
 import ./tidy { simplified }
 
@@ -41,15 +42,21 @@ fn one_step_on(formula: Formula) -> Formula? fails TooLarge {
   Term.of(try (with_powers_joined(above, below) else with_a_pair_canceled(above, below))).formula()
 }
 
-fn with_a_pair_canceled(above: [Formula], below: [Formula]) -> Formula? fails TooLarge {
+// A pair stays as it is if canceling it would take too large a number or degree.
+fn with_a_pair_canceled(above: [Formula], below: [Formula]) -> Formula? {
   for i, a in above {
     for j, b in below {
-      ratio = without_a_number(a, b) else without_a_factor(a, b) else continue
+      ratio = canceled_pair(a, b) catch TooLarge(_) { none } else continue
       return fraction(above[..i] + above[i + 1..], below[..j] + below[j + 1..], ratio)
     }
   }
 
   none
+}
+
+// This is a/b with something canceled, if anything can be.
+fn canceled_pair(a: Formula, b: Formula) -> Formula? fails TooLarge {
+  without_a_number(a, b) else without_a_factor(a, b) else root_over(a, b) else root_over(b, a).map(it => Formula.quotient(:number(1), it))
 }
 
 fn fraction(above: [Formula], below: [Formula], factor: Formula) -> Formula {
@@ -96,21 +103,19 @@ fn multiples_and_others(factors: [Formula], power: Raised) -> (List<Formula>, Li
 }
 
 // This is a/b, if one is a sum or a whole power of one, and they have a factor in common.
-fn without_a_factor(a: Formula, b: Formula) -> Formula? {
+pub fn without_a_factor(a: Formula, b: Formula) -> Formula? fails TooLarge {
   ((top, m), (bottom, n)) = (sum_and_count(a), sum_and_count(b))
   if top is :number(_) or bottom is :number(_) { return none }
   if top is not :sum(_) and bottom is not :sum(_) { return none }
 
-  Split { factor, first, second } = try (
-    (shared_power(top, bottom) else shared_polynomial(top, bottom)) catch TooLarge(_) { none }
-  )
+  Split { factor, first, second } = try (shared_power(top, bottom) else shared_polynomial(top, bottom))
   Formula.quotient(
     :product([:power(factor, :number(m)), :power(first, :number(m))]),
     :product([:power(factor, :number(n)), :power(second, :number(n))]),
   )
 }
 
-fn sum_and_count(factor: Formula) -> (Formula, Int) {
+pub fn sum_and_count(factor: Formula) -> (Formula, Int) {
   if factor is :power(base, :number(count)) and base is :sum(_) { (base, count) } else { (factor, 1) }
 }
 

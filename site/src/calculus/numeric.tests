@@ -50,7 +50,7 @@ pub fn are_close(a: F64, b: F64) -> Bool { (a - b).abs() <= 1e-5 * (1.0 + a.abs(
 
 // Whether floats give the value at x to several digits, however large or small it is. They don't
 // where large terms cancel, or where a function or a power magnifies their rounding.
-fn is_precise_at(formula: Formula, x: F64) -> Bool {
+pub fn is_precise_at(formula: Formula, x: F64) -> Bool {
   size = value_at(formula, x).abs()
   parts = formula.parts().map(part => value_at(part, x).abs())
   is_precise = match formula {

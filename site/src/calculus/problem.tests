@@ -3,7 +3,7 @@ import ../typesetting/layout { lay_out }
 import ../typesetting/plain_text { spelled, text_of }
 import ./needs { expect_just_the_needed_rules }
 import ./numeric {
-  are_close, expect_the_same_values, has_uncollected_terms, is_tame_at, sample_points, slope_at,
+  are_close, expect_the_same_values, has_uncollected_terms, is_precise_at, is_tame_at, sample_points, slope_at,
   value_at,
 }
 
@@ -229,7 +229,7 @@ test "however large its numbers, an answer is tidied and keeps its value" (seed:
   var scribe = Scribe(seed)
   problem = Problem(formula_of(scribe.write(2, large_pieces + ["x", "x", "x", "x", "2", "3"])))
   (last, answer) = (problem.working[problem.working.size - 1].formula, problem.answer())
-  if not sample_points.any(x => is_tame_at(last, x, limit: 1e100)) { return }
+  if not sample_points.any(x => is_precise_at(last, x)) { return }
 
   expect (text_of(answer), has_loose_ends(answer)) == (text_of(answer), false)
   expect_the_same_values(last, answer)

@@ -55,6 +55,8 @@ pub fn shares_a_polynomial(formula: Formula) -> Bool { any_pair(formula, have_a_
 const prime = 2_147_483_647
 
 fn have_a_common_root(a: Formula, b: Formula) -> Bool {
+  if not is_polynomial(a) or not is_polynomial(b) { return false }
+
   var first = polynomial_of(a), second = polynomial_of(b)
   while not second.is_empty() {
     while first.size >= second.size {
@@ -68,7 +70,16 @@ fn have_a_common_root(a: Formula, b: Formula) -> Bool {
   first.size > 1
 }
 
-// Whatever isn't a polynomial stands for an arbitrary number, so x sin(x) + x has the factor x.
+// x isn't a factor of x + x²(1 + 1/x²), though it seems to be.
+fn is_polynomial(formula: Formula) -> Bool {
+  match formula {
+    :quotient(top, bottom) => bottom.is_constant() and is_polynomial(top)
+    :sum(_) | :product(_) | :power(_, :number(_)) => formula.parts().all(is_polynomial)
+    else => true
+  }
+}
+
+// Any other function or power stands for an arbitrary number, so x sin(x) + x has the factor x.
 fn polynomial_of(formula: Formula) -> List<Int> {
   var total: List<Int> = if formula is :sum(_) { [] } else { [1] }
   match formula {

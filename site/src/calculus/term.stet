@@ -111,7 +111,7 @@ fn product_or_smaller(a: Int, b: Int, exponent: Fraction, edit powers: List<Powe
 
 pub fn Term.over(self, other: Term) -> Term { @times(other.raised(-1)) }
 
-fn Term.raised(self, exponent: Int) -> Term { Term {}.times_power(self, exponent) }
+pub fn Term.raised(self, exponent: Int) -> Term { Term {}.times_power(self, exponent) }
 
 // This fails if the result's coefficient or an exponent would be too large.
 fn Term.times_power(self, base: Term, exponent: Int) -> Term fails TooLarge {
