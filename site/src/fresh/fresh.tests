@@ -174,3 +174,28 @@ test "with none, it's known why" {
   )
   expect fresh_problems(formula_of(text), filters) == why
 }
+
+test "a problem whose answer has the same value isn't fresh" {
+  (text, disguise) =
+    each(("log_2(x^2)", "ln(x^4)/ln(4)"), ("4^(1/x)", "2^(2/x)"), ("ln(ln x)", "ln(ln(x^2))"))
+  found = offered(text).map(problem => problem.formula)
+  expect found.size == 12 and not found.has(formula_of(disguise))
+}
+
+test "of two fresh problems with one answer, only the earlier stays" {
+  found = texts(offered("2^(3x)"))
+  expect found.size == 12 and found.count(it => it == "4^(2x)" or it == "2^(4x)") == 1
+}
+
+test "no change makes a root come out exactly" {
+  expect texts(offered("sqrt(x^3)"))[..3].sorted() == ["sqrt(x^5)", "sqrt(x^7)", "sqrt(x^9)"]
+  expect texts(offered("ln(sqrt(x))"))[..4].sorted() == [3, 5, 7, 9].map(n => "ln(sqrt(x^{n}))")
+  expect not texts(offered("sqrt(2)x")).any(it => it.contains("sqrt(4)") or it.contains("sqrt(9)"))
+
+  roots = texts(offered("sqrt(2x)"))
+  expect roots.has("sqrt(4x)") and not roots.any(it => it.contains("x^2"))
+}
+
+test "but if the missed problem has such a root, its fresh ones may" {
+  expect texts(offered("sqrt(x^2)")).has("sqrt(x^4)")
+}
