@@ -2,7 +2,7 @@
 // It shares no code with what makes and chooses them.
 import ../bank/bank { generate }
 import ../calculus/needs { expect_just_the_needed_rules }
-import ../calculus/numeric { has_uncollected_terms, value_at }
+import ../calculus/numeric { has_uncollected_terms, is_precise_at, value_at }
 import ../calculus/problem { Problem }
 import ../calculus/rules { Rule }
 import ../formulas/formula { Formula, Function }
@@ -102,6 +102,50 @@ fn has_slope(formula: Formula) -> Bool {
   }))
 }
 
+// None of these is a point that the page tries. Most formulas have values at many of them.
+const points: List<F64> = List.filled_by(40, i => 0.0113 * F64(1.23).powi(i)).flat_map(x => [x, -x])
+
+// An answer's value at each point, where floats can be trusted.
+fn values_of(answer: Formula) -> List<F64?> {
+  points.map(x => if is_precise_at(answer, x) { value_at(answer, x) } else { none })
+}
+
+fn are_same_values(a: [F64?], b: [F64?]) -> Bool {
+  var count = 0
+  for at, value in a {
+    (some(p), some(q)) = (value, b[at]) else continue
+    if (p - q).abs() > 1e-12 * p.abs() { return false }
+    count += 1
+  }
+
+  count >= 20
+}
+
+// This only knows the plainest kinds, which are roots of a number, or of one power and a
+// coefficient.
+fn has_exact_root(formula: Formula) -> Bool {
+  pieces_of(formula).any(piece => match piece {
+    :call(:sqrt, inside) => comes_out(inside, 2)
+    :power(inside, exponent) => factors_of(exponent)
+        is Factors { above: [:number(top)], below: [:number(index)], .. }
+      and top.gcd(index) == 1
+      and comes_out(inside, index)
+    else => false
+  })
+}
+
+fn comes_out(inside: Formula, index: Int) -> Bool {
+  Factors { above, below, .. } = factors_of(inside)
+  match (above + below).filter(it => it is not :number(_)) {
+    [] => (above + below).all(it => {
+      root = value_at(it, 0.0).pow(1.0 / F64(index))
+      (root - root.round()).abs() < 1e-9
+    })
+    [:power(_, :number(exponent) | :product([:minus, :number(exponent)]))] => exponent % index == 0
+    else => false
+  }
+}
+
 const named_rules = Rule.all.filter(rule => Int(rule) >= Int(Rule.sine))
 
 // The text is only there to say which problem failed.
@@ -116,13 +160,19 @@ fn expect_all_allowed(typed: Formula, filters: Filters) {
   )
   problems = fresh_problems(typed, filters).problems
   var answers = Set.of([text_of(missed.answer())]), cores = Set.of([core_of(missed.formula)])
-  var stage = 0
+  var stage = 0, values: List<List<F64?>> = [values_of(missed.answer())]
+  may_be_exact = has_exact_root(typed)
   for problem in problems {
     text = "{text_of(typed)} became {text_of(problem.formula)}"
     expect_of(text, can_become(missed.formula, problem.formula, true, is_term: true))
     expect_of(text, repeats_in(problem.formula) >= repeats_in(typed))
     expect_of(text, has_slope(problem.formula))
     expect_of(text, answers.add(text_of(problem.answer())))
+
+    own_values = values_of(problem.answer())
+    expect_of(text, not values.any(earlier => are_same_values(earlier, own_values)))
+    values.push(own_values)
+    expect_of(text, may_be_exact or not has_exact_root(problem.formula))
 
     expect_just_the_needed_rules(problem)
     expect named_rules.all(rule => problem.rules.has(rule) == missed.rules.has(rule))
@@ -217,6 +267,17 @@ test "so do those made from a constant over a formula, with the quotient rule or
 
 test "so do these, which random formulas turned up" {
   expect_all_allowed(formula_of(each("x x", "pi/(x x) + 1", "arctan(log2(x) - 2)")), Filters {})
+}
+
+test "so do those made from roots, logarithms and powers, which invite disguises" {
+  set_time_limit(2m)
+  form =
+    each("sqrt(U)", "(U)^(2/3)", "x (U)^(-1/3)", "ln(U)", "log_2(U)", "ln(ln(U))", "2^(U)", "4^(U)")
+  for inside in [
+    "x", "2x", "x^5", "3x^5", "1/x", "2/x^5", "x + 2", "(x + 1)^5", "sqrt(x)", "x sqrt(2)",
+  ] {
+    expect_all_allowed(formula_of(form.replace("U", inside)), Filters {})
+  }
 }
 
 test "so do those that are deeper than the slider's top" {
