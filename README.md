@@ -119,8 +119,11 @@ A fresh problem needs exactly the missed problem's rules under Functions and Com
 depth or one more. It has real values on some interval and isn't a constant in disguise, and it's
 left out if the page can't tell. The changes create no like terms, repeated factors, or equal
 factors above and below a bar. That includes a factor that two polynomials hide, as in
-(x³ + 1)/(x + 1). Any that the missed problem had may stay, as in `x^2 sqrt(x)`. Its answer, as it's
-shown, differs from the missed problem's and from every other in the list.
+(x³ + 1)/(x + 1). Any that the missed problem had may stay, as in `x^2 sqrt(x)`.
+
+Its answer differs in value from the missed problem's and from every other in the list, somewhere
+that both have a value. So `4^(1/x)` doesn't get 2^(2/x). Of two with the same answer, the earlier
+stays.
 
 First come those where only numbers and functions changed, and then those that gained something.
 Last come those that are the missed problem, or an earlier one, with another coefficient in front.
@@ -224,8 +227,8 @@ never that problem, and uses no untaught rule.**
 - Proved: there are at most twelve. Each has the missed problem's depth or one more, is within the
   chosen depths, and can be added to the worksheet. No two answers are written the same, and none is
   written the same as the missed problem's.
-- These go by how a formula is written, and not by its value. So two answers can still be equal, and
-  `4^(1/x)` gets 2^(2/x), which is the same function.
+- Proved: each answer passed the page's check that it differs in value from the missed problem's and
+  from each earlier one. That check compares them at sample points, and is only tested.
 - They hold because each problem is checked before it's listed, so an empty list would pass too.
 - Only tested: that there are enough, their order, and the reasons that are given for too few.
 - Only tested: that just the allowed changes are made, that they create no like terms or repeated or

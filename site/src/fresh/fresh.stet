@@ -8,7 +8,7 @@ import ../typesetting/plain_text { text_of }
 import ../worksheet/sheet { Pick }
 import ./clashes { creates_clash, is_in_lowest_terms }
 import ./proposals { Proposal, gained, multiplied, swapped }
-import ./values { surely_varies }
+import ./values { Solved, surely_differ, surely_varies }
 
 const max_problems = 12
 
@@ -35,9 +35,13 @@ spec fn is_good_list(problems: [Problem], missed: Problem, filters: Filters) -> 
   problems.size <= 12
     and (every problem in problems { is_like(problem, missed) and may_offer(problem, filters) })
     and every later, problem in problems {
-      shown_answer(problem) != shown_answer(missed)
-        and every earlier in 0..later { shown_answer(problems[earlier]) != shown_answer(problem) }
+      has_another_answer(problem, missed)
+        and every earlier in 0..later { has_another_answer(problem, problems[earlier]) }
     }
+}
+
+spec fn has_another_answer(problem: Problem, other: Problem) -> Bool {
+  shown_answer(problem) != shown_answer(other) and surely_differ(solved(problem), solved(other))
 }
 
 // This goes by the lines of the two worked answers.
@@ -92,25 +96,28 @@ fn fresh_for(formula: Formula, filters: Filters) -> Fresh {
   chooser.fresh
 }
 
-// `answers` and `cores` have the answers and the coefficientless forms of the problems that have
-// been chosen, and of the missed one.
+// `answers`, `earlier` and `cores` have the answers as they're shown, the same as formulas, and the
+// coefficientless forms, of the problems that have been chosen and of the missed one.
 type Chooser {
   missed: Problem,
   filters: Filters,
   fresh: Fresh = Fresh {},
   answers: Set<Text>,
+  earlier: List<Solved>,
   cores: Set<Formula>,
   multiples: List<Proposal> = [],
 }
   claim is_good_list(@fresh.problems, @missed, @filters)
-  claim @answers.has(shown_answer(@missed))
-  claim every problem in @fresh.problems { @answers.has(shown_answer(problem)) }
+  claim @answers.has(shown_answer(@missed)) and @earlier.has(solved(@missed))
+  claim every problem in @fresh.problems { @answers.has(shown_answer(problem)) and @earlier.has(solved(problem)) }
 
 fn Chooser.new(missed: Problem, filters: Filters) -> Chooser {
+  first = solved(missed)
   Chooser {
     missed,
     filters,
-    answers: Set.of([shown_answer(missed)]),
+    answers: Set.of([text_of(first.answer)]),
+    earlier: [first],
     cores: Set.of([without_coefficient(missed.formula)]),
   }
 }
@@ -147,8 +154,10 @@ fn Chooser.consider(edit self, proposal: Proposal) {
     return
   }
 
-  answer = shown_answer(problem)
-  if @answers.has(answer) or Pick.of(problem, 'x') is none { return }
+  candidate = solved(problem)
+  answer = text_of(candidate.answer)
+  if @answers.has(answer) or not @earlier.all(other => surely_differ(candidate, other)) { return }
+  if Pick.of(problem, 'x') is none { return }
   if not is_in_range {
     @fresh.is_held_for_depth = true
   } else if not missing.is_empty() {
@@ -156,6 +165,7 @@ fn Chooser.consider(edit self, proposal: Proposal) {
       Rule.all.filter(rule => missing.has(rule) or @fresh.missing_rules.has(rule))
   } else {
     @answers.add(answer)
+    @earlier.push(candidate)
     @cores.add(without_coefficient(problem.formula))
     @fresh.problems.push(problem)
   }
@@ -181,7 +191,9 @@ fn untaught_in(problem: Problem, filters: Filters) -> List<Rule> {
   problem.rules.filter(rule => filters.untaught.has(rule))
 }
 
-fn shown_answer(problem: Problem) -> Text { text_of(problem.answer()) }
+spec fn shown_answer(problem: Problem) -> Text { text_of(problem.answer()) }
+
+fn solved(problem: Problem) -> Solved { Solved { formula: problem.formula, answer: problem.answer() } }
 
 // A coefficient may be a fraction, with a part on each side of the bar.
 fn without_coefficient(formula: Formula) -> Formula {

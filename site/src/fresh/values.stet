@@ -1,5 +1,6 @@
-// Tells by arithmetic whether a formula has a graph that isn't flat.
-import ../formulas/formula { Formula, Function }
+// Tells by arithmetic whether a formula has a graph that isn't flat, and whether two answers
+// differ.
+import ../formulas/formula { Formula, Function, negative_of }
 
 // The exact value is somewhere between these, however the arithmetic was rounded.
 data Bounds { low: F64, high: F64 }
@@ -17,6 +18,26 @@ const points: List<F64> = sizes.flat_map(size => [size, -size])
 // Whether the formula has real values on some interval, and rises or falls there. It's false if
 // that can't be told. A jump doesn't count, so arctan(x) + arctan(1/x) is flat.
 pub fn surely_varies(formula: Formula) -> Bool { points.any(x => slopes_at(formula, x) else false) }
+
+pub data Solved { formula: Formula, answer: Formula }
+
+// Whether the answers differ in value, however they're written. It's false if that can't be told.
+// A point where only one has a value doesn't count, so 2/(x ln(x²)) is the same as 1/(x ln(x)).
+pub fn surely_differ(a: Solved, b: Solved) -> Bool {
+  var were_compared = false
+  for x in points {
+    first = bounds_at(a.answer, x) else continue
+    second = bounds_at(b.answer, x) else continue
+    if first.high < second.low or second.high < first.low { return true }
+    were_compared = true
+  }
+
+  if were_compared { return false }
+
+  // Either an answer holds a zero in disguise, or the two graphs lie over different intervals.
+  surely_varies(:sum([a.formula, negative_of(b.formula)]))
+    or points.all(x => bounds_at(a.formula, x) is none or bounds_at(b.formula, x) is none)
+}
 
 fn slopes_at(formula: Formula, x: F64) -> Bool? {
   step = 1e-5 * min(1.0, x.abs())

@@ -1,4 +1,5 @@
 import ../bank/bank { generate }
+import ../calculus/problem { Problem }
 import ../formulas/helpers { Scribe, formula_of }
 import ../typesetting/plain_text { text_of }
 
@@ -77,4 +78,28 @@ test "nor is any formula that's divided by itself, or taken from itself" (seed: 
 
 test "every problem in the bank varies" {
   expect generate().filter(it => not surely_varies(it.formula)).map(it => text_of(it.formula)) == []
+}
+
+fn differ(a: Str, b: Str) -> Bool {
+  both = [a, b].map(text => {
+    problem = Problem(formula_of(text))
+    Solved { formula: problem.formula, answer: problem.answer() }
+  })
+
+  surely_differ(both[0], both[1])
+}
+
+test differ {
+  "4^(1/x)", "2^(2/x)"                         => false
+  "ln(ln(x))", "ln(ln(x^2))"                   => false
+  "sin(x)^2", "-cos(x)^2"                      => false
+  "arcsin(x)", "-arccos(x)"                    => false
+  "x + sin(x) csc(x)", "x + tan(x) cot(x)"     => false
+  "x + sin(x) csc(x)", "2x + cos(x) sec(x)"    => true
+  "arcsin(x - 7)", "arcsin(x - 3)"             => true
+  "999999999x + sin(x)", "999999999x + cos(x)" => true
+  "x + x^99", "x + x^98"                       => true
+  "e^(-1000x^2)", "e^(-1100x^2)"               => true
+  "x sqrt(x^4)", "x^2 sqrt(x^2)"               => true
+  "x", "x/x"                                   => true
 }
