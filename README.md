@@ -121,6 +121,10 @@ left out if the page can't tell. The changes create no like terms, repeated fact
 factors above and below a bar. That includes a factor that two polynomials hide, as in
 (x³ + 1)/(x + 1). Any that the missed problem had may stay, as in `x^2 sqrt(x)`.
 
+No root in it comes out exactly, unless the missed problem has one that does. That's a root whose
+value is a whole number or a fraction, as with √4 and 8^(2/3), or a root of a power whose exponent it
+divides, with or without a coefficient, as with √(5x²) and √(e²ˣ).
+
 Its answer differs in value from the missed problem's and from every other in the list, somewhere
 that both have a value. So `4^(1/x)` doesn't get 2^(2/x). Of two with the same answer, the earlier
 stays.
@@ -144,6 +148,8 @@ are fewer than three, and why when there are none.
   sin(x/2). Nor does `sin(x)/x` find 2 sin(x)/x, whose 2 is above the bar.
 - If a problem has many variants, the page tries a fixed sample of them. Where very few are fit, as
   for x² + x³ + … + x¹⁴ with no constant multiples, it can wrongly say that there are no more.
+- A root isn't seen to come out exactly if its square is multiplied out, as in √(x² + 4x + 4).
+- Two answers count as the same if floating-point arithmetic can't tell them apart at 64 points.
 - A formula that's nested a dozen deep or more can take a second or two to get its fresh problems.
 - Terms aren't collected if it takes an identity to see that they're alike, as with ln(x²) and
   ln(x). An answer isn't tidied at all if it divides by zero.
@@ -229,6 +235,8 @@ never that problem, and uses no untaught rule.**
   written the same as the missed problem's.
 - Proved: each answer passed the page's check that it differs in value from the missed problem's and
   from each earlier one. That check compares them at sample points, and is only tested.
+- Proved: if the page finds an exact root in one, it finds one in the missed problem. Finding them
+  is only tested.
 - They hold because each problem is checked before it's listed, so an empty list would pass too.
 - Only tested: that there are enough, their order, and the reasons that are given for too few.
 - Only tested: that just the allowed changes are made, that they create no like terms or repeated or

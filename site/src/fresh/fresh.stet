@@ -7,6 +7,7 @@ import ../search/shortlist { Filters, is_in_depths, uses_nothing_untaught }
 import ../typesetting/plain_text { text_of }
 import ../worksheet/sheet { Pick }
 import ./clashes { creates_clash, is_in_lowest_terms }
+import ./exact_roots { has_exact_root }
 import ./proposals { Proposal, gained, multiplied, swapped }
 import ./values { Solved, surely_differ, surely_varies }
 
@@ -49,6 +50,7 @@ spec fn is_like(problem: Problem, missed: Problem) -> Bool {
   problem.formula != missed.formula
     and problem.method == missed.method
     and missed.depth <= problem.depth <= missed.depth + 1
+    and (has_exact_root(missed.formula) or not has_exact_root(problem.formula))
     and every rule: Rule {
       rule is :constant | :multiple | :sum | :power
         or uses(problem.working, rule) == uses(missed.working, rule)
@@ -182,6 +184,7 @@ fn fit_problem(proposal: Proposal, missed: Problem) -> Problem? {
   is_fit = problem.formula != missed.formula
     and missed.depth <= problem.depth <= missed.depth + 1
     and Rule.all.all(rule => rule.is_first() or problem.rules.has(rule) == missed.rules.has(rule))
+    and (not has_exact_root(problem.formula) or has_exact_root(missed.formula))
   if is_fit { problem } else { none }
 }
 
