@@ -47,6 +47,21 @@ test "the missed problem is worked out too, unless it needs an untaught rule" {
   expect tab.is_visible("No wonder. It needs what’s not yet taught: Natural log.")
 }
 
+test "a typed problem that collapses is still worked out, and its last line is canceled" {
+  set_time_limit(120s)
+  tab = search_for("x")
+  for (typed, last) in [
+    ("(x^2 - 1)/(x - 1)", "=1"),
+    ("(x + 1)/(x^2 - 1)", "=−1(x−1)2"),
+    ("4 ln(4x + 6)", "=82x+3"),
+    ("(3x)^20", "=60(3x)19"),
+  ] {
+    tab.type(field, typed)
+    tab.click(css(".missed [aria-expanded]"))
+    expect symbols(tab, ".line").last() == last
+  }
+}
+
 test "a pattern has no answer of its own, and nor has a huge formula" {
   tab = search_for("trig(x)")
   expect tab.count(css(".missed")) == 0

@@ -116,6 +116,28 @@ test "a saved problem that can't be read is reported, and can be removed or clea
   expect tab.count(css(".unreadable")) == 0 and tab.is_disabled("Clear")
 }
 
+test "problems that have left the bank stay on the sheet, and the key and its LaTeX are canceled" {
+  set_time_limit(120s)
+  tab = open_tab("/")
+  picks = ["sin(x) csc(x)", "(x^2 - 1)/(x - 1)", "x/e^x", "(x/100)^5"].map(
+    text => `{"text":"` + text + `","letter":"x"}`
+  )
+  tab.store(:local, "worksheet", "[{picks.join(",")}]")
+  tab.reload()
+  tab.click("Worksheet (4)")
+  tab.click("Include the answers")
+  expect questions(tab)[..2] == ["sin(x)csc(x)", "x2−1x−1"]
+  expect symbols(tab, ".answers .formula")[1..] == ["1", "1−xex", "(x100)420"]
+
+  tab.click("Copy as LaTeX")
+  latex = tab.copied() else panic("nothing was copied")
+  expect latex.lines().filter(line => line.contains(`\item`))[5..] == [
+    `  \item $\displaystyle 1$`,
+    `  \item $\displaystyle \frac{1 - x}{e^{x}}$`,
+    `  \item $\displaystyle \frac{\left(\frac{x}{100}\right)^{4}}{20}$`,
+  ]
+}
+
 test "problems are moved and removed, and their answers follow" {
   tab = sheet_of_two()
   tab.click("Include the answers")
