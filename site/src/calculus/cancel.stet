@@ -56,7 +56,10 @@ fn with_a_pair_canceled(above: [Formula], below: [Formula]) -> Formula? {
 
 // This is a/b with something canceled, if anything can be.
 fn canceled_pair(a: Formula, b: Formula) -> Formula? fails TooLarge {
-  without_a_number(a, b) else without_a_factor(a, b) else root_over(a, b) else root_over(b, a).map(it => Formula.quotient(:number(1), it))
+  without_a_number(a, b)
+    else without_a_factor(a, b)
+    else root_over(a, b)
+    else root_over(b, a).map(it => Formula.quotient(:number(1), it))
 }
 
 fn fraction(above: [Formula], below: [Formula], factor: Formula) -> Formula {
@@ -80,11 +83,10 @@ fn with_powers_joined(above: [Formula], below: [Formula]) -> Formula? fails TooL
 // The power's base with this exponent. What's left of eˣ/e²ˣ is written as 1/eˣ, and not as e⁻ˣ.
 fn written_like(power: Raised, exponent: Formula) -> Formula fails TooLarge {
   share = Raised { ..power, exponent }.fraction_of(power) else return :power(power.base, exponent)
-  if share.top >= 0 or power.exponent.factors().has(:minus) {
-    return :power(power.base, simplified(:product([share.formula(), power.exponent])))
-  }
-
-  :quotient(:number(1), written_like(power, negative_of(exponent)))
+  is_below = share.top < 0 and not power.exponent.factors().has(:minus)
+  size = if is_below { share.negated() } else { share }
+  left = Formula.power(power.base, simplified(:product([size.formula(), power.exponent])))
+  if is_below { :quotient(:number(1), left) } else { left }
 }
 
 // The exponents of the factors that can be joined to the power, and the factors that can't.
@@ -108,7 +110,8 @@ pub fn without_a_factor(a: Formula, b: Formula) -> Formula? fails TooLarge {
   if top is :number(_) or bottom is :number(_) { return none }
   if top is not :sum(_) and bottom is not :sum(_) { return none }
 
-  Split { factor, first, second } = try (shared_power(top, bottom) else shared_polynomial(top, bottom))
+  Split { factor, first, second } =
+    try (shared_power(top, bottom) else shared_polynomial(top, bottom))
   Formula.quotient(
     :product([:power(factor, :number(m)), :power(first, :number(m))]),
     :product([:power(factor, :number(n)), :power(second, :number(n))]),
@@ -116,11 +119,18 @@ pub fn without_a_factor(a: Formula, b: Formula) -> Formula? fails TooLarge {
 }
 
 pub fn sum_and_count(factor: Formula) -> (Formula, Int) {
-  if factor is :power(base, :number(count)) and base is :sum(_) { (base, count) } else { (factor, 1) }
+  if factor is :power(base, :number(count)) and base is :sum(_) {
+    (base, count)
+  } else {
+    (factor, 1)
+  }
 }
 
 fn without_a_number(a: Formula, b: Formula) -> Formula? {
-  divisor = try numbers_in(b).filter(n => n > 1).map(n => divisor_of(a, divisor_of(b, n))).first_where(it => it > 1)
+  divisor = try numbers_in(b)
+    .filter(n => n > 1)
+    .map(n => divisor_of(a, divisor_of(b, n)))
+    .first_where(it => it > 1)
   Formula.quotient(divided(a, divisor), divided(b, divisor))
 }
 

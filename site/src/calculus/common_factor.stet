@@ -53,7 +53,10 @@ pub fn shared_polynomial(a: Formula, b: Formula) -> Split? fails TooLarge {
   count_in_second = unknowns.powers.size
   first = unknowns.read(a, true)
   if second.is_empty() { return none }
-  if first.is_empty() { return Split { factor: b, first: :number(0), second: :number(1) } }
+  if first.is_empty() {
+    return Split { factor: b, first: :number(0), second: :number(1) }
+  }
+
   if first.keys().all(key => key.first_items(count_in_second).all(it => it == zero)) { return none }
 
   keys = first.keys() + second.keys()
@@ -163,10 +166,10 @@ fn Unknowns.write(self, sum: Sum) -> Formula fails TooLarge {
 
   var terms = List<Formula>()
   for key, value in sum {
-    powers = List.filled_by(
-      key.size,
-      i => Formula.power(@powers[i].base, :product([key[i].formula(), @powers[i].exponent])),
-    )
+    powers = List.filled_by(key.size, i => Formula.power(@powers[i].base, :product([
+      key[i].formula(),
+      @powers[i].exponent,
+    ])))
     terms.push(product_of([value.formula()] + powers))
   }
 

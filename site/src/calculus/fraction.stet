@@ -47,7 +47,9 @@ pub fn Fraction.negated(self) -> Fraction { Fraction { top: -@top, bottom: @bott
 // Only the result has to fit, and not the power itself. Unless the base is 0, 1 or -1, a long loop
 // soon fails.
 pub fn Fraction.times_power(self, base: Fraction, exponent: Int) -> Fraction fails TooLarge {
-  if exponent < 0 { return @times_power(Fraction(base.bottom, base.top), -exponent) }
+  if exponent < 0 {
+    return @times_power(Fraction(base.bottom, base.top), -exponent)
+  }
 
   var product = self
   count = if @top == 0 or base.is_trivial() { min(exponent, 2 + exponent % 2) } else { exponent }

@@ -3,8 +3,8 @@ import ../typesetting/layout { lay_out }
 import ../typesetting/plain_text { spelled, text_of }
 import ./needs { expect_just_the_needed_rules }
 import ./numeric {
-  are_close, expect_the_same_values, has_uncollected_terms, is_precise_at, is_tame_at, sample_points, slope_at,
-  value_at,
+  are_close, expect_the_same_values, has_uncollected_terms, is_precise_at, is_tame_at,
+  sample_points, slope_at, value_at,
 }
 
 test "answers, rules and depths agree with those worked by hand" {

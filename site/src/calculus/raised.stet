@@ -21,15 +21,24 @@ pub fn Raised.of(factor: Formula) -> Raised {
   Raised { base, exponent }
 }
 
-// What the other's exponent is multiplied by to give this one's. It's none unless that's a constant,
-// and the bases are the same.
+// What the other's exponent is multiplied by to give this one's. It's none unless that's a
+// constant, and the bases are the same.
 pub fn Raised.multiple_of(self, other: Raised) -> Formula? {
   if @base != other.base { return none }
+
+  // Dividing the exponents would tell this too, but in a tower of powers it would take seconds.
+  if tower_height(@exponent) != tower_height(other.exponent) { return none }
   ratio = in_lowest_terms(:quotient(@exponent, other.exponent)) catch TooLarge(_) { return none }
   if ratio.is_constant() { ratio } else { none }
 }
 
-// The same, but only if that constant is a whole number or a fraction.
+// How many exponents that hold the variable lie one inside another.
+fn tower_height(formula: Formula) -> Int {
+  inside = formula.parts().map(tower_height).max() else 0
+  if formula is :power(_, exponent) and exponent.has_variable() { inside + 1 } else { inside }
+}
+
+// Like multiple_of, but only if that constant is a whole number or a fraction.
 pub fn Raised.fraction_of(self, other: Raised) -> Fraction? fails TooLarge {
   term = Term.of(try @multiple_of(other))
   if term.powers.is_empty() { term.coefficient } else { none }

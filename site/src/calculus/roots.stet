@@ -74,7 +74,11 @@ fn loosened(root: Power, other: Term) -> Formula? fails TooLarge {
   is_positive = n % 2 == 1 and inside.coefficient.top > 0
   taken = if is_positive { n / index.bottom } else { n / (2 * index.bottom) * 2 }
   if taken == 0 or index.bottom == 1 { return none }
-  left = Term { ..inside, powers: [Power { base: u, exponent: Fraction(n - taken * index.bottom, 1) }] }.formula()
+  left = Term {
+    ..inside,
+    powers: [Power { base: u, exponent: Fraction(n - taken * index.bottom, 1) }],
+  }.formula()
+
   outside = Formula.power(u, Fraction(taken * index.top, 1).formula())
   if left == :number(1) { outside } else { :product([outside, :power(left, index.formula())]) }
 }

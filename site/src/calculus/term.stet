@@ -117,9 +117,10 @@ pub fn Term.raised(self, exponent: Int) -> Term { Term {}.times_power(self, expo
 fn Term.times_power(self, base: Term, exponent: Int) -> Term fails TooLarge {
   Term { coefficient: @coefficient.times_power(base.coefficient, exponent), powers: @powers }.times(
     Term {
-      powers: base.powers.map(
-        it => Power { ..it, exponent: it.exponent.times(Fraction(exponent, 1)) }
-      ),
+      powers: base.powers.map(it => Power {
+        ..it,
+        exponent: it.exponent.times(Fraction(exponent, 1)),
+      }),
     }
   )
 }
@@ -141,7 +142,9 @@ pub fn Term.plus(self, other: Term) -> Term? {
 // if they're like terms, as are eˣ eˣ and e²ˣ, or x/√(2x) and √(2x).
 fn Term.coefficient_as(self, other: Term) -> Fraction? {
   has_same_powers = @powers.size == other.powers.size
-    and @powers.all(power => @powers.count(it => it == power) == other.powers.count(it => it == power))
+    and @powers.all(
+      power => @powers.count(it => it == power) == other.powers.count(it => it == power)
+    )
   if has_same_powers { return @coefficient }
 
   ratio = @over(Term { powers: other.powers }).taken_apart() catch TooLarge(_) { return none }
@@ -193,7 +196,10 @@ pub fn Term.shared_with(self, other: Term) -> Term {
     }
   }
 
-  Term { coefficient: @coefficient.common_divisor(other.coefficient) catch TooLarge(_) { one }, powers }
+  Term {
+    coefficient: @coefficient.common_divisor(other.coefficient) catch TooLarge(_) { one },
+    powers,
+  }
 }
 
 pub fn Term.formula(self) -> Formula fails TooLarge {

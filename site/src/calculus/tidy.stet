@@ -26,7 +26,11 @@ pub fn simplified(formula: Formula) -> Formula fails TooLarge {
 // whole may not fit.
 fn simplified_factor(factor: Formula) -> Formula fails TooLarge {
   if not has_scaled_power(factor) { return simplified(factor) }
-  if factor is :power(_, _) { factor.map_parts(simplified) } else { factor.map_parts(simplified_factor) }
+  if factor is :power(_, _) {
+    factor.map_parts(simplified)
+  } else {
+    factor.map_parts(simplified_factor)
+  }
 }
 
 fn has_scaled_power(factor: Formula) -> Bool {

@@ -111,7 +111,9 @@ type Chooser {
 }
   claim is_good_list(@fresh.problems, @missed, @filters)
   claim @answers.has(shown_answer(@missed)) and @earlier.has(solved(@missed))
-  claim every problem in @fresh.problems { @answers.has(shown_answer(problem)) and @earlier.has(solved(problem)) }
+  claim every problem in @fresh.problems {
+    @answers.has(shown_answer(problem)) and @earlier.has(solved(problem))
+  }
 
 fn Chooser.new(missed: Problem, filters: Filters) -> Chooser {
   first = solved(missed)
@@ -196,7 +198,9 @@ fn untaught_in(problem: Problem, filters: Filters) -> List<Rule> {
 
 spec fn shown_answer(problem: Problem) -> Text { text_of(problem.answer()) }
 
-fn solved(problem: Problem) -> Solved { Solved { formula: problem.formula, answer: problem.answer() } }
+fn solved(problem: Problem) -> Solved {
+  Solved { formula: problem.formula, answer: problem.answer() }
+}
 
 // A coefficient may be a fraction, with a part on each side of the bar.
 fn without_coefficient(formula: Formula) -> Formula {
