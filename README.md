@@ -151,15 +151,17 @@ are fewer than three, and why when there are none.
 - A root isn't seen to come out exactly if its square is multiplied out, as in √(x² + 4x + 4).
 - Two answers count as the same if floating-point arithmetic can't tell them apart at 64 points.
 - A formula that's nested a dozen deep or more can take a second or two to get its fresh problems.
+  So can one with half a dozen fractions in exponents, one inside another.
 - Terms aren't collected if it takes an identity to see that they're alike, as with ln(x²) and
   ln(x). An answer isn't tidied at all if it divides by zero.
 - A piece of an answer stays as it is if it would take a number over a billion, as in 60(3x)¹⁹ and
-  99998 · 99999. The rest is still tidied.
+  99998 · 99999, and it may then not cancel. The rest is still tidied.
 - A hidden factor is only found in polynomials up to degree 100 in the answer, with up to 200 terms
   and no number over a billion once they're multiplied out. The degree is lower if they hold high
-  powers of several things, such as x and sin(x). The √2 in (x² − 2)/(x − √2) hides one too.
-- A root only cancels if all that's under it does, or if it's a root of one power and no sign would
-  be lost. So x/√(x²), x/√(x² + x) and √x/√(2x) stay.
+  powers of several things, such as x and sin(x). Nor is one found that depends on what a root's
+  square is, as in (x² − 2)/(x − √2).
+- What's under a root only cancels as a whole, unless it's one power and no sign would be lost. So
+  x²/√(x³) becomes √x, but x/√(x²), x/√(x² + x) and √x/√(2x) stay.
 - A loosened search goes by overall likeness, so the one or two problems that contain just what was
   typed can be on a later page.
 
@@ -217,6 +219,16 @@ putting `y =` or `d/dx` in front.
 - Only tested: the two answers are compared with each other and with the graph's slope, at sample
   points, for random formulas and for 400 constants over roots and powers. In the bank they're the
   same formula.
+
+**An answer's last line is canceled, and has a value wherever the line above it does.**
+
+- Only tested: a separate check looks for numbers, powers and polynomials in x on both sides of each
+  bar. It's run on the whole bank, on about 5,000 combinations of pieces and on random formulas. For
+  the last two, the two lines' values are compared, at negative x too.
+
+**The bank offers no constant in disguise.**
+
+- Only tested: the graph of every problem in it is checked for a slope.
 
 **Ticking or unticking Quotient rule never changes what a pattern matches, or any problem's depth.**
 
