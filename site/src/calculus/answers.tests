@@ -44,6 +44,9 @@ test "powers of one base are canceled" {
     ("x/e^(pi x)", "(1 - pi x)/e^(pi x)"),
     ("e^(pi x)/e^x", "(pi - 1) e^(pi x - x)"),
     ("ln(x^pi)", "pi/x"),
+    ("x^pi/x", "(pi - 1) x^(pi - 2)"),
+    ("x/x^pi", "1/x^pi - pi/x^pi"),
+    ("x/(1^pi + 1^e)", "1/(1^pi + 1^e)"),
     ("x/x^x", "(1 - x(ln(x) + 1))/x^x"),
     ("x e^2/e^pi", "e^(2 - pi)"),
     ("2x/sqrt(2)", "sqrt(2)"),

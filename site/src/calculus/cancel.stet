@@ -58,8 +58,33 @@ fn with_a_pair_canceled(above: [Formula], below: [Formula]) -> Formula? {
 fn canceled_pair(a: Formula, b: Formula) -> Formula? fails TooLarge {
   without_a_number(a, b)
     else without_a_factor(a, b)
-    else root_over(a, b)
-    else root_over(b, a).map(it => Formula.quotient(:number(1), it))
+    else one_way(a, b)
+    else one_way(b, a).map(it => Formula.quotient(:number(1), it))
+}
+
+fn one_way(a: Formula, b: Formula) -> Formula? fails TooLarge {
+  term_by_term(a, b) else root_over(a, b)
+}
+
+// Divides each term of a sum by a power, if each has one that can be joined to it. Where one of
+// those is like the x^π in (x^π + x²)/x, no polynomial shows that.
+fn term_by_term(sum: Formula, divisor: Formula) -> Formula? fails TooLarge {
+  :sum(terms) = sum else return none
+  if divisor == :number(1) { return none }
+
+  power = Raised.of(divisor)
+  var is_irrational = false
+  for term in terms {
+    above = Term.of(term).powers.filter(it => it.exponent.top > 0)
+    (exponents, _) = multiples_and_others(Term { powers: above }.formula().factors(), power)
+    if exponents.is_empty() { return none }
+    if exponents.any(exponent => Raised { ..power, exponent }.fraction_of(power) is none) {
+      is_irrational = true
+    }
+  }
+
+  if not is_irrational { return none }
+  canonical(sum_of(terms.map(term => Term.of(:quotient(term, divisor)).formula())))
 }
 
 fn fraction(above: [Formula], below: [Formula], factor: Formula) -> Formula {
