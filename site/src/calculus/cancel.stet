@@ -84,7 +84,7 @@ fn term_by_term(sum: Formula, divisor: Formula) -> Formula? fails TooLarge {
   }
 
   if not is_irrational { return none }
-  canonical(sum_of(terms.map(term => Term.of(:quotient(term, divisor)).formula())))
+  canonical(sum_of(terms.map(term => Term.of(:quotient(term, copy divisor)).formula())))
 }
 
 fn fraction(above: [Formula], below: [Formula], factor: Formula) -> Formula {
