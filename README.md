@@ -162,6 +162,8 @@ are fewer than three, and why when there are none.
   square is, as in (x² − 2)/(x − √2).
 - What's under a root only cancels as a whole, unless it's one power and no sign would be lost. So
   x²/√(x³) becomes √x, but x/√(x²), x/√(x² + x) and √x/√(2x) stay.
+- A root of a root, or of a fractional power, may not cancel. `sqrt(x sqrt(x))` ends as
+  3√x/(4√(x^(3/2))), and `sqrt(x)/sqrt(sqrt(x))` as √(√x)/(4x).
 - A loosened search goes by overall likeness, so the one or two problems that contain just what was
   typed can be on a later page.
 
