@@ -155,3 +155,7 @@ test "nothing that's clicked or typed at random breaks the page" {
   set_time_limit(120s)
   open_tab("/").run_random_steps(80)
 }
+
+test "a card shows a negative power of the variable where a square would go" {
+  expect symbols(search_for("x^-1 + x + x^3"), ".missed .question") == ["x3+x−1+x"]
+}

@@ -155,3 +155,42 @@ test "so is the answer to a random formula" (seed: Int) {
   expect_a_canceled_answer(scribe.write(2, leaves.map(it => it[..])))
   expect_a_canceled_answer(scribe.write(3, ["x", "x", "x", "2", "3", "4"]))
 }
+
+test "a textbook's quotients and logarithms end as its answer key does" {
+  (text, answer) = each(
+    ("x/sqrt(x^2 + 1)", "1/(x^2 + 1)^(3/2)"),
+    ("sqrt(1 - x^2)/x", "-1/(x^2 sqrt(1 - x^2))"),
+    ("ln(x + sqrt(x^2 + 1))", "1/sqrt(x^2 + 1)"),
+    ("ln(sec x + tan x)", "sec(x)"),
+    ("(x + 1)^3/(x - 1)^2", "(x + 1)^2 (x - 5)/(x - 1)^3"),
+  )
+  expect_answer(text, answer)
+}
+
+test "a number's root cancels against that number, but not against a multiple or inside a sum" {
+  (text, answer) = each(
+    ("x sqrt(2)/2", "1/sqrt(2)"),
+    ("x sqrt(3)/6", "sqrt(3)/6"),
+    ("(x^2 - 2)/(x - sqrt(2))", "(x^2 - 2x sqrt(2) + 2)/(x - sqrt(2))^2"),
+  )
+  expect_answer(text, answer)
+}
+
+test "a root of a root, or of a fractional power, may not cancel" {
+  expect_answer("sqrt(x sqrt(x))", "3 sqrt(x)/(4 sqrt(x^(3/2)))")
+  expect_answer("sqrt(x)/sqrt(sqrt(x))", "sqrt(sqrt(x))/(4x)")
+}
+
+test "the root of an exponential cancels in any base, but is only collected in base e" {
+  expect_answer("sqrt(e^(2x)) + e^x", "2e^x")
+  expect_answer("sqrt(2^(2x)) + 2^x", "(2^x + sqrt(2^(2x))) ln(2)")
+  expect_answer("sqrt(2^x)/2^x", "-ln(2)/(2 * 2^(x/2))")
+}
+
+test "an answer that divides by zero isn't tidied, unless the working has dropped that part" {
+  expect_answer("x + 1/(1 - 1)", "1")
+
+  problem = Problem(formula_of("x^2/(1 - 1)"))
+  expect problem.answer() == problem.working[problem.working.size - 1].formula
+  expect text_of(problem.answer()) == "2x * 1/(1 - 1)"
+}

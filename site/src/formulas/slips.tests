@@ -224,3 +224,8 @@ test "a function's name can be followed by any negative number, but a trig funct
     }
   }
 }
+
+test "an inverse's own name may take -1, and a root may take square brackets after a space" {
+  expect formula_of("x arcsin -1") == formula_of("x * arcsin(-1)")
+  expect formula_of("sqrt [3](x)") == formula_of("x * sqrt(3)")
+}

@@ -199,3 +199,9 @@ test "no change makes a root come out exactly" {
 test "but if the missed problem has such a root, its fresh ones may" {
   expect texts(offered("sqrt(x^2)")).has("sqrt(x^4)")
 }
+
+test "a quotient's first three fresh problems come in a fixed order" {
+  expect texts(offered("(x^2 - 1)/(x - 2)"))[..3]
+    == ["(x^4 - 3)/(x - 3)", "(x^2 - 3)/(x - 3)", "(x^4 - 2)/(x - 6)"]
+  expect texts(offered("(2x + 3)/5"))[..3] == ["(4x + 5)/4", "(6x + 7)/7", "(9x + 8)/5"]
+}

@@ -151,3 +151,19 @@ test "a fraction with the variable above its bar still waits for the quotient ru
       == ["No wonder. It needs what’s not yet taught: Quotient rule."]
   }
 }
+
+test "with a rule unticked and the depth limited, only what held a problem back is blamed" {
+  set_time_limit(120s)
+  tab = search_for("sin(x)")
+  tab.click("Constant multiple")
+  tab.type("Most depth", "1")
+  expect shown(tab) == ["cos(x)"]
+  expect note(tab)
+    == ["There are no more. Others would need what’s not yet taught: Constant multiple."]
+
+  tab.type(field, "x^x")
+  expect shown(tab) == []
+  expect note(tab) == [
+    "There are none. They would be outside your depth of nesting, or need what’s not yet taught: Constant multiple.",
+  ]
+}

@@ -214,3 +214,10 @@ test "a number with an exponent, after one or at the start of an argument is sti
     expect answer(tab) == [expected]
   }
 }
+
+test "?ax is one blank, named ax, and lists the whole bank" {
+  set_time_limit(120s)
+  tab = search_for("?ax")
+  expect symbols(tab, "#reading") == ["ax"] and symbols(tab, "#reading .blank") == ["ax"]
+  expect tab.is_visible("2,472 problems with this shape")
+}
