@@ -2,7 +2,7 @@
 import random
 import ../calculus/problem { Problem }
 import ../calculus/rules { Method }
-import ../calculus/tidy { tidy }
+import ../algebra/tidy { tidy }
 import ../formulas/formula { Formula }
 import ../formulas/order { canonical }
 import ../formulas/parse { parse }

@@ -2,7 +2,7 @@
 import ../formulas/arrange { arranged }
 import ../formulas/formula { Formula }
 import ../formulas/order { canonical, canonical_is_settled }
-import ./cancel { tidy_and_cancel }
+import ../algebra/cancel { tidy_and_cancel }
 import ./rules { Method, Rule, differentiate_once }
 import ./textbook { calls_for, is_left, is_pending, line_calls_for, methods_agree, needs_own_step }
 

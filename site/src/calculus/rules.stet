@@ -4,7 +4,7 @@ import ../formulas/formula {
   Formula, Function, negative_of, plain_product, product_of, quotient_of, sum_of,
 }
 import ./textbook { calls_for, leaves_pending, needs_own_step, stands_in_for }
-import ./tidy { tidy }
+import ../algebra/tidy { tidy }
 
 pub table Rule | title: Str {
   constant     | "Constant rule"

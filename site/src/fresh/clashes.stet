@@ -1,7 +1,7 @@
 // Finds what a student would simplify before starting: like terms, repeated or canceling factors,
 // and fractions that aren't in lowest terms.
-import ../calculus/fraction { TooLarge }
-import ../calculus/term { Term }
+import ../algebra/fraction { TooLarge }
+import ../algebra/term { Term }
 import ../formulas/formula { Formula }
 import ./polynomials { share_a_factor }
 import ./spots { settled }

@@ -1,7 +1,7 @@
 // Finds roots that come out exactly, such as √4, 8^(2/3) and √(5x²).
-import ../calculus/fraction { TooLarge }
-import ../calculus/term { Term, addends }
-import ../calculus/tidy { tidy }
+import ../algebra/fraction { TooLarge }
+import ../algebra/term { Term, addends }
+import ../algebra/tidy { tidy }
 import ../formulas/formula { Formula }
 
 pub fn has_exact_root(formula: Formula) -> Bool {
