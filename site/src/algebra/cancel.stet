@@ -1,5 +1,11 @@
-// Cancels whatever a fraction has on both sides of its bar. No step changes a value, or takes one
-// away.
+// Makes an answer's last line from the line above it. The passes run in this order:
+//
+// 1. Tidying (tidy.stet) does the arithmetic, joins equal factors and collects like terms.
+// 2. Canceling takes out what a fraction still has on both sides of its bar, innermost first. It
+//    joins the powers of one base, and then tries the ways in `canceled_pair` on pairs of factors.
+// 3. If anything was canceled, both run again, for as long as the formula gets shorter.
+//
+// No step changes a value, or takes one away.
 import ../formulas/formula { Formula, negative_of, plain_product, product_of, quotient_of, sum_of }
 import ../formulas/order { canonical }
 import ./common_factor { Split, shared_polynomial, shared_power }
@@ -7,26 +13,29 @@ import ./fraction { TooLarge }
 import ./raised { Raised }
 import ./roots { root_over }
 import ./term { Term }
-import ./tidy { simplified }
+import ./tidy { tidy_or_fail }
 
 // A formula that divides by zero is left as it is.
-pub fn tidy_and_cancel(formula: Formula) -> Formula {
-  in_lowest_terms(formula) catch TooLarge(_) { formula }
+pub fn tidy_and_cancel_or_keep(formula: Formula) -> Formula {
+  tidy_and_cancel_or_fail(formula) catch TooLarge(_) { formula }
 }
 
-pub fn in_lowest_terms(formula: Formula) -> Formula fails TooLarge {
-  tidied = simplified(formula)
+pub fn tidy_and_cancel_or_fail(formula: Formula) -> Formula fails TooLarge {
+  tidied = tidy_or_fail(formula)
   var best = canceled(tidied)
   if best == tidied { return best }
 
   // Canceling can show like terms, and collecting them can make a new fraction.
   loop {
-    next = canceled(simplified(best))
+    next = canceled(tidy_or_fail(best))
     if next.size() >= best.size() { return next }
     best = next
   }
 }
 
+// This ends because each step takes something off both sides of a bar, and none puts it back: a
+// number gets smaller, two powers become one, or a degree drops. That's why sums are only collected
+// between passes, since collecting can make a new fraction. This argument is tested, not proved.
 fn canceled(formula: Formula) -> Formula fails TooLarge {
   if one_step_on(formula) is some(next) { canceled(next) } else { formula }
 }
@@ -58,11 +67,12 @@ fn with_a_pair_canceled(above: [Formula], below: [Formula]) -> Formula? {
 fn canceled_pair(a: Formula, b: Formula) -> Formula? fails TooLarge {
   without_a_number(a, b)
     else without_a_factor(a, b)
-    else one_way(a, b)
-    else one_way(b, a).map(it => Formula.quotient(:number(1), it))
+    else sum_or_root_over(a, b)
+    else sum_or_root_over(b, a).map(it => Formula.quotient(:number(1), it))
 }
 
-fn one_way(a: Formula, b: Formula) -> Formula? fails TooLarge {
+// These two ways need the sum or the root to be above the bar, so a pair is tried both ways up.
+fn sum_or_root_over(a: Formula, b: Formula) -> Formula? fails TooLarge {
   term_by_term(a, b) else root_over(a, b)
 }
 
@@ -98,7 +108,7 @@ fn with_powers_joined(above: [Formula], below: [Formula]) -> Formula? fails TooL
     if tops.is_empty() { continue }
 
     (bottoms, other_bottoms) = multiples_and_others(below, power)
-    exponent = simplified(:sum(tops + bottoms.map(negative_of)))
+    exponent = tidy_or_fail(:sum(tops + bottoms.map(negative_of)))
     return fraction(other_tops, other_bottoms, written_like(power, exponent))
   }
 
@@ -110,7 +120,7 @@ fn written_like(power: Raised, exponent: Formula) -> Formula fails TooLarge {
   share = Raised { ..power, exponent }.fraction_of(power) else return :power(power.base, exponent)
   is_below = share.top < 0 and not power.exponent.factors().has(:minus)
   size = if is_below { share.negated() } else { share }
-  left = Formula.power(power.base, simplified(:product([size.formula(), power.exponent])))
+  left = Formula.power(power.base, tidy_or_fail(:product([size.formula(), power.exponent])))
   if is_below { :quotient(:number(1), left) } else { left }
 }
 

@@ -5,7 +5,7 @@ import ../formulas/formula { Formula, negative_of, product_of, sum_of }
 import ./fraction { Fraction, TooLarge, one, zero }
 import ./polynomial { Polynomial, factored }
 import ./raised { Raised }
-import ./tidy { simplified }
+import ./tidy { tidy_or_fail }
 
 // Beyond these, the work would be felt while typing.
 const max_degree = 100
@@ -173,7 +173,7 @@ fn Unknowns.write(self, sum: Sum) -> Formula fails TooLarge {
     terms.push(product_of([value.formula()] + powers))
   }
 
-  simplified(sum_of(terms))
+  tidy_or_fail(sum_of(terms))
 }
 
 fn times(a: Sum, b: Sum) -> Sum fails TooLarge {

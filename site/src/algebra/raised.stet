@@ -1,6 +1,6 @@
 // A factor, seen as a base with any exponent at all. A Term's exponents are only fractions.
 import ../formulas/formula { Formula }
-import ./cancel { in_lowest_terms }
+import ./cancel { tidy_and_cancel_or_fail }
 import ./fraction { Fraction, TooLarge, half }
 import ./term { Term }
 
@@ -28,7 +28,10 @@ pub fn Raised.multiple_of(self, other: Raised) -> Formula? {
 
   // Dividing the exponents would tell this too, but in a tower of powers it would take seconds.
   if tower_height(@exponent) != tower_height(other.exponent) { return none }
-  ratio = in_lowest_terms(:quotient(@exponent, other.exponent)) catch TooLarge(_) { return none }
+  ratio = tidy_and_cancel_or_fail(:quotient(@exponent, other.exponent)) catch TooLarge(_) {
+    return none
+  }
+
   if ratio.is_constant() { ratio } else { none }
 }
 

@@ -14,8 +14,8 @@ pub fn root_over(root: Formula, other: Formula) -> Formula? fails TooLarge {
   if not powers.is_empty() { return none }
 
   power = Power { base, exponent: index }
-  if base is not :sum(_) and loosened(power, Term.of(other)) is some(loose) {
-    return Formula.quotient(loose, other)
+  if base is not :sum(_) and with_a_power_outside(power, Term.of(other)) is some(rewritten) {
+    return Formula.quotient(rewritten, other)
   }
 
   if index.bottom == 1 { return none }
@@ -55,7 +55,7 @@ fn in_terms_of(radicand: Formula, other: Formula) -> Formula? fails TooLarge {
 }
 
 // Rewrites a root of c·uⁿ with a whole power of u outside it, if the other term has a power of u.
-fn loosened(root: Power, other: Term) -> Formula? fails TooLarge {
+fn with_a_power_outside(root: Power, other: Term) -> Formula? fails TooLarge {
   inside = Term.of(root.base)
   [Power { base: u, exponent: degree }] = inside.powers else return none
   if u == root.base or degree.bottom != 1 or degree.top < 1 { return none }

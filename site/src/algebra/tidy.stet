@@ -1,4 +1,5 @@
-// Simplifies an answer about as far as the back of a textbook would. It uses only algebra.
+// Does a formula's arithmetic, joins its equal factors and collects its like terms, by algebra
+// alone. It doesn't look inside sums or roots for more to cancel, which is cancel.stet's job.
 import ../formulas/formula { Formula, sum_of }
 import ../formulas/order { canonical }
 import ./fraction { TooLarge, one, zero }
@@ -8,26 +9,26 @@ import ./term { Power, Term, addends }
 const max_expanded_terms = 16
 
 // A formula that divides by zero is left as it is.
-pub fn tidy(formula: Formula) -> Formula {
-  simplified(formula) catch TooLarge(_) { formula }
+pub fn tidy_or_keep(formula: Formula) -> Formula {
+  tidy_or_fail(formula) catch TooLarge(_) { formula }
 }
 
-pub fn simplified(formula: Formula) -> Formula fails TooLarge {
+pub fn tidy_or_fail(formula: Formula) -> Formula fails TooLarge {
   match formula {
     :sum(parts) => simplified_sum(parts, Term {})
-    :quotient(:sum(parts), bottom) => simplified_sum(parts, Term.of(simplified(bottom)))
+    :quotient(:sum(parts), bottom) => simplified_sum(parts, Term.of(tidy_or_fail(bottom)))
     :call(:ln, :e) => :number(1)
     :product(_) | :quotient(_, _) => Term.of(formula.map_parts(simplified_factor)).formula()
-    else => Term.of(formula.map_parts(simplified)).formula()
+    else => Term.of(formula.map_parts(tidy_or_fail)).formula()
   }
 }
 
 // A power such as (x/100)⁴ isn't multiplied out until the rest of its product is known, since the
 // whole may not fit.
 fn simplified_factor(factor: Formula) -> Formula fails TooLarge {
-  if not has_scaled_power(factor) { return simplified(factor) }
+  if not has_scaled_power(factor) { return tidy_or_fail(factor) }
   if factor is :power(_, _) {
-    factor.map_parts(simplified)
+    factor.map_parts(tidy_or_fail)
   } else {
     factor.map_parts(simplified_factor)
   }
@@ -43,7 +44,7 @@ fn has_scaled_power(factor: Formula) -> Bool {
 }
 
 fn simplified_sum(parts: [Formula], divisor: Term) -> Formula {
-  terms = parts.map(part => Term.of(simplified(part))).filter(term => term.coefficient != zero)
+  terms = parts.map(part => Term.of(tidy_or_fail(part))).filter(term => term.coefficient != zero)
   if terms is [only] { return only.over(divisor).formula() }
 
   added = Term.of(shortest_sum(terms)).over(divisor).formula()

@@ -19,7 +19,7 @@ test "answers come out as a textbook would give them" {
     ("5(2x + 1)^4 * 2", "10(2x + 1)^4"),
     ("sqrt(x^2)", "sqrt(x^2)"),
   )
-  expect tidy(formula_of(untidy)) == formula_of(tidied)
+  expect tidy_or_keep(formula_of(untidy)) == formula_of(tidied)
 }
 
 test "like terms are collected, however they're written" {
@@ -33,23 +33,23 @@ test "like terms are collected, however they're written" {
     ("sqrt(2x) + x/sqrt(2x)", "3 sqrt(2x)/2"),
     ("sqrt(x + 1) sqrt(x + 1) + x", "2x + 1"),
   )
-  expect tidy(formula_of(untidy)) == formula_of(tidied)
+  expect tidy_or_keep(formula_of(untidy)) == formula_of(tidied)
 }
 
 test "terms that aren't alike are kept apart" {
   formula = formula_of(each("sqrt(x^2) + x", "e^x + e^(2x)", "2^x + 3^x", "3(x + sin x) + cos x"))
-  expect tidy(formula) == formula
+  expect tidy_or_keep(formula) == formula
 }
 
 test "what can't be worked out is left alone" {
   formula = formula_of(each("999999999 * 999999999x", "9^999999999", "x/(1 - 1)"))
-  expect tidy(formula) == formula
+  expect tidy_or_keep(formula) == formula
 }
 
 test "tidying never changes a value" (seed: Int) {
   var scribe = Scribe(seed)
   formula = formula_of(scribe.write(3, ["x", "x", "2", "3"]))
-  tidied = tidy(formula)
+  tidied = tidy_or_keep(formula)
   for x in sample_points {
     if is_tame_at(formula, x) { expect are_close(value_at(formula, x), value_at(tidied, x)) }
   }

@@ -2,7 +2,7 @@
 import random
 import ../calculus/problem { Problem }
 import ../calculus/rules { Method }
-import ../algebra/tidy { tidy }
+import ../algebra/tidy { tidy_or_keep }
 import ../formulas/formula { Formula }
 import ../formulas/order { canonical }
 import ../formulas/parse { parse }
@@ -55,7 +55,7 @@ fn with_numbers(text: Str, draw: Int) -> Text {
 // A student would simplify x²/x, ln(eˣ) or sin(x) csc(x) first, and then wouldn't practice the
 // rules it's listed for.
 fn is_worth_asking(formula: Formula) -> Bool {
-  variable_count(tidy(formula)) >= variable_count(formula)
+  variable_count(tidy_or_keep(formula)) >= variable_count(formula)
     and not collapses(formula)
     and surely_varies(formula)
 }

@@ -2,7 +2,7 @@
 import ../formulas/arrange { arranged }
 import ../formulas/formula { Formula }
 import ../formulas/order { canonical, canonical_is_settled }
-import ../algebra/cancel { tidy_and_cancel }
+import ../algebra/cancel { tidy_and_cancel_or_keep }
 import ./rules { Method, Rule, differentiate_once }
 import ./textbook { calls_for, is_left, is_pending, line_calls_for, methods_agree, needs_own_step }
 
@@ -61,7 +61,9 @@ const max_size = 40
 
 pub fn is_too_long(formula: Formula) -> Bool { formula.size() > max_size }
 
-pub fn Problem.answer(self) -> Formula { tidy_and_cancel(@working[@working.size - 1].formula) }
+pub fn Problem.answer(self) -> Formula {
+  tidy_and_cancel_or_keep(@working[@working.size - 1].formula)
+}
 
 pub fn uses(working: [Line], rule: Rule) -> Bool { working.any(line => line.rules.has(rule)) }
 

@@ -4,7 +4,7 @@ import ../formulas/formula {
   Formula, Function, negative_of, plain_product, product_of, quotient_of, sum_of,
 }
 import ./textbook { calls_for, leaves_pending, needs_own_step, stands_in_for }
-import ../algebra/tidy { tidy }
+import ../algebra/tidy { tidy_or_keep }
 
 pub table Rule | title: Str {
   constant     | "Constant rule"
@@ -148,7 +148,7 @@ fn of_power(base: Formula, exponent: Formula) -> Rewrite {
   claim leaves_pending(result.result, [base, exponent])
 
   if exponent.is_constant() {
-    lower = tidy(sum_of([exponent, negative_of(one)]))
+    lower = tidy_or_keep(sum_of([exponent, negative_of(one)]))
     lowered: Formula = if lower == one { base } else { :power(base, lower) }
     return chained(by(:power, :product(exponent.factors() + [lowered])), base)
   }

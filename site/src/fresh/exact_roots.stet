@@ -1,7 +1,7 @@
 // Finds roots that come out exactly, such as √4, 8^(2/3) and √(5x²).
 import ../algebra/fraction { TooLarge }
 import ../algebra/term { Term, addends }
-import ../algebra/tidy { tidy }
+import ../algebra/tidy { tidy_or_keep }
 import ../formulas/formula { Formula }
 
 pub fn has_exact_root(formula: Formula) -> Bool {
@@ -15,7 +15,7 @@ fn is_exact_root(formula: Formula) -> Bool {
 
   // Tidying shows the 9 in √(2 + 7), but hides the square in √(3 · 2²).
   inside = formula.parts()[0]
-  comes_out(inside, index) or comes_out(tidy(inside), index)
+  comes_out(inside, index) or comes_out(tidy_or_keep(inside), index)
 }
 
 // This is 2 for a square root, 3 for a cube root or its powers, and 1 for what isn't a root.
@@ -23,7 +23,7 @@ fn index_of(formula: Formula) -> Int {
   match formula {
     :call(:sqrt, _) => 2
     :power(_, exponent) if exponent.is_constant() => {
-      term = Term.of(tidy(exponent))
+      term = Term.of(tidy_or_keep(exponent))
       if term.powers.is_empty() { term.coefficient.bottom } else { 1 }
     }
     else => 1
@@ -51,7 +51,8 @@ fn factors_of(formula: Formula) -> List<Formula> {
 // 2 divides the exponents of x⁴ and of e²ˣ.
 fn has_divisible_exponent(factor: Formula, index: Int) -> Bool {
   :power(_, exponent) = factor else return false
-  addends(tidy(exponent)).all(it => it.coefficient.bottom == 1 and it.coefficient.top % index == 0)
+  addends(tidy_or_keep(exponent))
+    .all(it => it.coefficient.bottom == 1 and it.coefficient.top % index == 0)
 }
 
 // Whether it's a whole number whose root is one too.
