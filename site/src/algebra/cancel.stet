@@ -9,8 +9,8 @@
 import ../formulas/formula { Formula, negative_of, plain_product, product_of, quotient_of, sum_of }
 import ../formulas/order { canonical }
 import ./common_factor { Split, shared_polynomial, shared_power }
-import ./fraction { TooLarge }
-import ./raised { Raised }
+import ./fraction { Fraction, TooLarge }
+import ./power { Power, as_power, as_power_of_sum }
 import ./roots { root_over }
 import ./term { Term }
 import ./tidy { tidy_or_fail }
@@ -82,13 +82,13 @@ fn term_by_term(sum: Formula, divisor: Formula) -> Formula? fails TooLarge {
   :sum(terms) = sum else return none
   if divisor == :number(1) { return none }
 
-  power = Raised.of(divisor)
+  power = as_power(divisor)
   var is_irrational = false
   for term in terms {
     above = Term.of(term).powers.filter(it => it.exponent.top > 0)
     (exponents, _) = multiples_and_others(Term { powers: above }.formula().factors(), power)
     if exponents.is_empty() { return none }
-    if exponents.any(exponent => Raised { ..power, exponent }.fraction_of(power) is none) {
+    if exponents.any(exponent => fraction_of(Power { ..power, exponent }, power) is none) {
       is_irrational = true
     }
   }
@@ -103,7 +103,7 @@ fn fraction(above: [Formula], below: [Formula], factor: Formula) -> Formula {
 
 // Joins all the powers of one base whose exponents are constant multiples of each other.
 fn with_powers_joined(above: [Formula], below: [Formula]) -> Formula? fails TooLarge {
-  for power in below.map(Raised.of) {
+  for power in below.map(as_power) {
     (tops, other_tops) = multiples_and_others(above, power)
     if tops.is_empty() { continue }
 
@@ -116,8 +116,8 @@ fn with_powers_joined(above: [Formula], below: [Formula]) -> Formula? fails TooL
 }
 
 // The power's base with this exponent. What's left of eˣ/e²ˣ is written as 1/eˣ, and not as e⁻ˣ.
-fn written_like(power: Raised, exponent: Formula) -> Formula fails TooLarge {
-  share = Raised { ..power, exponent }.fraction_of(power) else return :power(power.base, exponent)
+fn written_like(power: Power<Formula>, exponent: Formula) -> Formula fails TooLarge {
+  share = fraction_of(Power { ..power, exponent }, power) else return :power(power.base, exponent)
   is_below = share.top < 0 and not power.exponent.factors().has(:minus)
   size = if is_below { share.negated() } else { share }
   left = Formula.power(power.base, tidy_or_fail(:product([size.formula(), power.exponent])))
@@ -125,12 +125,15 @@ fn written_like(power: Raised, exponent: Formula) -> Formula fails TooLarge {
 }
 
 // The exponents of the factors that can be joined to the power, and the factors that can't.
-fn multiples_and_others(factors: [Formula], power: Raised) -> (List<Formula>, List<Formula>) {
+fn multiples_and_others(
+  factors: [Formula],
+  power: Power<Formula>,
+) -> (List<Formula>, List<Formula>) {
   var exponents = List<Formula>(), others = List<Formula>()
   for factor in factors {
-    raised = Raised.of(factor)
-    if factor != :number(1) and raised.multiple_of(power) is not none {
-      exponents.push(raised.exponent)
+    candidate = as_power(factor)
+    if factor != :number(1) and multiple_of(candidate, power) is not none {
+      exponents.push(candidate.exponent)
     } else {
       others.push(factor)
     }
@@ -139,26 +142,45 @@ fn multiples_and_others(factors: [Formula], power: Raised) -> (List<Formula>, Li
   (exponents, others)
 }
 
+// What the other's exponent is multiplied by to give the power's. It's none unless that's a
+// constant, and the bases are the same.
+fn multiple_of(power: Power<Formula>, other: Power<Formula>) -> Formula? {
+  if power.base != other.base { return none }
+
+  // Dividing the exponents would tell this too, but in a tower of powers it would take seconds.
+  if tower_height(power.exponent) != tower_height(other.exponent) { return none }
+  ratio = tidy_and_cancel_or_fail(:quotient(power.exponent, other.exponent)) catch TooLarge(_) {
+    return none
+  }
+
+  if ratio.is_constant() { ratio } else { none }
+}
+
+// How many exponents that hold the variable lie one inside another.
+fn tower_height(formula: Formula) -> Int {
+  inside = formula.parts().map(tower_height).max() else 0
+  if formula is :power(_, exponent) and exponent.has_variable() { inside + 1 } else { inside }
+}
+
+// Like multiple_of, but only if that constant is a whole number or a fraction.
+pub fn fraction_of(power: Power<Formula>, other: Power<Formula>) -> Fraction? fails TooLarge {
+  term = Term.of(try multiple_of(power, other))
+  if term.powers.is_empty() { term.coefficient } else { none }
+}
+
 // This is a/b, if one is a sum or a whole power of one, and they have a factor in common.
 pub fn without_a_factor(a: Formula, b: Formula) -> Formula? fails TooLarge {
-  ((top, m), (bottom, n)) = (sum_and_count(a), sum_and_count(b))
+  Power { base: top, exponent: m } = as_power_of_sum(a)
+  Power { base: bottom, exponent: n } = as_power_of_sum(b)
   if top is :number(_) or bottom is :number(_) { return none }
   if top is not :sum(_) and bottom is not :sum(_) { return none }
 
   Split { factor, first, second } =
     try (shared_power(top, bottom) else shared_polynomial(top, bottom))
   Formula.quotient(
-    :product([:power(factor, :number(m)), :power(first, :number(m))]),
-    :product([:power(factor, :number(n)), :power(second, :number(n))]),
+    :product([:power(factor, m), :power(first, m)]),
+    :product([:power(factor, n), :power(second, n)]),
   )
-}
-
-pub fn sum_and_count(factor: Formula) -> (Formula, Int) {
-  if factor is :power(base, :number(count)) and base is :sum(_) {
-    (base, count)
-  } else {
-    (factor, 1)
-  }
 }
 
 fn without_a_number(a: Formula, b: Formula) -> Formula? {

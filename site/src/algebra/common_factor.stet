@@ -2,9 +2,10 @@
 // such as x, √x, eˣ, sin(x) and π, so no identity is ever used.
 import big { Integer }
 import ../formulas/formula { Formula, negative_of, product_of, sum_of }
+import ./cancel { fraction_of }
 import ./fraction { Fraction, TooLarge, one, zero }
 import ./polynomial { Polynomial, factored }
-import ./raised { Raised }
+import ./power { Power, as_power }
 import ./tidy { tidy_or_fail }
 
 // Beyond these, the work would be felt while typing.
@@ -21,7 +22,7 @@ type Exponents = List<Fraction>
 type Sum = Map<Exponents, Fraction>
 
 // Each unknown is the first power of its kind that was read. So after e²ˣ, eˣ has the exponent 1/2.
-type Unknowns { powers: List<Raised> = [] }
+type Unknowns { powers: List<Power<Formula>> = [] }
 
 // A power that every term of both has as a factor. Brackets stay as they are.
 pub fn shared_power(a: Formula, b: Formula) -> Split? fails TooLarge {
@@ -133,7 +134,7 @@ fn Unknowns.read(edit self, formula: Formula, opens_brackets: Bool) -> Sum fails
 
       product = times(product, @read(top, opens_brackets))
     }
-    else => return lone_term(@exponents_of(Raised.of(formula)), one)
+    else => return lone_term(@exponents_of(as_power(formula)), one)
   }
 
   product
@@ -148,9 +149,9 @@ fn Unknowns.read_terms(edit self, terms: [Formula], opens_brackets: Bool) -> Sum
   sum
 }
 
-fn Unknowns.exponents_of(edit self, power: Raised) -> Exponents fails TooLarge {
+fn Unknowns.exponents_of(edit self, power: Power<Formula>) -> Exponents fails TooLarge {
   for at, known in @powers {
-    exponent = if power == known { one } else { power.fraction_of(known) else continue }
+    exponent = if power == known { one } else { fraction_of(power, known) else continue }
     return trimmed(List.filled(at, zero) + [exponent])
   }
 

@@ -3,18 +3,17 @@
 import ../formulas/formula { Formula, product_of, quotient_of }
 import ../formulas/order { canonical }
 import ./fraction { Fraction, TooLarge, half, largest, one, zero }
-
-pub data Power { base: Formula, exponent: Fraction }
+import ./power { Power }
 
 // Whatever would take a number over a billion is left among the powers, as (3x)¹⁹ is.
-pub data Term { coefficient: Fraction = one, powers: List<Power> = [] }
+pub data Term { coefficient: Fraction = one, powers: List<Power<Fraction>> = [] }
 
 pub fn Term.of(formula: Formula) -> Term fails TooLarge { Term.gathered(formula).opened() }
 
 // This fails where `of` would leave something that's too large.
 pub fn Term.in_full(formula: Formula) -> Term fails TooLarge {
   term = Term.of(formula)
-  if term.powers.any(power => power.can_open()) { fail TooLarge {} }
+  if term.powers.any(power => can_open(power)) { fail TooLarge {} }
   term
 }
 
@@ -53,7 +52,7 @@ fn single(base: Formula, exponent: Fraction) -> Term { Term { powers: [Power { b
 // Multiplies out each whole power that fits, such as (3x)², or the (3x)¹ that √(3x) √(3x) makes.
 fn Term.opened(take self) -> Term fails TooLarge {
   for at, power in @powers {
-    if not power.can_open() { continue }
+    if not can_open(power) { continue }
     rest = Term { coefficient: @coefficient, powers: @powers[..at] + @powers[at + 1..] }
     product = rest.times_power(Term.gathered(power.base), power.exponent.top) catch TooLarge(_) {
       continue
@@ -65,8 +64,8 @@ fn Term.opened(take self) -> Term fails TooLarge {
   self
 }
 
-fn Power.can_open(self) -> Bool {
-  @exponent.bottom == 1 and match @base {
+fn can_open(power: Power<Fraction>) -> Bool {
+  power.exponent.bottom == 1 and match power.base {
     :number(_) | :product(_) | :quotient(_, _) | :minus | :call(:sqrt, _) => true
     :power(_, exponent) => exponent is :number(_) | :quotient(:number(_), :number(_))
     else => false
@@ -91,7 +90,7 @@ pub fn Term.times(take self, other: Term) -> Term fails TooLarge {
 }
 
 // If two exponents are too large to add, their base is there twice.
-fn add_power(edit powers: List<Power>, power: Power) {
+fn add_power(edit powers: List<Power<Fraction>>, power: Power<Fraction>) {
   for edit other in powers {
     if other.base != power.base { continue }
     other.exponent = other.exponent.plus(power.exponent) catch TooLarge(_) { continue }
@@ -102,7 +101,12 @@ fn add_power(edit powers: List<Power>, power: Power) {
 }
 
 // If the product is too large, the larger number joins the powers, with this exponent.
-fn product_or_smaller(a: Int, b: Int, exponent: Fraction, edit powers: List<Power>) -> Int {
+fn product_or_smaller(
+  a: Int,
+  b: Int,
+  exponent: Fraction,
+  edit powers: List<Power<Fraction>>,
+) -> Int {
   if (a * b).abs() <= largest { return a * b }
   larger = max(a.abs(), b.abs())
   add_power(edit powers, Power { base: :number(larger), exponent })
@@ -156,7 +160,8 @@ fn Term.taken_apart(self) -> Term fails TooLarge {
   var whole = Term { coefficient: @coefficient }
   for Power { base, exponent } in @powers {
     match base {
-      // The root of e²ˣ is eˣ, but the root of x² isn't x.
+      // A whole exponent can always go inside, but a root only does for e. `as_power` allows more
+      // bases. They'd be as sound here, but would collect √(2²ˣ) + 2ˣ, and so change answers.
       :power(inner, rate) if exponent.bottom == 1 or inner == :e => for part in addends(rate) {
         whole = whole.times(power_by_term(inner, part.times(Term { coefficient: exponent })))
       }
@@ -188,7 +193,7 @@ pub fn addends(formula: Formula) -> List<Term> fails TooLarge {
 
 // The largest term that divides both and leaves no fraction in either.
 pub fn Term.shared_with(self, other: Term) -> Term {
-  var powers = List<Power>()
+  var powers = List<Power<Fraction>>()
   for Power { base, .. } in copy @powers + other.powers {
     exponent = @exponent_of(base).lesser(other.exponent_of(base))
     if exponent != zero and not powers.any(it => it.base == base) {

@@ -2,8 +2,9 @@
 // alone. It doesn't look inside sums or roots for more to cancel, which is cancel.stet's job.
 import ../formulas/formula { Formula, sum_of }
 import ../formulas/order { canonical }
-import ./fraction { TooLarge, one, zero }
-import ./term { Power, Term, addends }
+import ./fraction { Fraction, TooLarge, one, zero }
+import ./power { Power }
+import ./term { Term, addends }
 
 // Multiplying out more terms than this would hardly ever shorten an answer.
 const max_expanded_terms = 16
@@ -60,7 +61,9 @@ fn simplified_sum(parts: [Formula], divisor: Term) -> Formula {
 }
 
 // A polynomial is left multiplied out.
-fn is_worth_factoring(power: Power) -> Bool { power.base != :variable and power.exponent.top > 0 }
+fn is_worth_factoring(power: Power<Fraction>) -> Bool {
+  power.base != :variable and power.exponent.top > 0
+}
 
 fn shorter(a: Formula, b: Formula) -> Formula {
   if a.size() <= b.size() { a } else { b }

@@ -1,5 +1,6 @@
 // Tells whether two polynomials share a factor that doesn't show, as x³ + 1 and x + 1 do.
-import ../algebra/term { Power, Term }
+import ../algebra/power { Power }
+import ../algebra/term { Term }
 import ../formulas/formula { Formula }
 
 // Euclid's algorithm is done modulo this prime, so that its numbers stay small. About one pair in a
