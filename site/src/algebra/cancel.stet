@@ -8,9 +8,9 @@
 // No step changes a value, or takes one away.
 import ../formulas/formula { Formula, negative_of, plain_product, product_of, quotient_of, sum_of }
 import ../formulas/order { canonical }
-import ./common_factor { Split, shared_polynomial, shared_power }
+import ./common_factor { without_a_factor }
 import ./fraction { Fraction, TooLarge }
-import ./power { Power, as_power, as_power_of_sum }
+import ./power { Power, as_power }
 import ./roots { root_over }
 import ./term { Term }
 import ./tidy { tidy_or_fail }
@@ -20,7 +20,7 @@ pub fn tidy_and_cancel_or_keep(formula: Formula) -> Formula {
   tidy_and_cancel_or_fail(formula) catch TooLarge(_) { formula }
 }
 
-pub fn tidy_and_cancel_or_fail(formula: Formula) -> Formula fails TooLarge {
+fn tidy_and_cancel_or_fail(formula: Formula) -> Formula fails TooLarge {
   tidied = tidy_or_fail(formula)
   var best = canceled(tidied)
   if best == tidied { return best }
@@ -66,14 +66,14 @@ fn with_a_pair_canceled(above: [Formula], below: [Formula]) -> Formula? {
 // This is a/b with something canceled, if anything can be.
 fn canceled_pair(a: Formula, b: Formula) -> Formula? fails TooLarge {
   without_a_number(a, b)
-    else without_a_factor(a, b)
+    else without_a_factor(a, b, fraction_of)
     else sum_or_root_over(a, b)
     else sum_or_root_over(b, a).map(it => Formula.quotient(:number(1), it))
 }
 
 // These two ways need the sum or the root to be above the bar, so a pair is tried both ways up.
 fn sum_or_root_over(a: Formula, b: Formula) -> Formula? fails TooLarge {
-  term_by_term(a, b) else root_over(a, b)
+  term_by_term(a, b) else root_over(a, b, fraction_of)
 }
 
 // Divides each term of a sum by a power, if each has one that can be joined to it. Where one of
@@ -149,6 +149,8 @@ fn multiple_of(power: Power<Formula>, other: Power<Formula>) -> Formula? {
 
   // Dividing the exponents would tell this too, but in a tower of powers it would take seconds.
   if tower_height(power.exponent) != tower_height(other.exponent) { return none }
+
+  // Here the passes start again, on just the two exponents.
   ratio = tidy_and_cancel_or_fail(:quotient(power.exponent, other.exponent)) catch TooLarge(_) {
     return none
   }
@@ -163,24 +165,9 @@ fn tower_height(formula: Formula) -> Int {
 }
 
 // Like multiple_of, but only if that constant is a whole number or a fraction.
-pub fn fraction_of(power: Power<Formula>, other: Power<Formula>) -> Fraction? fails TooLarge {
+fn fraction_of(power: Power<Formula>, other: Power<Formula>) -> Fraction? fails TooLarge {
   term = Term.of(try multiple_of(power, other))
   if term.powers.is_empty() { term.coefficient } else { none }
-}
-
-// This is a/b, if one is a sum or a whole power of one, and they have a factor in common.
-pub fn without_a_factor(a: Formula, b: Formula) -> Formula? fails TooLarge {
-  Power { base: top, exponent: m } = as_power_of_sum(a)
-  Power { base: bottom, exponent: n } = as_power_of_sum(b)
-  if top is :number(_) or bottom is :number(_) { return none }
-  if top is not :sum(_) and bottom is not :sum(_) { return none }
-
-  Split { factor, first, second } =
-    try (shared_power(top, bottom) else shared_polynomial(top, bottom))
-  Formula.quotient(
-    :product([:power(factor, m), :power(first, m)]),
-    :product([:power(factor, n), :power(second, n)]),
-  )
 }
 
 fn without_a_number(a: Formula, b: Formula) -> Formula? {

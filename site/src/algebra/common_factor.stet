@@ -2,15 +2,18 @@
 // such as x, √x, eˣ, sin(x) and π, so no identity is ever used.
 import big { Integer }
 import ../formulas/formula { Formula, negative_of, product_of, sum_of }
-import ./cancel { fraction_of }
 import ./fraction { Fraction, TooLarge, one, zero }
 import ./polynomial { Polynomial, factored }
-import ./power { Power, as_power }
+import ./power { Power, as_power, as_power_of_sum }
 import ./tidy { tidy_or_fail }
 
 // Beyond these, the work would be felt while typing.
 const max_degree = 100
 const max_terms = 200
+
+// Says what fraction one power's exponent is of another's, if they have the same base. That takes
+// canceling in turn, so cancel.stet hands this down.
+pub type Comparison = fn(Power<Formula>, Power<Formula>) -> Fraction? fails TooLarge
 
 // The two formulas are `factor` times `first`, and `factor` times `second`.
 pub data Split { factor: Formula, first: Formula, second: Formula }
@@ -22,11 +25,27 @@ type Exponents = List<Fraction>
 type Sum = Map<Exponents, Fraction>
 
 // Each unknown is the first power of its kind that was read. So after e²ˣ, eˣ has the exponent 1/2.
-type Unknowns { powers: List<Power<Formula>> = [] }
+type Unknowns { compare: Comparison, powers: List<Power<Formula>> = [] }
+
+// This is a/b, if one is a sum or a whole power of one, and they have a factor in common.
+pub fn without_a_factor(a: Formula, b: Formula, take compare: Comparison) -> Formula?
+    fails TooLarge {
+  Power { base: top, exponent: m } = as_power_of_sum(a)
+  Power { base: bottom, exponent: n } = as_power_of_sum(b)
+  if top is :number(_) or bottom is :number(_) { return none }
+  if top is not :sum(_) and bottom is not :sum(_) { return none }
+
+  Split { factor, first, second } =
+    try (shared_power(top, bottom, compare) else shared_polynomial(top, bottom, compare))
+  Formula.quotient(
+    :product([:power(factor, m), :power(first, m)]),
+    :product([:power(factor, n), :power(second, n)]),
+  )
+}
 
 // A power that every term of both has as a factor. Brackets stay as they are.
-pub fn shared_power(a: Formula, b: Formula) -> Split? fails TooLarge {
-  var unknowns = Unknowns {}
+fn shared_power(a: Formula, b: Formula, take compare: Comparison) -> Split? fails TooLarge {
+  var unknowns = Unknowns { compare }
   second = unknowns.read_terms(b.terms(), false)
   first = unknowns.read_terms(a.terms(), false)
   keys = first.keys() + second.keys()
@@ -48,8 +67,9 @@ fn nearest_zero(exponents: [Fraction]) -> Fraction {
 }
 
 // The greatest factor that shows when both are multiplied out, unless it's only a number.
-pub fn shared_polynomial(a: Formula, b: Formula) -> Split? fails TooLarge {
-  var unknowns = Unknowns {}
+pub fn shared_polynomial(a: Formula, b: Formula, take compare: Comparison) -> Split?
+    fails TooLarge {
+  var unknowns = Unknowns { compare }
   second = unknowns.read(b, true)
   count_in_second = unknowns.powers.size
   first = unknowns.read(a, true)
@@ -151,7 +171,7 @@ fn Unknowns.read_terms(edit self, terms: [Formula], opens_brackets: Bool) -> Sum
 
 fn Unknowns.exponents_of(edit self, power: Power<Formula>) -> Exponents fails TooLarge {
   for at, known in @powers {
-    exponent = if power == known { one } else { fraction_of(power, known) else continue }
+    exponent = if power == known { one } else { @compare(power, known) else continue }
     return trimmed(List.filled(at, zero) + [exponent])
   }
 

@@ -1,14 +1,14 @@
 // Cancels a root against a factor on the other side of a bar, where no sign can be lost. A power
 // that's too large to multiply out, such as (3x)¹⁹, is treated like a root.
 import ../formulas/formula { Formula }
-import ./cancel { without_a_factor }
-import ./common_factor { Split, shared_polynomial }
+import ./common_factor { Comparison, Split, shared_polynomial, without_a_factor }
 import ./fraction { Fraction, TooLarge }
 import ./power { Power, as_power, as_power_of_sum }
 import ./term { Term }
 
 // This is root/other with something canceled, if anything can be.
-pub fn root_over(root: Formula, other: Formula) -> Formula? fails TooLarge {
+pub fn root_over(root: Formula, other: Formula, take compare: Comparison) -> Formula?
+    fails TooLarge {
   Power { base, exponent } = as_power(root)
   Term { coefficient: index, powers } = Term.of(exponent)
   if not powers.is_empty() { return none }
@@ -19,21 +19,22 @@ pub fn root_over(root: Formula, other: Formula) -> Formula? fails TooLarge {
   }
 
   if index.bottom == 1 { return none }
-  if base is :sum(_) and in_terms_of(base, other) is some(multiple) {
+  if base is :sum(_) and in_terms_of(base, other, compare) is some(multiple) {
     return Formula.quotient(root, multiple)
   }
 
-  whole_part_over(power, other)
+  whole_part_over(power, other, compare)
 }
 
 // (x² - 1)^(3/2) is (x² - 1)√(x² - 1), and the first of those can cancel.
-fn whole_part_over(root: Power<Fraction>, other: Formula) -> Formula? fails TooLarge {
+fn whole_part_over(root: Power<Fraction>, other: Formula, take compare: Comparison) -> Formula?
+    fails TooLarge {
   Power { base, exponent } = root
   if exponent.top < exponent.bottom { return none }
 
   whole = Formula.power(base, :number(exponent.top / exponent.bottom))
   ratio = if base is :sum(_) {
-    try without_a_factor(whole, other)
+    try without_a_factor(whole, other, compare)
   } else {
     (top, bottom) = (Term.in_full(whole), Term.of(other))
     if not top.shared_with(bottom).powers.any(it => it.exponent.top > 0) { return none }
@@ -46,10 +47,11 @@ fn whole_part_over(root: Power<Fraction>, other: Formula) -> Formula? fails TooL
 
 // Writes x² - 1 as (x + 1)(x - 1), to go with √(x + 1). Only all that's under a root can cancel,
 // since √(x² - 1) has values where √(x + 1) has none.
-fn in_terms_of(radicand: Formula, other: Formula) -> Formula? fails TooLarge {
+fn in_terms_of(radicand: Formula, other: Formula, take compare: Comparison) -> Formula?
+    fails TooLarge {
   Power { base: sum, exponent } = as_power_of_sum(other)
   if sum is not :sum(_) { return none }
-  Split { first, second, .. } = try shared_polynomial(sum, radicand)
+  Split { first, second, .. } = try shared_polynomial(sum, radicand, compare)
   if not Term.of(second).powers.is_empty() { return none }
   Formula.power(:quotient(:product([radicand, first]), second), exponent)
 }
