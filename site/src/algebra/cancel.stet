@@ -9,18 +9,18 @@
 import ../formulas/formula { Formula, negative_of, plain_product, product_of, quotient_of, sum_of }
 import ../formulas/order { canonical }
 import ./common_factor { without_a_factor }
-import ./fraction { Fraction, TooLarge }
+import ./fraction { DividesByZero, Fraction, TooLarge }
 import ./power { Power, as_power }
 import ./roots { root_over }
 import ./term { Term }
 import ./tidy { tidy_or_fail }
 
-// A formula that divides by zero is left as it is.
+// A formula that divides by zero, or already has a number over a billion, is left as it is.
 pub fn tidy_and_cancel_or_keep(formula: Formula) -> Formula {
-  tidy_and_cancel_or_fail(formula) catch TooLarge(_) { formula }
+  tidy_and_cancel_or_fail(formula) catch TooLarge(_) | DividesByZero(_) { formula }
 }
 
-fn tidy_and_cancel_or_fail(formula: Formula) -> Formula fails TooLarge {
+fn tidy_and_cancel_or_fail(formula: Formula) -> Formula fails TooLarge | DividesByZero {
   tidied = tidy_or_fail(formula)
   var best = canceled(tidied)
   if best == tidied { return best }
@@ -36,11 +36,11 @@ fn tidy_and_cancel_or_fail(formula: Formula) -> Formula fails TooLarge {
 // This ends because each step takes something off both sides of a bar, and none puts it back: a
 // number gets smaller, two powers become one, or a degree drops. That's why sums are only collected
 // between passes, since collecting can make a new fraction. This argument is tested, not proved.
-fn canceled(formula: Formula) -> Formula fails TooLarge {
+fn canceled(formula: Formula) -> Formula {
   if one_step_on(formula) is some(next) { canceled(next) } else { formula }
 }
 
-fn one_step_on(formula: Formula) -> Formula? fails TooLarge {
+fn one_step_on(formula: Formula) -> Formula? {
   inside = formula.map_parts(canceled)
   if inside != formula {
     return if inside is :sum(terms) { canonical(sum_of(terms)) } else { Term.of(inside).formula() }
@@ -51,11 +51,12 @@ fn one_step_on(formula: Formula) -> Formula? fails TooLarge {
   Term.of(try (with_powers_joined(above, below) else with_a_pair_canceled(above, below))).formula()
 }
 
-// A pair stays as it is if canceling it would take too large a number or degree.
+// A pair stays as it is if canceling it would take too large a number or degree, or if it shows
+// a zero below a bar.
 fn with_a_pair_canceled(above: [Formula], below: [Formula]) -> Formula? {
   for i, a in above {
     for j, b in below {
-      ratio = canceled_pair(a, b) catch TooLarge(_) { none } else continue
+      ratio = canceled_pair(a, b) catch TooLarge(_) | DividesByZero(_) { none } else continue
       return fraction(above[..i] + above[i + 1..], below[..j] + below[j + 1..], ratio)
     }
   }
@@ -64,7 +65,7 @@ fn with_a_pair_canceled(above: [Formula], below: [Formula]) -> Formula? {
 }
 
 // This is a/b with something canceled, if anything can be.
-fn canceled_pair(a: Formula, b: Formula) -> Formula? fails TooLarge {
+fn canceled_pair(a: Formula, b: Formula) -> Formula? {
   without_a_number(a, b)
     else without_a_factor(a, b, fraction_of)
     else sum_or_root_over(a, b)
@@ -72,13 +73,13 @@ fn canceled_pair(a: Formula, b: Formula) -> Formula? fails TooLarge {
 }
 
 // These two ways need the sum or the root to be above the bar, so a pair is tried both ways up.
-fn sum_or_root_over(a: Formula, b: Formula) -> Formula? fails TooLarge {
+fn sum_or_root_over(a: Formula, b: Formula) -> Formula? {
   term_by_term(a, b) else root_over(a, b, fraction_of)
 }
 
 // Divides each term of a sum by a power, if each has one that can be joined to it. Where one of
 // those is like the x^π in (x^π + x²)/x, no polynomial shows that.
-fn term_by_term(sum: Formula, divisor: Formula) -> Formula? fails TooLarge {
+fn term_by_term(sum: Formula, divisor: Formula) -> Formula? {
   :sum(terms) = sum else return none
   if divisor == :number(1) { return none }
 
@@ -102,7 +103,7 @@ fn fraction(above: [Formula], below: [Formula], factor: Formula) -> Formula {
 }
 
 // Joins all the powers of one base whose exponents are constant multiples of each other.
-fn with_powers_joined(above: [Formula], below: [Formula]) -> Formula? fails TooLarge {
+fn with_powers_joined(above: [Formula], below: [Formula]) -> Formula? {
   for power in below.map(as_power) {
     (tops, other_tops) = multiples_and_others(above, power)
     if tops.is_empty() { continue }
@@ -116,7 +117,7 @@ fn with_powers_joined(above: [Formula], below: [Formula]) -> Formula? fails TooL
 }
 
 // The power's base with this exponent. What's left of eˣ/e²ˣ is written as 1/eˣ, and not as e⁻ˣ.
-fn written_like(power: Power<Formula>, exponent: Formula) -> Formula fails TooLarge {
+fn written_like(power: Power<Formula>, exponent: Formula) -> Formula {
   share = fraction_of(Power { ..power, exponent }, power) else return :power(power.base, exponent)
   is_below = share.top < 0 and not power.exponent.factors().has(:minus)
   size = if is_below { share.negated() } else { share }
@@ -151,10 +152,8 @@ fn multiple_of(power: Power<Formula>, other: Power<Formula>) -> Formula? {
   if tower_height(power.exponent) != tower_height(other.exponent) { return none }
 
   // Here the passes start again, on just the two exponents.
-  ratio = tidy_and_cancel_or_fail(:quotient(power.exponent, other.exponent)) catch TooLarge(_) {
-    return none
-  }
-
+  quotient = Formula.quotient(power.exponent, other.exponent)
+  ratio = tidy_and_cancel_or_fail(quotient) catch TooLarge(_) | DividesByZero(_) { return none }
   if ratio.is_constant() { ratio } else { none }
 }
 
@@ -165,7 +164,7 @@ fn tower_height(formula: Formula) -> Int {
 }
 
 // Like multiple_of, but only if that constant is a whole number or a fraction.
-fn fraction_of(power: Power<Formula>, other: Power<Formula>) -> Fraction? fails TooLarge {
+fn fraction_of(power: Power<Formula>, other: Power<Formula>) -> Fraction? {
   term = Term.of(try multiple_of(power, other))
   if term.powers.is_empty() { term.coefficient } else { none }
 }

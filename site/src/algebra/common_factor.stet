@@ -2,7 +2,7 @@
 // such as x, √x, eˣ, sin(x) and π, so no identity is ever used.
 import big { Integer }
 import ../formulas/formula { Formula, negative_of, product_of, sum_of }
-import ./fraction { Fraction, TooLarge, one, zero }
+import ./fraction { DividesByZero, Fraction, TooLarge, one, zero }
 import ./polynomial { Polynomial, factored }
 import ./power { Power, as_power, as_power_of_sum }
 import ./tidy { tidy_or_fail }
@@ -13,7 +13,7 @@ const max_terms = 200
 
 // Says what fraction one power's exponent is of another's, if they have the same base. That takes
 // canceling in turn, so cancel.stet hands this down.
-pub type Comparison = fn(Power<Formula>, Power<Formula>) -> Fraction? fails TooLarge
+pub type Comparison = fn(Power<Formula>, Power<Formula>) -> Fraction? fails TooLarge | DividesByZero
 
 // The two formulas are `factor` times `first`, and `factor` times `second`.
 pub data Split { factor: Formula, first: Formula, second: Formula }
@@ -28,8 +28,7 @@ type Sum = Map<Exponents, Fraction>
 type Unknowns { compare: Comparison, powers: List<Power<Formula>> = [] }
 
 // This is a/b, if one is a sum or a whole power of one, and they have a factor in common.
-pub fn without_a_factor(a: Formula, b: Formula, take compare: Comparison) -> Formula?
-    fails TooLarge {
+pub fn without_a_factor(a: Formula, b: Formula, take compare: Comparison) -> Formula? {
   Power { base: top, exponent: m } = as_power_of_sum(a)
   Power { base: bottom, exponent: n } = as_power_of_sum(b)
   if top is :number(_) or bottom is :number(_) { return none }
@@ -44,7 +43,7 @@ pub fn without_a_factor(a: Formula, b: Formula, take compare: Comparison) -> For
 }
 
 // A power that every term of both has as a factor. Brackets stay as they are.
-fn shared_power(a: Formula, b: Formula, take compare: Comparison) -> Split? fails TooLarge {
+fn shared_power(a: Formula, b: Formula, take compare: Comparison) -> Split? {
   var unknowns = Unknowns { compare }
   second = unknowns.read_terms(b.terms(), false)
   first = unknowns.read_terms(a.terms(), false)
@@ -67,8 +66,7 @@ fn nearest_zero(exponents: [Fraction]) -> Fraction {
 }
 
 // The greatest factor that shows when both are multiplied out, unless it's only a number.
-pub fn shared_polynomial(a: Formula, b: Formula, take compare: Comparison) -> Split?
-    fails TooLarge {
+pub fn shared_polynomial(a: Formula, b: Formula, take compare: Comparison) -> Split? {
   var unknowns = Unknowns { compare }
   second = unknowns.read(b, true)
   count_in_second = unknowns.powers.size
@@ -97,7 +95,7 @@ pub fn shared_polynomial(a: Formula, b: Formula, take compare: Comparison) -> Sp
 data Scaled { scale: Sum, polynomial: Polynomial }
 
 // The polynomial counts each unknown's exponent in its own step.
-fn Scaled.of(sum: Sum, steps: [Fraction]) -> Scaled fails TooLarge {
+fn Scaled.of(sum: Sum, steps: [Fraction]) -> Scaled {
   coefficient = common_divisor(sum.values())
   lows = List.filled_by(steps.size, i => {
     var low = zero
@@ -115,7 +113,7 @@ fn Scaled.of(sum: Sum, steps: [Fraction]) -> Scaled fails TooLarge {
   Scaled { scale: lone_term(trimmed(lows), coefficient), polynomial }
 }
 
-fn as_sum(polynomial: Polynomial, steps: [Fraction]) -> Sum fails TooLarge {
+fn as_sum(polynomial: Polynomial, steps: [Fraction]) -> Sum {
   var sum = Sum()
   for degrees, coefficient in polynomial {
     key = trimmed(List.filled_by(steps.size, i => steps[i].times(Fraction(degrees[i], 1))))
@@ -126,13 +124,13 @@ fn as_sum(polynomial: Polynomial, steps: [Fraction]) -> Sum fails TooLarge {
 }
 
 // The largest fraction that goes into each a whole number of times, or 1 if they're all zero.
-fn common_divisor(fractions: [Fraction]) -> Fraction fails TooLarge {
+fn common_divisor(fractions: [Fraction]) -> Fraction {
   var divisor = zero
   for fraction in fractions { divisor = divisor.common_divisor(fraction) }
   if divisor == zero { one } else { divisor }
 }
 
-fn Unknowns.read(edit self, formula: Formula, opens_brackets: Bool) -> Sum fails TooLarge {
+fn Unknowns.read(edit self, formula: Formula, opens_brackets: Bool) -> Sum {
   var product = lone_term([], one)
   match formula {
     :number(value) => return lone_term([], Fraction(value, 1))
@@ -160,7 +158,7 @@ fn Unknowns.read(edit self, formula: Formula, opens_brackets: Bool) -> Sum fails
   product
 }
 
-fn Unknowns.read_terms(edit self, terms: [Formula], opens_brackets: Bool) -> Sum fails TooLarge {
+fn Unknowns.read_terms(edit self, terms: [Formula], opens_brackets: Bool) -> Sum {
   var sum = Sum()
   for term in terms {
     for key, value in @read(term, opens_brackets) { add_term(edit sum, key, value) }
@@ -169,7 +167,7 @@ fn Unknowns.read_terms(edit self, terms: [Formula], opens_brackets: Bool) -> Sum
   sum
 }
 
-fn Unknowns.exponents_of(edit self, power: Power<Formula>) -> Exponents fails TooLarge {
+fn Unknowns.exponents_of(edit self, power: Power<Formula>) -> Exponents {
   for at, known in @powers {
     exponent = if power == known { one } else { @compare(power, known) else continue }
     return trimmed(List.filled(at, zero) + [exponent])
@@ -179,7 +177,7 @@ fn Unknowns.exponents_of(edit self, power: Power<Formula>) -> Exponents fails To
   List.filled(@powers.size - 1, zero) + [one]
 }
 
-fn Unknowns.write(self, sum: Sum) -> Formula fails TooLarge {
+fn Unknowns.write(self, sum: Sum) -> Formula {
   // -(x + 1) can join an x + 1 beside it, where -x - 1 can't.
   if sum.size > 1 and sum.values().all(it => it.top < 0) {
     return negative_of(@write(times(sum, lone_term([], one.negated()))))
@@ -197,7 +195,7 @@ fn Unknowns.write(self, sum: Sum) -> Formula fails TooLarge {
   tidy_or_fail(sum_of(terms))
 }
 
-fn times(a: Sum, b: Sum) -> Sum fails TooLarge {
+fn times(a: Sum, b: Sum) -> Sum {
   var product = Sum()
   for p, m in a {
     for q, n in b {

@@ -1,8 +1,10 @@
 // Exact arithmetic for coefficients and exponents.
 import ../formulas/formula { Formula, negative_of, quotient_of }
 
-// Dividing by zero counts too.
+// A number would pass `largest`, or a polynomial would be too large to work with.
 pub data TooLarge {}
+
+pub data DividesByZero {}
 
 pub const largest = 1_000_000_000
 
@@ -17,7 +19,8 @@ pub const one = Fraction { top: 1, bottom: 1 }
 pub const half = Fraction { top: 1, bottom: 2 }
 
 pub fn Fraction.new(top: Int, bottom: Int) -> Fraction {
-  if bottom == 0 { fail TooLarge {} }
+  require bottom != 0
+
   divisor = if bottom < 0 { -top.gcd(bottom) } else { top.gcd(bottom) }
   Fraction {
     top: Part.of(top / divisor) else fail TooLarge {},
@@ -34,6 +37,7 @@ pub fn Fraction.times(self, other: Fraction) -> Fraction {
 }
 
 pub fn Fraction.over(self, other: Fraction) -> Fraction {
+  if other.top == 0 { fail DividesByZero {} }
   Fraction(@top * other.bottom, @bottom * other.top)
 }
 
@@ -46,10 +50,8 @@ pub fn Fraction.negated(self) -> Fraction { Fraction { top: -@top, bottom: @bott
 
 // Only the result has to fit, and not the power itself. Unless the base is 0, 1 or -1, a long loop
 // soon fails.
-pub fn Fraction.times_power(self, base: Fraction, exponent: Int) -> Fraction fails TooLarge {
-  if exponent < 0 {
-    return @times_power(Fraction(base.bottom, base.top), -exponent)
-  }
+pub fn Fraction.times_power(self, base: Fraction, exponent: Int) -> Fraction {
+  if exponent < 0 { return @times_power(one.over(base), -exponent) }
 
   var product = self
   count = if @top == 0 or base.is_trivial() { min(exponent, 2 + exponent % 2) } else { exponent }

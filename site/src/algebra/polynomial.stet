@@ -14,7 +14,7 @@ const max_bits = 20_000
 // This is the heuristic method of Char, Geddes and Gonnet. Give the last unknown a large value, and
 // the common factor of what's left has the true factor's coefficients as its digits in that base.
 // An unlucky value gives something that doesn't divide both, and then another is tried.
-pub fn factored(a: Polynomial, b: Polynomial) -> Factored fails TooLarge {
+pub fn factored(a: Polynomial, b: Polynomial) -> Factored {
   require not b.is_empty()
 
   unknowns = b.keys()[0].size
@@ -55,7 +55,7 @@ fn with_content(polynomial: Polynomial, wanted: Integer) -> Polynomial {
   Map.of(polynomial.keys(), key => (key, division(polynomial[key], present).quotient.mul(wanted)))
 }
 
-fn with_last_at(polynomial: Polynomial, value: Integer) -> Polynomial fails TooLarge {
+fn with_last_at(polynomial: Polynomial, value: Integer) -> Polynomial {
   var result = Polynomial()
   for key, coefficient in polynomial {
     exponent = key[key.size - 1]

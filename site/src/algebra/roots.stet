@@ -2,13 +2,12 @@
 // that's too large to multiply out, such as (3x)¹⁹, is treated like a root.
 import ../formulas/formula { Formula }
 import ./common_factor { Comparison, Split, shared_polynomial, without_a_factor }
-import ./fraction { Fraction, TooLarge }
+import ./fraction { Fraction }
 import ./power { Power, as_power, as_power_of_sum }
 import ./term { Term }
 
 // This is root/other with something canceled, if anything can be.
-pub fn root_over(root: Formula, other: Formula, take compare: Comparison) -> Formula?
-    fails TooLarge {
+pub fn root_over(root: Formula, other: Formula, take compare: Comparison) -> Formula? {
   Power { base, exponent } = as_power(root)
   Term { coefficient: index, powers } = Term.of(exponent)
   if not powers.is_empty() { return none }
@@ -27,8 +26,7 @@ pub fn root_over(root: Formula, other: Formula, take compare: Comparison) -> For
 }
 
 // (x² - 1)^(3/2) is (x² - 1)√(x² - 1), and the first of those can cancel.
-fn whole_part_over(root: Power<Fraction>, other: Formula, take compare: Comparison) -> Formula?
-    fails TooLarge {
+fn whole_part_over(root: Power<Fraction>, other: Formula, take compare: Comparison) -> Formula? {
   Power { base, exponent } = root
   if exponent.top < exponent.bottom { return none }
 
@@ -47,8 +45,7 @@ fn whole_part_over(root: Power<Fraction>, other: Formula, take compare: Comparis
 
 // Writes x² - 1 as (x + 1)(x - 1), to go with √(x + 1). Only all that's under a root can cancel,
 // since √(x² - 1) has values where √(x + 1) has none.
-fn in_terms_of(radicand: Formula, other: Formula, take compare: Comparison) -> Formula?
-    fails TooLarge {
+fn in_terms_of(radicand: Formula, other: Formula, take compare: Comparison) -> Formula? {
   Power { base: sum, exponent } = as_power_of_sum(other)
   if sum is not :sum(_) { return none }
   Split { first, second, .. } = try shared_polynomial(sum, radicand, compare)
@@ -57,7 +54,7 @@ fn in_terms_of(radicand: Formula, other: Formula, take compare: Comparison) -> F
 }
 
 // Rewrites a root of c·uⁿ with a whole power of u outside it, if the other term has a power of u.
-fn with_a_power_outside(root: Power<Fraction>, other: Term) -> Formula? fails TooLarge {
+fn with_a_power_outside(root: Power<Fraction>, other: Term) -> Formula? {
   inside = Term.of(root.base)
   [Power { base: u, exponent: degree }] = inside.powers else return none
   if u == root.base or degree.bottom != 1 or degree.top < 1 { return none }

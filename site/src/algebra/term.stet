@@ -2,22 +2,22 @@
 // multiplying and canceling are just arithmetic on exponents.
 import ../formulas/formula { Formula, product_of, quotient_of }
 import ../formulas/order { canonical }
-import ./fraction { Fraction, TooLarge, half, largest, one, zero }
+import ./fraction { DividesByZero, Fraction, TooLarge, half, largest, one, zero }
 import ./power { Power }
 
 // Whatever would take a number over a billion is left among the powers, as (3x)¹⁹ is.
 pub data Term { coefficient: Fraction = one, powers: List<Power<Fraction>> = [] }
 
-pub fn Term.of(formula: Formula) -> Term fails TooLarge { Term.gathered(formula).opened() }
+pub fn Term.of(formula: Formula) -> Term { Term.gathered(formula).opened() }
 
 // This fails where `of` would leave something that's too large.
-pub fn Term.in_full(formula: Formula) -> Term fails TooLarge {
+pub fn Term.in_full(formula: Formula) -> Term {
   term = Term.of(formula)
   if term.powers.any(power => can_open(power)) { fail TooLarge {} }
   term
 }
 
-fn Term.gathered(formula: Formula) -> Term fails TooLarge {
+fn Term.gathered(formula: Formula) -> Term {
   match formula {
     :number(value) => Term { coefficient: Fraction(value, 1) }
     :minus => Term { coefficient: one.negated() }
@@ -50,11 +50,14 @@ fn term_of_power(base: Formula, exponent: Formula) -> Term {
 fn single(base: Formula, exponent: Fraction) -> Term { Term { powers: [Power { base, exponent }] } }
 
 // Multiplies out each whole power that fits, such as (3x)², or the (3x)¹ that √(3x) √(3x) makes.
-fn Term.opened(take self) -> Term fails TooLarge {
+// One that would divide by zero stays too, as 0⁻¹ does in 1/(√0 √0).
+fn Term.opened(take self) -> Term {
   for at, power in @powers {
     if not can_open(power) { continue }
     rest = Term { coefficient: @coefficient, powers: @powers[..at] + @powers[at + 1..] }
-    product = rest.times_power(Term.gathered(power.base), power.exponent.top) catch TooLarge(_) {
+    product = {
+      rest.times_power(Term.gathered(power.base), power.exponent.top)
+    } catch TooLarge(_) | DividesByZero(_) {
       continue
     }
 
@@ -72,7 +75,7 @@ fn can_open(power: Power<Fraction>) -> Bool {
   }
 }
 
-pub fn Term.times(take self, other: Term) -> Term fails TooLarge {
+pub fn Term.times(take self, other: Term) -> Term {
   var powers = @powers
   for power in other.powers { add_power(edit powers, power) }
 
@@ -117,8 +120,9 @@ pub fn Term.over(self, other: Term) -> Term { @times(other.raised(-1)) }
 
 pub fn Term.raised(self, exponent: Int) -> Term { Term {}.times_power(self, exponent) }
 
-// This fails if the result's coefficient or an exponent would be too large.
-fn Term.times_power(self, base: Term, exponent: Int) -> Term fails TooLarge {
+// This fails if the result's coefficient or an exponent would be too large, or if it's a negative
+// power of zero.
+fn Term.times_power(self, base: Term, exponent: Int) -> Term {
   Term { coefficient: @coefficient.times_power(base.coefficient, exponent), powers: @powers }.times(
     Term {
       powers: base.powers.map(it => Power {
@@ -151,12 +155,15 @@ fn Term.coefficient_as(self, other: Term) -> Fraction? {
     )
   if has_same_powers { return @coefficient }
 
-  ratio = @over(Term { powers: other.powers }).taken_apart() catch TooLarge(_) { return none }
+  ratio = @over(Term { powers: other.powers }).taken_apart() catch TooLarge(_) | DividesByZero(_) {
+    return none
+  }
+
   if ratio.powers.is_empty() { ratio.coefficient } else { none }
 }
 
 // Breaks up whatever can be, so that e^(2x + 1) becomes (eˣ)² e, and (2x)² becomes 4x².
-fn Term.taken_apart(self) -> Term fails TooLarge {
+fn Term.taken_apart(self) -> Term {
   var whole = Term { coefficient: @coefficient }
   for Power { base, exponent } in @powers {
     match base {
@@ -172,7 +179,7 @@ fn Term.taken_apart(self) -> Term fails TooLarge {
   whole
 }
 
-fn power_by_term(base: Formula, exponent: Term) -> Term fails TooLarge {
+fn power_by_term(base: Formula, exponent: Term) -> Term {
   Term { coefficient: number, powers } = exponent
   if not powers.is_empty() {
     return single(:power(base, Term { powers }.formula()), number)
@@ -182,7 +189,7 @@ fn power_by_term(base: Formula, exponent: Term) -> Term fails TooLarge {
 }
 
 // The terms of a sum, or of a number times a sum.
-pub fn addends(formula: Formula) -> List<Term> fails TooLarge {
+pub fn addends(formula: Formula) -> List<Term> {
   formula.terms().flat_map(part => {
     term = Term.of(part)
     [Power { base: :sum(inside), exponent }] = term.powers else return [term]
@@ -207,13 +214,13 @@ pub fn Term.shared_with(self, other: Term) -> Term {
   }
 }
 
-pub fn Term.formula(self) -> Formula fails TooLarge {
+pub fn Term.formula(self) -> Formula {
   if @coefficient == zero { return :number(0) }
   Term { coefficient, powers } = @opened()
   canonical(product_of([coefficient.formula()] + powers.map(it => power_of(it.base, it.exponent))))
 }
 
-fn power_of(take base: Formula, exponent: Fraction) -> Formula fails TooLarge {
+fn power_of(take base: Formula, exponent: Fraction) -> Formula {
   if exponent.top < 0 {
     return quotient_of(:number(1), power_of(base, exponent.negated()))
   }

@@ -2,19 +2,19 @@
 // alone. It doesn't look inside sums or roots for more to cancel, which is cancel.stet's job.
 import ../formulas/formula { Formula, sum_of }
 import ../formulas/order { canonical }
-import ./fraction { Fraction, TooLarge, one, zero }
+import ./fraction { DividesByZero, Fraction, TooLarge, one, zero }
 import ./power { Power }
 import ./term { Term, addends }
 
 // Multiplying out more terms than this would hardly ever shorten an answer.
 const max_expanded_terms = 16
 
-// A formula that divides by zero is left as it is.
+// A formula that divides by zero, or already has a number over a billion, is left as it is.
 pub fn tidy_or_keep(formula: Formula) -> Formula {
-  tidy_or_fail(formula) catch TooLarge(_) { formula }
+  tidy_or_fail(formula) catch TooLarge(_) | DividesByZero(_) { formula }
 }
 
-pub fn tidy_or_fail(formula: Formula) -> Formula fails TooLarge {
+pub fn tidy_or_fail(formula: Formula) -> Formula fails TooLarge | DividesByZero {
   match formula {
     :sum(parts) => simplified_sum(parts, Term {})
     :quotient(:sum(parts), bottom) => simplified_sum(parts, Term.of(tidy_or_fail(bottom)))
@@ -26,7 +26,7 @@ pub fn tidy_or_fail(formula: Formula) -> Formula fails TooLarge {
 
 // A power such as (x/100)⁴ isn't multiplied out until the rest of its product is known, since the
 // whole may not fit.
-fn simplified_factor(factor: Formula) -> Formula fails TooLarge {
+fn simplified_factor(factor: Formula) -> Formula {
   if not has_scaled_power(factor) { return tidy_or_fail(factor) }
   if factor is :power(_, _) {
     factor.map_parts(tidy_or_fail)
@@ -74,7 +74,7 @@ fn shortest_sum(terms: [Term]) -> Formula {
 }
 
 // Adds up like terms.
-fn collected(terms: [Term]) -> Formula fails TooLarge {
+fn collected(terms: [Term]) -> Formula {
   var totals = List<Term>()
   for term in terms { add_to(edit totals, term) }
   parts = totals.filter(total => total.coefficient != zero).map(total => total.formula())

@@ -54,3 +54,8 @@ test "tidying never changes a value" (seed: Int) {
     if is_tame_at(formula, x) { expect are_close(value_at(formula, x), value_at(tidied, x)) }
   }
 }
+
+test "tidying says whether it met a zero below a bar or too large a number" {
+  expect tidy_or_fail(formula_of(each("x/(1 - 1)", "(x - x)^-2"))) fails DividesByZero {}
+  expect tidy_or_fail(:number(1_000_000_001)) fails TooLarge {}
+}

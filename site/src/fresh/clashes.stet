@@ -1,6 +1,6 @@
 // Finds what a student would simplify before starting: like terms, repeated or canceling factors,
 // and fractions that aren't in lowest terms.
-import ../algebra/fraction { TooLarge }
+import ../algebra/fraction { DividesByZero, TooLarge }
 import ../algebra/term { Term }
 import ../formulas/formula { Formula }
 import ./polynomials { share_a_factor }
@@ -10,9 +10,10 @@ import ./spots { settled }
 data Pair { before: Formula, after: Formula }
 
 // `after` is `before` with changes applied, and isn't yet settled. A clash that was already in the
-// missed problem, as in x √x, may stay. If the numbers are too large to tell, that counts as one.
+// missed problem, as in x √x, may stay. If large numbers or a division by zero make it impossible
+// to tell, that counts as one.
 pub fn creates_clash(before: Formula, after: Formula) -> Bool {
-  has_new_clash(pair_of(before, after)) catch TooLarge(_) { true }
+  has_new_clash(pair_of(before, after)) catch TooLarge(_) | DividesByZero(_) { true }
 }
 
 // A gained coefficient is left off, so that the parts line up. It makes no two things more alike.
@@ -38,7 +39,7 @@ fn Pair.factors(self) -> List<Pair> {
   }
 }
 
-fn has_new_clash(pair: Pair) -> Bool fails TooLarge {
+fn has_new_clash(pair: Pair) -> Bool {
   if pair.before == pair.after { return false }
   match pair.before {
     :sum(_) => have_new_clash(pair.parts(), likeness_of_terms)
@@ -47,8 +48,10 @@ fn has_new_clash(pair: Pair) -> Bool fails TooLarge {
   }
 }
 
-fn have_new_clash(pairs: [Pair], likeness: fn(Formula, Formula) -> Int fails TooLarge) -> Bool
-    fails TooLarge {
+fn have_new_clash(
+  pairs: [Pair],
+  likeness: fn(Formula, Formula) -> Int fails TooLarge | DividesByZero,
+) -> Bool {
   changed = pairs.map(pair => settled(pair.after))
   for j, pair in pairs {
     for i in 0..j {

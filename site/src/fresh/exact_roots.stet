@@ -1,12 +1,13 @@
 // Finds roots that come out exactly, such as √4, 8^(2/3) and √(5x²).
-import ../algebra/fraction { TooLarge }
+import ../algebra/fraction { DividesByZero, TooLarge }
 import ../algebra/term { Term, addends }
 import ../algebra/tidy { tidy_or_keep }
 import ../formulas/formula { Formula }
 
 pub fn has_exact_root(formula: Formula) -> Bool {
-  // Only a root that divides by zero can fail, and that has no value to come out.
-  formula.parts().any(has_exact_root) or (is_exact_root(formula) catch TooLarge(_) { false })
+  // A root that divides by zero has no value to come out, and one that's too large can't be told.
+  formula.parts().any(has_exact_root)
+    or (is_exact_root(formula) catch TooLarge(_) | DividesByZero(_) { false })
 }
 
 fn is_exact_root(formula: Formula) -> Bool {
