@@ -1,22 +1,19 @@
 // Finds a factor that two formulas share. They're read as polynomials in whatever powers they hold,
-// such as x, √x, eˣ, sin(x) and π, so no identity is ever used.
+// such as x, √x, eˣ, sin(x) and π, so no identity is ever used. modular_factor.stet has a
+// narrower test, and says why both are kept.
 import big { Integer }
 import ../formulas/formula { Formula, negative_of, product_of, sum_of }
 import ./fraction { DividesByZero, Fraction, TooLarge, one, zero }
-import ./polynomial { Polynomial, factored }
+import ./polynomial { Factored, Polynomial, factored, max_degree }
 import ./power { Power, as_power, as_power_of_sum }
 import ./tidy { tidy_or_fail }
 
-// Beyond these, the work would be felt while typing.
-const max_degree = 100
+// Beyond this, the work would be felt while typing.
 const max_terms = 200
 
 // Says what fraction one power's exponent is of another's, if they have the same base. That takes
 // canceling in turn, so cancel.stet hands this down.
 pub type Comparison = fn(Power<Formula>, Power<Formula>) -> Fraction? fails TooLarge | DividesByZero
-
-// The two formulas are `factor` times `first`, and `factor` times `second`.
-pub data Split { factor: Formula, first: Formula, second: Formula }
 
 // The exponent of each unknown in a term. Zeros at the end are left off.
 type Exponents = List<Fraction>
@@ -34,7 +31,7 @@ pub fn without_a_factor(a: Formula, b: Formula, take compare: Comparison) -> For
   if top is :number(_) or bottom is :number(_) { return none }
   if top is not :sum(_) and bottom is not :sum(_) { return none }
 
-  Split { factor, first, second } =
+  Factored { factor, first, second } =
     try (shared_power(top, bottom, compare) else shared_polynomial(top, bottom, compare))
   Formula.quotient(
     :product([:power(factor, m), :power(first, m)]),
@@ -43,7 +40,7 @@ pub fn without_a_factor(a: Formula, b: Formula, take compare: Comparison) -> For
 }
 
 // A power that every term of both has as a factor. Brackets stay as they are.
-fn shared_power(a: Formula, b: Formula, take compare: Comparison) -> Split? {
+fn shared_power(a: Formula, b: Formula, take compare: Comparison) -> Factored<Formula>? {
   var unknowns = Unknowns { compare }
   second = unknowns.read_terms(b.terms(), false)
   first = unknowns.read_terms(a.terms(), false)
@@ -52,7 +49,7 @@ fn shared_power(a: Formula, b: Formula, take compare: Comparison) -> Split? {
   if shared.is_empty() { return none }
 
   inverse = lone_term(shared.map(it => it.negated()), one)
-  Split {
+  Factored {
     factor: unknowns.write(lone_term(shared, one)),
     first: unknowns.write(times(first, inverse)),
     second: unknowns.write(times(second, inverse)),
@@ -66,14 +63,14 @@ fn nearest_zero(exponents: [Fraction]) -> Fraction {
 }
 
 // The greatest factor that shows when both are multiplied out, unless it's only a number.
-pub fn shared_polynomial(a: Formula, b: Formula, take compare: Comparison) -> Split? {
+pub fn shared_polynomial(a: Formula, b: Formula, take compare: Comparison) -> Factored<Formula>? {
   var unknowns = Unknowns { compare }
   second = unknowns.read(b, true)
   count_in_second = unknowns.powers.size
   first = unknowns.read(a, true)
   if second.is_empty() { return none }
   if first.is_empty() {
-    return Split { factor: b, first: :number(0), second: :number(1) }
+    return Factored { factor: b, first: :number(0), second: :number(1) }
   }
 
   if first.keys().all(key => key.first_items(count_in_second).all(it => it == zero)) { return none }
@@ -84,7 +81,7 @@ pub fn shared_polynomial(a: Formula, b: Formula, take compare: Comparison) -> Sp
   found = factored(p.polynomial, q.polynomial)
   if found.factor.keys().all(key => key.all(it => it == 0)) { return none }
 
-  Split {
+  Factored {
     factor: unknowns.write(as_sum(found.factor, steps)),
     first: product_of([unknowns.write(p.scale), unknowns.write(as_sum(found.first, steps))]),
     second: product_of([unknowns.write(q.scale), unknowns.write(as_sum(found.second, steps))]),

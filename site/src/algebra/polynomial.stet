@@ -5,8 +5,11 @@ import ./fraction { TooLarge }
 // Each key has an exponent for every unknown. No coefficient is zero.
 pub type Polynomial = Map<List<Int>, Integer>
 
-// The two polynomials are `factor` times `first`, and `factor` times `second`.
-pub data Factored { factor: Polynomial, first: Polynomial, second: Polynomial }
+// Two polynomials or formulas, as `factor` times `first`, and `factor` times `second`.
+pub data Factored<T> { factor: T, first: T, second: T }
+
+// No search for a common factor goes beyond this, since the work would be felt while typing.
+pub const max_degree = 100
 
 // Longer numbers would be felt while typing. Only high powers of several unknowns lead to them.
 const max_bits = 20_000
@@ -14,7 +17,7 @@ const max_bits = 20_000
 // This is the heuristic method of Char, Geddes and Gonnet. Give the last unknown a large value, and
 // the common factor of what's left has the true factor's coefficients as its digits in that base.
 // An unlucky value gives something that doesn't divide both, and then another is tried.
-pub fn factored(a: Polynomial, b: Polynomial) -> Factored {
+pub fn factored(a: Polynomial, b: Polynomial) -> Factored<Polynomial> {
   require not b.is_empty()
 
   unknowns = b.keys()[0].size

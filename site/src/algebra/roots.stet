@@ -1,8 +1,9 @@
 // Cancels a root against a factor on the other side of a bar, where no sign can be lost. A power
 // that's too large to multiply out, such as (3x)¹⁹, is treated like a root.
 import ../formulas/formula { Formula }
-import ./common_factor { Comparison, Split, shared_polynomial, without_a_factor }
+import ./common_factor { Comparison, shared_polynomial, without_a_factor }
 import ./fraction { Fraction }
+import ./polynomial { Factored }
 import ./power { Power, as_power, as_power_of_sum }
 import ./term { Term }
 
@@ -48,7 +49,7 @@ fn whole_part_over(root: Power<Fraction>, other: Formula, take compare: Comparis
 fn in_terms_of(radicand: Formula, other: Formula, take compare: Comparison) -> Formula? {
   Power { base: sum, exponent } = as_power_of_sum(other)
   if sum is not :sum(_) { return none }
-  Split { first, second, .. } = try shared_polynomial(sum, radicand, compare)
+  Factored { first, second, .. } = try shared_polynomial(sum, radicand, compare)
   if not Term.of(second).powers.is_empty() { return none }
   Formula.power(:quotient(:product([radicand, first]), second), exponent)
 }

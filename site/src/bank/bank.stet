@@ -1,12 +1,12 @@
 // The bank of problems. Its seeds are fixed, so everyone gets the same one.
 import random
+import ../algebra/modular_factor { share_a_factor_in_x }
+import ../algebra/tidy { tidy_or_keep }
 import ../calculus/problem { Problem }
 import ../calculus/rules { Method }
-import ../algebra/tidy { tidy_or_keep }
 import ../formulas/formula { Formula }
 import ../formulas/order { canonical }
 import ../formulas/parse { parse }
-import ../fresh/polynomials { share_a_factor }
 import ../fresh/values { surely_varies }
 import ./recipes { staples, slots }
 
@@ -71,7 +71,8 @@ fn collapses(formula: Formula) -> Bool {
     :power(:power(_, _) | :call(:sqrt, _) | :product(_), _) => true
     :quotient(:number(top), :number(bottom)) => top.gcd(bottom) > 1
     :quotient(top, bottom)
-      if (share_a_factor(top, bottom) catch _ { panic("a recipe's numbers are small") }) => true
+      if (share_a_factor_in_x(top, bottom) catch _ { panic("a recipe's numbers are small") }) =>
+        true
     else => formula.parts().any(collapses)
   }
 }

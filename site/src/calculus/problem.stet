@@ -1,8 +1,8 @@
 // A problem is a formula to differentiate, together with its worked answer.
+import ../algebra/cancel { tidy_and_cancel_or_keep }
 import ../formulas/arrange { arranged }
 import ../formulas/formula { Formula }
 import ../formulas/order { canonical, canonical_is_settled }
-import ../algebra/cancel { tidy_and_cancel_or_keep }
 import ./rules { Method, Rule, differentiate_once }
 import ./textbook { calls_for, is_left, is_pending, line_calls_for, methods_agree, needs_own_step }
 

@@ -1,10 +1,10 @@
 // The rules of differentiation. Each rewrite is made in one place together with the names of the
 // rules that it uses, so what a problem needs is read off its worked answer and never guessed.
+import ../algebra/tidy { tidy_or_keep }
 import ../formulas/formula {
   Formula, Function, negative_of, plain_product, product_of, quotient_of, sum_of,
 }
 import ./textbook { calls_for, leaves_pending, needs_own_step, stands_in_for }
-import ../algebra/tidy { tidy_or_keep }
 
 pub table Rule | title: Str {
   constant     | "Constant rule"

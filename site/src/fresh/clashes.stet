@@ -1,9 +1,9 @@
 // Finds what a student would simplify before starting: like terms, repeated or canceling factors,
 // and fractions that aren't in lowest terms.
 import ../algebra/fraction { DividesByZero, TooLarge }
+import ../algebra/modular_factor { share_a_factor_in_x }
 import ../algebra/term { Term }
 import ../formulas/formula { Formula }
-import ./polynomials { share_a_factor }
 import ./spots { settled }
 
 // A part of the missed problem, and what the changes made of it.
@@ -71,7 +71,7 @@ fn likeness_of_terms(a: Formula, b: Formula) -> Int {
 fn likeness_of_factors(a: Formula, b: Formula) -> Int {
   if a == b { return 3 }
   (first, second) = (base_of(a), base_of(b))
-  if are_multiples(first, second) { 2 } else if share_a_factor(first, second) { 1 } else { 0 }
+  if are_multiples(first, second) { 2 } else if share_a_factor_in_x(first, second) { 1 } else { 0 }
 }
 
 fn base_of(factor: Formula) -> read Formula {

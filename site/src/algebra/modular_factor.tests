@@ -1,6 +1,6 @@
 import ../formulas/helpers { formula_of }
 
-fn share(a: Str, b: Str) -> Bool { share_a_factor(formula_of(a), formula_of(b)) }
+fn share(a: Str, b: Str) -> Bool { share_a_factor_in_x(formula_of(a), formula_of(b)) }
 
 test share {
   "x^3 + 1", "x + 1"         => true
@@ -11,6 +11,7 @@ test share {
   "x^2 + x", "x"             => true
   "x^2 + 1", "2"             => false
   "x^2 - 1", "sin(x) - 1"    => false
+  "x - 4", "sqrt(x) - 2"     => false
   "x^999999999 + 2", "x + 1" => false
 }
 
