@@ -6,9 +6,10 @@
 // 3. If anything was canceled, both run again, for as long as the formula gets shorter.
 //
 // No step changes a value, or takes one away.
-import ../formulas/formula { Formula, negative_of, plain_product, product_of, quotient_of, sum_of }
+import ../formulas/formula { Formula, negative_of, plain_product, sum_of }
 import ../formulas/order { canonical }
 import ./common_factor { without_a_factor }
+import ./common_number { without_a_number }
 import ./fraction { DividesByZero, Fraction, TooLarge }
 import ./power { Power, as_power }
 import ./roots { root_over }
@@ -167,54 +168,4 @@ fn tower_height(formula: Formula) -> Int {
 fn fraction_of(power: Power<Formula>, other: Power<Formula>) -> Fraction? {
   term = Term.of(try multiple_of(power, other))
   if term.powers.is_empty() { term.coefficient } else { none }
-}
-
-fn without_a_number(a: Formula, b: Formula) -> Formula? {
-  divisor = try numbers_in(b)
-    .filter(n => n > 1)
-    .map(n => divisor_of(a, divisor_of(b, n)))
-    .first_where(it => it > 1)
-  Formula.quotient(divided(a, divisor), divided(b, divisor))
-}
-
-fn numbers_in(formula: Formula) -> List<Int> {
-  if formula is :number(value) { [value] } else { formula.parts().flat_map(numbers_in) }
-}
-
-// The largest divisor of `number` that divides every term, outside any power, root or function.
-fn divisor_of(formula: Formula, number: Int) -> Int {
-  match formula {
-    :number(value) => value.gcd(number)
-    :sum(terms) => {
-      var divisor = number
-      for term in terms { divisor = divisor_of(term, divisor) }
-      divisor
-    }
-    :product(factors) => {
-      var divisor = 1
-      for factor in factors { divisor *= divisor_of(factor, number / divisor) }
-      divisor
-    }
-    :quotient(top, _) => divisor_of(top, number)
-    else => 1
-  }
-}
-
-fn divided(formula: Formula, divisor: Int) -> Formula {
-  match formula {
-    :number(value) => :number(value / divisor)
-    :sum(terms) => canonical(sum_of(terms.map(term => divided(term, divisor))))
-    :product(factors) => {
-      var left = divisor, parts = List<Formula>()
-      for factor in factors {
-        share = divisor_of(factor, left)
-        parts.push(divided(factor, share))
-        left /= share
-      }
-
-      product_of(parts)
-    }
-    :quotient(top, bottom) => quotient_of(divided(top, divisor), bottom)
-    else => formula
-  }
 }

@@ -1,5 +1,5 @@
-// Finds what a student would simplify before starting: like terms, repeated or canceling factors,
-// and fractions that aren't in lowest terms.
+// Finds what a student would simplify before starting: like terms, and repeated or canceling
+// factors.
 import ../algebra/fraction { DividesByZero, TooLarge }
 import ../algebra/modular_factor { share_a_factor_in_x }
 import ../algebra/term { Term }
@@ -90,29 +90,4 @@ fn are_multiples(a: Formula, b: Formula) -> Bool {
   })
 
   ratios.all(ratio => ratio is not none and ratio == ratios[0])
-}
-
-// This rules out 4/6, 4x/6 and (2x + 4)/6.
-pub fn is_in_lowest_terms(formula: Formula) -> Bool {
-  if formula is :quotient(top, bottom) {
-    if divisors(top).any(above => divisors(bottom).any(below => above.gcd(below) > 1)) {
-      return false
-    }
-  }
-
-  formula.parts().all(is_in_lowest_terms)
-}
-
-// Numbers that can be seen to divide the formula.
-fn divisors(formula: Formula) -> List<Int> {
-  match formula {
-    :number(value) => [value]
-    :product(factors) => factors.flat_map(divisors)
-    :sum(terms) => {
-      var shared = 0
-      for term in terms { shared = shared.gcd(divisors(term).max() else 1) }
-      [shared]
-    }
-    else => []
-  }
 }

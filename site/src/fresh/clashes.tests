@@ -1,4 +1,3 @@
-import ../formulas/helpers { formula_of }
 import ../formulas/parse { parse }
 
 // Neither is put in order, so their parts line up as they're typed.
@@ -30,13 +29,4 @@ test "a clash that the missed problem had may stay, but not grow or move" {
   expect not clashes("x^2 x^3", "x^2 x^4") and clashes("x^2 x^3", "x^3 x^3")
   expect not clashes("2x + 3x + x^2", "4x + 3x + x^3")
   expect clashes("x + x + x^3", "x^3 + x + x^3")
-}
-
-test "a fraction is in lowest terms if no number can be canceled" {
-  expect ["2/3", "4x/9", "(2x + 3)/4", "x^3/3", "ln(4x)/ln(2)"].all(
-    it => is_in_lowest_terms(formula_of(it))
-  )
-  expect not ["x^(4/6)", "-4x/6", "6/(3x)", "(2x - 4)/6", "3(2x + 4)/(4x + 2)"].any(
-    it => is_in_lowest_terms(formula_of(it))
-  )
 }

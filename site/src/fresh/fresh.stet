@@ -1,4 +1,5 @@
 // Chooses the fresh problems that are offered for a missed one.
+import ../algebra/common_number { shows_a_common_number }
 import ../calculus/problem { Problem, is_too_long, layers, uses }
 import ../calculus/rules { Rule, method_for }
 import ../formulas/formula { Formula, product_of }
@@ -6,7 +7,7 @@ import ../formulas/order { canonical, canonical_ignores_order, is_reordering }
 import ../search/shortlist { Filters, is_in_depths, uses_nothing_untaught }
 import ../typesetting/plain_text { text_of }
 import ../worksheet/sheet { Pick }
-import ./clashes { creates_clash, is_in_lowest_terms }
+import ./clashes { creates_clash }
 import ./exact_roots { has_exact_root }
 import ./proposals { Proposal, gained, multiplied, swapped }
 import ./values { Solved, surely_differ, surely_varies }
@@ -179,7 +180,7 @@ fn fit_problem(proposal: Proposal, missed: Problem) -> Problem? {
   claim if result is some(problem) { is_like(problem, missed) }
 
   Proposal { before, changed, formula } = proposal
-  if not is_in_lowest_terms(formula) or creates_clash(before, changed) { return none }
+  if shows_a_common_number(formula) or creates_clash(before, changed) { return none }
   if not surely_varies(formula) { return none }
 
   problem = Problem(formula, method: missed.method)
