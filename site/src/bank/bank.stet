@@ -4,10 +4,10 @@ import ../algebra/modular_factor { share_a_factor_in_x }
 import ../algebra/tidy { tidy_or_keep }
 import ../calculus/problem { Problem }
 import ../calculus/rules { Method }
+import ../calculus/values { surely_varies }
 import ../formulas/formula { Formula }
 import ../formulas/order { canonical }
 import ../formulas/parse { parse }
-import ../fresh/values { surely_varies }
 import ./recipes { staples, slots }
 
 const draws_of_staples = 8

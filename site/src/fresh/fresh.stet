@@ -2,6 +2,7 @@
 import ../algebra/common_number { shows_a_common_number }
 import ../calculus/problem { Problem, is_too_long, layers, uses }
 import ../calculus/rules { Rule, method_for }
+import ../calculus/values { Solved, surely_differ, surely_varies }
 import ../formulas/formula { Formula, product_of }
 import ../formulas/order { canonical, canonical_ignores_order, is_reordering }
 import ../search/shortlist { Filters, is_in_depths, uses_nothing_untaught }
@@ -10,7 +11,6 @@ import ../worksheet/sheet { Pick }
 import ./clashes { creates_clash }
 import ./exact_roots { has_exact_root }
 import ./proposals { Proposal, gained, multiplied, swapped }
-import ./values { Solved, surely_differ, surely_varies }
 
 const max_problems = 12
 

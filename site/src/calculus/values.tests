@@ -1,7 +1,7 @@
 import ../bank/bank { generate }
-import ../calculus/problem { Problem }
 import ../formulas/helpers { Scribe, formula_of }
 import ../typesetting/plain_text { text_of }
+import ./problem { Problem }
 
 test "a formula with a sloping graph is found to vary, however narrow or far off its domain" {
   expect surely_varies(
