@@ -1,16 +1,14 @@
 // Chooses the fresh problems that are offered for a missed one.
-import ../algebra/common_number { shows_a_common_number }
-import ../calculus/problem { Problem, is_too_long, layers, uses }
+import ../calculus/problem { Problem, is_too_long, layers }
 import ../calculus/rules { Rule, method_for }
-import ../calculus/values { Solved, surely_differ, surely_varies }
+import ../calculus/values { Solved, surely_differ }
 import ../formulas/formula { Formula, product_of }
 import ../formulas/order { canonical, canonical_ignores_order, is_reordering }
 import ../search/shortlist { Filters, is_in_depths, uses_nothing_untaught }
 import ../typesetting/plain_text { text_of }
 import ../worksheet/sheet { Pick }
-import ./clashes { creates_clash }
-import ./exact_roots { has_exact_root }
 import ./proposals { Proposal, gained, multiplied, swapped }
+import ./vetting { has_no_new_exact_root, is_like, vetted }
 
 const max_problems = 12
 
@@ -35,6 +33,7 @@ pub fn fresh_problems(typed: Formula, filters: Filters) -> Fresh {
 
 spec fn is_good_list(problems: [Problem], missed: Problem, filters: Filters) -> Bool {
   problems.size <= 12
+    and (every problem in problems { has_no_new_exact_root(problem, missed) })
     and (every problem in problems { is_like(problem, missed) and may_offer(problem, filters) })
     and every later, problem in problems {
       has_another_answer(problem, missed)
@@ -44,18 +43,6 @@ spec fn is_good_list(problems: [Problem], missed: Problem, filters: Filters) -> 
 
 spec fn has_another_answer(problem: Problem, other: Problem) -> Bool {
   shown_answer(problem) != shown_answer(other) and surely_differ(solved(problem), solved(other))
-}
-
-// This goes by the lines of the two worked answers.
-spec fn is_like(problem: Problem, missed: Problem) -> Bool {
-  problem.formula != missed.formula
-    and problem.method == missed.method
-    and missed.depth <= problem.depth <= missed.depth + 1
-    and (has_exact_root(missed.formula) or not has_exact_root(problem.formula))
-    and every rule: Rule {
-      rule is :constant | :multiple | :sum | :power
-        or uses(problem.working, rule) == uses(missed.working, rule)
-    }
 }
 
 spec fn may_offer(problem: Problem, filters: Filters) -> Bool {
@@ -151,7 +138,7 @@ fn Chooser.consider(edit self, proposal: Proposal) {
   if @is_full() { return }
   if @fresh.is_held_for_depth and not @filters.allows(layers(proposal.formula)) { return }
 
-  problem = fit_problem(proposal, @missed) else return
+  problem = vetted(proposal, @missed) else return
   (is_in_range, missing) = (@filters.allows(problem.depth), untaught_in(problem, @filters))
   if is_in_range
       and not missing.is_empty()
@@ -174,21 +161,6 @@ fn Chooser.consider(edit self, proposal: Proposal) {
     @cores.add(without_coefficient(problem.formula))
     @fresh.problems.push(problem)
   }
-}
-
-fn fit_problem(proposal: Proposal, missed: Problem) -> Problem? {
-  claim if result is some(problem) { is_like(problem, missed) }
-
-  Proposal { before, changed, formula } = proposal
-  if shows_a_common_number(formula) or creates_clash(before, changed) { return none }
-  if not surely_varies(formula) { return none }
-
-  problem = Problem(formula, method: missed.method)
-  is_fit = problem.formula != missed.formula
-    and missed.depth <= problem.depth <= missed.depth + 1
-    and Rule.all.all(rule => rule.is_first() or problem.rules.has(rule) == missed.rules.has(rule))
-    and (not has_exact_root(problem.formula) or has_exact_root(missed.formula))
-  if is_fit { problem } else { none }
 }
 
 fn untaught_in(problem: Problem, filters: Filters) -> List<Rule> {
