@@ -80,86 +80,126 @@ fn fresh_for(formula: Formula, filters: Filters) -> Fresh {
   }
 
   var chooser = Chooser(missed, filters)
-  chooser.consider_new(swapped(missed.formula))
-  if not chooser.is_full() { chooser.consider_new(gained(missed.formula)) }
-  if not chooser.is_full() { chooser.consider_multiples() }
+  var put_off = chooser.consider_all_but_multiples(swapped(missed.formula))
+  if not chooser.is_full() {
+    put_off.append(chooser.consider_all_but_multiples(gained(missed.formula)))
+  }
+
+  if not chooser.is_full() { chooser.consider_multiples(put_off) }
   chooser.fresh
 }
 
-// `answers`, `earlier` and `cores` have the answers as they're shown, the same as formulas, and the
-// coefficientless forms, of the problems that have been chosen and of the missed one.
-type Chooser {
-  missed: Problem,
-  filters: Filters,
-  fresh: Fresh = Fresh {},
-  answers: Set<Text>,
-  earlier: List<Solved>,
-  cores: Set<Formula>,
-  multiples: List<Proposal> = [],
-}
-  claim is_good_list(@fresh.problems, @missed, @filters)
-  claim @answers.has(shown_answer(@missed)) and @earlier.has(solved(@missed))
-  claim every problem in @fresh.problems {
-    @answers.has(shown_answer(problem)) and @earlier.has(solved(problem))
+// What's kept of the missed problem and of each chosen one, to compare later proposals with.
+data Entry { solved: Solved, shown_answer: Text, without_coefficient: Formula }
+
+fn Entry.of(problem: Problem) -> Entry {
+  found = solved(problem)
+  Entry {
+    shown_answer: text_of(found.answer),
+    solved: found,
+    without_coefficient: without_coefficient(problem.formula),
   }
+}
+
+fn Entry.has_new_answer(self, earlier: [Entry]) -> Bool {
+  earlier.all(other => @shown_answer != other.shown_answer)
+    and earlier.all(other => surely_differ(@solved, other.solved))
+}
+
+type Chooser { missed: Problem, filters: Filters, fresh: Fresh = Fresh {}, earlier: List<Entry> }
+  claim is_good_list(@fresh.problems, @missed, @filters)
+  claim is_entered(@missed, @earlier)
+  claim every problem in @fresh.problems { is_entered(problem, @earlier) }
+
+spec fn is_entered(problem: Problem, entries: [Entry]) -> Bool {
+  any entry in entries {
+    entry.solved == solved(problem) and entry.shown_answer == shown_answer(problem)
+  }
+}
 
 fn Chooser.new(missed: Problem, filters: Filters) -> Chooser {
-  first = solved(missed)
-  Chooser {
-    missed,
-    filters,
-    answers: Set.of([text_of(first.answer)]),
-    earlier: [first],
-    cores: Set.of([without_coefficient(missed.formula)]),
-  }
+  Chooser { missed, filters, earlier: [Entry.of(missed)] }
 }
 
 fn Chooser.is_full(self) -> Bool { @fresh.problems.size >= max_problems }
 
-// Those that only have another coefficient in front are put off until last.
-fn Chooser.consider_new(edit self, take proposals: List<Proposal>) {
+// A multiple is an earlier problem with another coefficient in front. Those are returned, so that
+// they can come last.
+fn Chooser.consider_all_but_multiples(edit self, take proposals: List<Proposal>) -> List<Proposal> {
+  var multiples = List<Proposal>()
   for proposal in take proposals {
-    if @cores.has(without_coefficient(proposal.formula)) {
-      @multiples.push(proposal)
+    bare = without_coefficient(proposal.formula)
+    if @earlier.any(entry => entry.without_coefficient == bare) {
+      multiples.push(proposal)
     } else {
       @consider(proposal)
     }
   }
+
+  multiples
 }
 
-fn Chooser.consider_multiples(edit self) {
-  earlier = [@missed.formula] + @fresh.problems.map(problem => problem.formula)
-  for proposal in @multiples.take() + multiplied(earlier) { @consider(proposal) }
+fn Chooser.consider_multiples(edit self, take put_off: List<Proposal>) {
+  formulas = @earlier.map(entry => entry.solved.formula)
+  for proposal in put_off + multiplied(formulas) { @consider(proposal) }
 }
 
-// Working a problem out is slow, and tidying its answer is slower. So one that would be held back
-// is dropped as soon as it's known to give no new reason.
 fn Chooser.consider(edit self, proposal: Proposal) {
-  if @is_full() { return }
-  if @fresh.is_held_for_depth and not @filters.allows(layers(proposal.formula)) { return }
+  if @can_skip(proposal) { return }
 
   problem = vetted(proposal, @missed) else return
-  (is_in_range, missing) = (@filters.allows(problem.depth), untaught_in(problem, @filters))
-  if is_in_range
-      and not missing.is_empty()
-      and missing.all(rule => @fresh.missing_rules.has(rule)) {
-    return
+  match reason_to_hold(problem, @filters) {
+    none => @offer(problem)
+    some(reason) => @hold_back(problem, reason)
   }
+}
 
-  candidate = solved(problem)
-  answer = text_of(candidate.answer)
-  if @answers.has(answer) or not @earlier.all(other => surely_differ(candidate, other)) { return }
-  if Pick.of(problem, 'x') is none { return }
-  if not is_in_range {
-    @fresh.is_held_for_depth = true
-  } else if not missing.is_empty() {
-    @fresh.missing_rules =
-      Rule.all.filter(rule => missing.has(rule) or @fresh.missing_rules.has(rule))
-  } else {
-    @answers.add(answer)
-    @earlier.push(candidate)
-    @cores.add(without_coefficient(problem.formula))
-    @fresh.problems.push(problem)
+// Vetting is slow, so it's skipped where neither the list nor its reasons could change.
+fn Chooser.can_skip(self, proposal: Proposal) -> Bool {
+  @is_full() or (@fresh.has_reason(:depth) and not @filters.allows(layers(proposal.formula)))
+}
+
+fn Chooser.offer(edit self, take problem: Problem) {
+  proved require not @is_full() and reason_to_hold(problem, @filters) is none
+  proved require is_like(problem, @missed) and has_no_new_exact_root(problem, @missed)
+
+  @earlier.push(@entry_for(problem) else return)
+  @fresh.problems.push(problem)
+}
+
+// A filter is only blamed for a problem that would have been offered without it. That's slow to
+// tell, so it's asked last.
+fn Chooser.hold_back(edit self, problem: Problem, reason: Reason) {
+  if not @fresh.has_reason(reason) and @entry_for(problem) is not none { @fresh.add_reason(reason) }
+}
+
+// This is none unless the problem's answer is new, and it can be saved on the worksheet.
+fn Chooser.entry_for(self, problem: Problem) -> Entry? {
+  entry = Entry.of(problem)
+  if entry.has_new_answer(@earlier) and Pick.of(problem, 'x') is not none { entry } else { none }
+}
+
+// Why the filters hold a problem back.
+type Reason = depth | untaught(List<Rule>)
+
+fn reason_to_hold(problem: Problem, filters: Filters) -> Reason? {
+  if not filters.allows(problem.depth) { return :depth }
+  missing = untaught_in(problem, filters)
+  if missing.is_empty() { none } else { :untaught(missing) }
+}
+
+fn Fresh.has_reason(self, reason: Reason) -> Bool {
+  match reason {
+    :depth => @is_held_for_depth
+    :untaught(rules) => rules.all(rule => @missing_rules.has(rule))
+  }
+}
+
+fn Fresh.add_reason(edit self, reason: Reason) {
+  match reason {
+    :depth => @is_held_for_depth = true
+    :untaught(rules) =>
+      @missing_rules = Rule.all.filter(rule => rules.has(rule) or @missing_rules.has(rule))
   }
 }
 
