@@ -2,7 +2,8 @@
 import ./formula { Formula, Function, negative_of, product_of, quotient_of, sum_of }
 import ./preamble { cut_preamble }
 import ./slips { check_call, check_product }
-import ./tokens { Mistake, Token, can_be_variable, max_typed_digits, respelled, tokenize }
+import ./tokenizer { max_typed_digits, respelled, tokenize }
+import ./tokens { Mistake, Token, can_be_variable }
 
 // A formula, and what its variable is called.
 pub data Lettered { formula: Formula, letter: Char }

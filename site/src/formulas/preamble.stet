@@ -1,6 +1,7 @@
 // Reads the "y =", "f(x) =" or "d/dx" that a textbook puts before a formula.
 import unicode { is_letter }
-import ./tokens { Mistake, cut_derivative, sign_for }
+import ./tokenizer { cut_token }
+import ./tokens { Mistake, raised_digit, sign_for }
 
 // A phone's keyboard curls its quotes, and a textbook has real primes.
 const primes = ['\'', '"', '‘', '’', '”', '′', '\u{2033}', '\u{2034}']
@@ -35,4 +36,25 @@ fn variables_in_name(text: Str) -> List<Char> {
 
 fn is_primed_letter(symbols: [Char]) -> Bool {
   symbols is [letter, ..] and is_letter(letter) and symbols[1..].all(c => primes.has(c))
+}
+
+// The letter and the rest of the text, if it begins with d/d and then a letter.
+fn cut_derivative(text: Str) -> (Char, Str)? {
+  start = text.first_bytes(3)
+  if not start.equals_no_case_ascii("d/d") { return none }
+  (first, rest) = cut_token(text[start.size..]) catch Mistake(_) { return none }
+  if first.letter is some(letter) { return (letter, rest) }
+
+  // No formula begins with these, so d/de^d and d/dπ + 1 are formulas in d, as they'd be in x.
+  if rest.trim().chars.next() is some(next) {
+    if sign_for(next) is some('^' | '+' | '*' | '/') or raised_digit(next) is not none {
+      return none
+    }
+  }
+
+  match first.list {
+    [:value(:e)] => ('e', rest)
+    [:value(:pi)] => ('π', rest)
+    else => none
+  }
 }

@@ -1,6 +1,6 @@
 // Refuses text that could be read, but most likely wasn't meant as it would be.
 import ./formula { Function }
-import ./tokens { Mistake, Token }
+import ./tokens { Mistake, Token, whole_part }
 
 // The tokens `before` and `after` are about to be multiplied, with no sign between them. A function
 // isn't multiplied by its argument, so nothing here applies to the x in sin^2x.
@@ -55,5 +55,15 @@ pub fn check_call(function: Function, after: [Token]) {
       message: "That looks like an inverse. Write arcsin(x), arccos(x) or arctan(x), "
         + "or else put the argument in brackets.",
     }
+  }
+}
+
+// LaTeX writes a cube root as sqrt[3]{x}, which would be read as √3 times x. This goes by the text,
+// since tokens don't tell one kind of bracket from another.
+pub fn check_root(after_root: Str) {
+  (inside, some(_)) = (after_root.strip_prefix("[") else return).cut(']') else return
+  if whole_part(inside.trim()) is none { return }
+  fail Mistake {
+    message: "Write a root as a power, such as x^(1/3) for a cube root. For √3, write sqrt(3).",
   }
 }

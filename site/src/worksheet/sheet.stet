@@ -5,7 +5,7 @@ import ../calculus/rules { Method, Rule, method_for }
 import ../formulas/formula { Formula }
 import ../formulas/order { canonical }
 import ../formulas/parse { Lettered, max_typed_characters, parse }
-import ../formulas/tokens { max_typed_digits }
+import ../formulas/tokenizer { max_typed_digits }
 import ../search/shortlist { is_taught, uses_nothing_untaught }
 import ../typesetting/latex { numbered_list }
 import ../typesetting/plain_text { text_of }
