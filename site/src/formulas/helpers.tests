@@ -69,3 +69,13 @@ fn Scribe.pick(edit self, options: [Str]) -> Text { options[@choices.below(optio
 pub fn width_of(formula: Formula) -> Int {
   max(formula.parts().size, formula.parts().map(width_of).max() else 0)
 }
+
+// Every way to type the variable. The reader is asked, so a letter that's added later is covered.
+pub const variables: List<Text> = (
+  List.filled_by(0x500, code => "{Char.of(u32(code)) else panic("no such character")}")
+    + ["theta", "Theta"]
+).filter(text => (parse(text).formula == :variable) catch _ { false })
+
+pub fn letter_of(variable: Str) -> Char {
+  if variable.char_list() is [letter] { letter } else { 'θ' }
+}
