@@ -74,5 +74,5 @@
 
 @media print {
   .page { display: block; padding: 0 }
-  .masthead, aside, .search, .pager, .actions, .wider { display: none !important }
+  .masthead, aside, .search, .pager, .actions, .looser { display: none !important }
 }

@@ -78,11 +78,11 @@ test "problems that collapse aren't offered" {
   expect tab.is_visible("10 problems with this shape")
 }
 
-test "an example that isn't in the bank is widened, and the page says so" {
+test "an example that isn't in the bank is loosened, and the page says so" {
   tab = open_tab("/")
-  expect tab.count(css(".widened")) == 0
+  expect tab.count(css(".loosened")) == 0
   tab.type(field, "cos(11x + 13)")
-  expect symbols(tab, ".widened math") == ["cos(#x+#)"] and shortlisted(tab).size == 3
+  expect symbols(tab, ".loosened math") == ["cos(#x+#)"] and shortlisted(tab).size == 3
   expect tab.count(css(".matched")) == 3 and tab.count(css(".filled")) == 6
 }
 
@@ -120,11 +120,11 @@ test "every example fills a shortlist" {
 test "a looser shape offers as many problems as it said, under the same filters" {
   set_time_limit(120s)
   tab = search_for("sin(t^2)")
-  expect symbols(tab, ".wider math") == ["sin(t#)", "trig(t#)", "sin()", "trig()"]
-  expect tab.texts(css(".wider small"))[2] == "501 problems"
+  expect symbols(tab, ".looser math") == ["sin(t#)", "trig(t#)", "sin()", "trig()"]
+  expect tab.texts(css(".looser small"))[2] == "501 problems"
 
   tab.click("Product rule")
-  promised = tab.texts(css(".wider small"))[1]
+  promised = tab.texts(css(".looser small"))[1]
   tab.click("Loosen to trig(t^#)")
   expect tab.value(field) == "trig(t^#)" and tab.is_visible("{promised} with this shape")
 }

@@ -3,12 +3,12 @@ import ../calculus/problem { Problem, layers }
 import ../formulas/formula { Formula }
 import ../formulas/order { canonical, canonical_ignores_order, is_reordering }
 import ./likeness { Profile }
+import ./loosening { loosenings, with_any_numbers, with_any_trig }
 import ./matching { contains_shape, find_match }
-import ./widening { widenings, with_any_numbers, with_any_trig }
 
 // `matches` are places in the bank, best first. They all contain `pattern`, which is what was typed
-// unless `is_widened` is true.
-pub data Search { pattern: Formula, matches: List<Int>, is_widened: Bool = false }
+// unless `is_loosened` is true.
+pub data Search { pattern: Formula, matches: List<Int>, is_loosened: Bool = false }
 
 data Ranked { cost: Int, place: Int }
 Ranked is Ordered
@@ -22,33 +22,33 @@ const cost_of_lookalike = 5
 
 pub fn search(bank: [Problem], typed: Formula) -> Search {
   claim lists_the_matches(result.matches, bank, result.pattern, canonical(typed))
-  claim result.is_widened or result.pattern == canonical(typed)
+  claim result.is_loosened or result.pattern == canonical(typed)
 
   search_for(bank, canonical(typed))
 }
 
-// A formula with no blanks is an example, and is widened if the bank has too few that contain it.
-// One with blanks says just what's wanted, and is never widened.
+// A formula with no blanks is an example, and is loosened if the bank has too few that contain it.
+// One with blanks says just what's wanted, and is never loosened.
 fn search_for(bank: [Problem], pattern: Formula) -> Search {
   claim lists_the_matches(result.matches, bank, result.pattern, pattern)
-  claim if result.is_widened { not pattern.has_blank() } else { result.pattern == pattern }
-  claim if result.is_widened {
+  claim if result.is_loosened { not pattern.has_blank() } else { result.pattern == pattern }
+  claim if result.is_loosened {
     bank.count(problem => is_match(problem, pattern, pattern)) < 3 <= result.matches.size
   }
 
   claim if result.matches.size < 3 and not pattern.has_blank() {
-    every wider in widenings(pattern) {
-      bank.count(problem => is_match(problem, wider, pattern)) < 3
+    every looser in loosenings(pattern) {
+      bank.count(problem => is_match(problem, looser, pattern)) < 3
     }
   }
 
   exact = Search { pattern, matches: ranked_matches(bank, pattern, pattern) }
   if exact.matches.size >= enough_matches or pattern.has_blank() { return exact }
 
-  for wider in widenings(pattern) {
-    matches = ranked_matches(bank, wider, pattern)
+  for looser in loosenings(pattern) {
+    matches = ranked_matches(bank, looser, pattern)
     if matches.size >= enough_matches {
-      return Search { pattern: wider, matches, is_widened: true }
+      return Search { pattern: looser, matches, is_loosened: true }
     }
   }
 

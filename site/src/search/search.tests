@@ -21,14 +21,14 @@ test "lookalikes are spread out" {
     == ["sin(2x)", "sin(x^2 + 1)", "sin(3x)"]
 }
 
-test "an example with too few matches is widened, but a pattern with blanks isn't" {
+test "an example with too few matches is loosened, but a pattern with blanks isn't" {
   bank = ["sin(x^2)", "cos(x^3)", "tan(x^2)", "sin(2x)"]
   expect found_in(bank, "sin(x^9)") == ["sin(x^2)", "cos(x^3)", "tan(x^2)"]
   expect found_in(bank, "sin(_^9)") == []
   expect found_in([], "sin(x)") == []
 }
 
-test "a widened search starts with the problems most like what was typed" {
+test "a loosened search starts with the problems most like what was typed" {
   bank = ["x^2", "sin^2(x)", "(x^2 + 1)^3"]
   expect found_in(bank, "(3x^2 + 5)^7") == ["(x^2 + 1)^3", "x^2", "sin^2(x)"]
 }
@@ -45,6 +45,6 @@ test "whatever can be typed can be searched for, loosened and worked out" (picks
   }
 
   found = search([Problem(formula_of("sin(1 - 2x)/x"))], typed)
-  expect widenings(found.pattern).all(wider => formula_of(text_of(wider)) == wider)
+  expect loosenings(found.pattern).all(looser => formula_of(text_of(looser)) == looser)
   if not typed.has_blank() { expect not text_of(Problem(typed).answer()).is_empty() }
 }

@@ -6,10 +6,10 @@ import ../search/highlighting { highlighted }
 import ../search/search { Search, search }
 import ../search/shortlist { Filters, Shortlist, shortlist }
 import ../syllabus
+import ./looser_shapes { LooserShapes }
 import ./math { Math }
 import ./pager { Pager, page_size }
 import ./problem_card { ProblemCard }
-import ./wider_shapes { WiderShapes }
 
 // A search goes by `bank`, which no tick changes. What's offered comes from `problems`.
 var bank = generate()
@@ -44,8 +44,8 @@ view Pages(found: Search, filters: Filters, letter: Char) {
     </h2>
     <Pager page={edit @page} total={@list.total}/>
   </header>
-  if found.is_widened {
-    <p class="widened">
+  if found.is_loosened {
+    <p class="loosened">
       "Too few problems contain exactly that, so these match "
       <Math formula={found.pattern} letter={letter}/>
     </p>
@@ -64,7 +64,7 @@ view Pages(found: Search, filters: Filters, letter: Char) {
     />
   }
   <HeldBack list={@list}/>
-  <WiderShapes
+  <LooserShapes
     bank={@problems}
     pattern={found.pattern}
     letter={letter}

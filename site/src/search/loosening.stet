@@ -6,11 +6,11 @@ const anything = Formula.blank(:anything)
 const any_number = Formula.blank(:constant)
 
 // The patterns are canonical and all different, and the closest comes first.
-pub fn widenings(pattern: Formula) -> List<Formula> {
+pub fn loosenings(pattern: Formula) -> List<Formula> {
   numbers = with_any_numbers(pattern)
   insides = with_any_insides(numbers)
   ladder = [numbers, with_any_trig(numbers), insides, with_any_trig(insides), outline(numbers)]
-  Set.of(ladder.map(canonical)).keys().filter(wider => wider != pattern)
+  Set.of(ladder.map(canonical)).keys().filter(looser => looser != pattern)
 }
 
 pub fn with_any_numbers(formula: Formula) -> Formula {
@@ -18,9 +18,9 @@ pub fn with_any_numbers(formula: Formula) -> Formula {
   if formula.is_constant() { return any_number }
 
   // One blank takes a whole coefficient, sign and all.
-  widened = formula.map_parts(with_any_numbers)
-  if not widened.factors().has(any_number) { return widened }
-  product_of([any_number] + widened.factors().filter(factor => not factor.is_constant()))
+  loosened = formula.map_parts(with_any_numbers)
+  if not loosened.factors().has(any_number) { return loosened }
+  product_of([any_number] + loosened.factors().filter(factor => not factor.is_constant()))
 }
 
 pub fn with_any_trig(formula: Formula) -> Formula {

@@ -1,11 +1,11 @@
-.wider, a {
+.looser, a {
   display: flex;
   align-items: center;
   gap: 0.4rem 0.5rem;
 }
 
-.wider { flex-wrap: wrap; color: var(--muted-foreground); font-size: 0.88rem }
-.wider :global(math) { math-style: compact }
+.looser { flex-wrap: wrap; color: var(--muted-foreground); font-size: 0.88rem }
+.looser :global(math) { math-style: compact }
 
 a {
   max-width: 100%;

@@ -1,34 +1,34 @@
 // Looser patterns to try, each with the number of problems that it would offer.
 import ../calculus/problem { Problem }
 import ../formulas/formula { Formula }
+import ../search/loosening { loosenings }
 import ../search/search { search }
 import ../search/shortlist { Filters, shortlist }
-import ../search/widening { widenings }
 import ../typesetting/plain_text { text_keeping_letter, text_of }
 import ./math { Math }
 
 // Only the patterns that offer more than `total` are shown.
-pub view WiderShapes(
+pub view LooserShapes(
   bank: [Problem],
   pattern: Formula,
   letter: Char,
   filters: Filters,
   total: Int,
 ) {
-  live searches = widenings(pattern).map(wider => search(bank, wider))
+  live searches = loosenings(pattern).map(looser => search(bank, looser))
   live choices = @searches
     .map(found => (found.pattern, shortlist(bank, found.matches, filters).total))
     .filter(((_, count)) => count > total)
 
   if not @choices.is_empty() {
-    <nav class="wider" aria-label="Looser shapes">
+    <nav class="looser" aria-label="Looser shapes">
       "Or loosen it:"
-      for (wider, count) in @choices key wider {
+      for (looser, count) in @choices key looser {
         <a
-          href="?q={text_keeping_letter(wider, letter)}"
-          aria-label="Loosen to {text_of(wider, letter: letter)}"
+          href="?q={text_keeping_letter(looser, letter)}"
+          aria-label="Loosen to {text_of(looser, letter: letter)}"
         >
-          <Math formula={wider} letter={letter}/>
+          <Math formula={looser} letter={letter}/>
           <small>{count.with_noun("problem", "problems")}</small>
         </a>
       }
