@@ -12,7 +12,7 @@ pub fn arranged(formula: Formula) -> Formula {
 
 fn arranged_terms(terms: [Formula]) -> List<Formula> {
   var sorted = terms.sorted_by(
-    term => (term.is_constant(), -degree(term), function_rank(term), sign_count(term))
+    term => (term.is_constant(), -power_rank(term), function_rank(term), sign_count(term))
   )
 
   // 1 - x² reads better than -x² + 1.
@@ -21,13 +21,21 @@ fn arranged_terms(terms: [Formula]) -> List<Formula> {
   sorted
 }
 
-// The power of the variable that a term has as a factor.
-fn degree(term: Formula) -> Int {
+// An exponent that isn't a plain number has no size to go by. It's ranked like a square, so that
+// x^# and x^π come before x, as most powers do. That also puts x⁻¹ between x³ and x.
+const rank_of_other_exponent = 2
+
+// Terms go from the highest power of the variable down, and this is the one that's a factor.
+fn power_rank(term: Formula) -> Int {
   match term {
     :variable => 1
-    :power(:variable, exponent) => if exponent.unmarked() is :number(value) { value } else { 2 }
-    :product(factors) => factors.sum(degree)
-    :matched(inner) | :filled(_, inner) => inner.terms().map(degree).max() else 0
+    :power(:variable, exponent) => if exponent.unmarked() is :number(value) {
+      value
+    } else {
+      rank_of_other_exponent
+    }
+    :product(factors) => factors.sum(power_rank)
+    :matched(inner) | :filled(_, inner) => inner.terms().map(power_rank).max() else 0
     else => 0
   }
 }
