@@ -329,6 +329,7 @@ Anything else in this README is only tested.
 | formulas/ | The formula tree, reading it from text, refusing likely slips, and its canonical and printed orders |
 | calculus/ | The rules of differentiation, and worked answers |
 | algebra/ | Tidying and canceling |
+| checkers/ | What the tests check against, which shares no code with what it checks |
 | bank/ | The recipes, and the bank that's generated from them |
 | fresh/ | Changing the missed problem, and choosing the results that are fit to set |
 | search/ | Matching, highlighting, ranking, loosening and the shortlist |

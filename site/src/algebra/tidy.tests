@@ -1,4 +1,4 @@
-import ../calculus/numeric { are_close, is_tame_at, sample_points, value_at }
+import ../checkers/numeric { are_close, is_tame_at, sample_points, value_at }
 import ../formulas/helpers { Scribe, formula_of }
 
 test "answers come out as a textbook would give them" {

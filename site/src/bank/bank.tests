@@ -1,7 +1,7 @@
-import ../calculus/needs { expect_just_the_needed_rules }
-import ../calculus/numeric { are_close, has_uncollected_terms, sample_points, slope_at, value_at }
 import ../calculus/rules { Rule }
-import ../calculus/shared { is_canceled, shares_a_polynomial }
+import ../checkers/left_to_cancel { is_canceled, shares_a_polynomial }
+import ../checkers/needed_rules { expect_just_the_needed_rules }
+import ../checkers/numeric { are_close, has_uncollected_terms, sample_points, slope_at, value_at }
 import ../formulas/helpers { formula_of, width_of }
 import ../typesetting/layout { lay_out }
 import ../typesetting/plain_text { spelled, text_of }

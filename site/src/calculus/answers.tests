@@ -1,10 +1,10 @@
 // How an answer's last line is canceled.
+import ../checkers/left_to_cancel { is_canceled }
+import ../checkers/numeric { expect_the_same_values, is_precise_at, sample_points, value_at }
 import ../formulas/helpers { Scribe, formula_of }
 import ../typesetting/plain_text { text_of }
-import ./numeric { expect_the_same_values, is_precise_at, sample_points, value_at }
 import ./problem { Problem }
 import ./rules { Method }
-import ./shared { is_canceled }
 
 fn expect_answer(text: Str, answer: Str) {
   for method in Method.all {

@@ -1,11 +1,11 @@
-import ../formulas/helpers { Scribe, formula_of, texts_of, typed_problems }
-import ../typesetting/layout { lay_out }
-import ../typesetting/plain_text { spelled, text_of }
-import ./needs { expect_just_the_needed_rules }
-import ./numeric {
+import ../checkers/needed_rules { expect_just_the_needed_rules }
+import ../checkers/numeric {
   are_close, expect_the_same_values, has_uncollected_terms, is_precise_at, is_tame_at,
   sample_points, slope_at, value_at,
 }
+import ../formulas/helpers { Scribe, formula_of, texts_of, typed_problems }
+import ../typesetting/layout { lay_out }
+import ../typesetting/plain_text { spelled, text_of }
 
 test "answers, rules and depths agree with those worked by hand" {
   (text, answer, rules, depth) = each(

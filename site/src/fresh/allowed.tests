@@ -1,10 +1,10 @@
 // Checks fresh problems against the rules for making them, by comparing each with the missed one.
 // It shares no code with what makes and chooses them.
 import ../bank/bank { generate }
-import ../calculus/needs { expect_just_the_needed_rules }
-import ../calculus/numeric { has_uncollected_terms, is_precise_at, value_at }
 import ../calculus/problem { Problem }
 import ../calculus/rules { Rule }
+import ../checkers/needed_rules { expect_just_the_needed_rules }
+import ../checkers/numeric { has_uncollected_terms, is_precise_at, value_at }
 import ../formulas/formula { Formula, Function }
 import ../formulas/helpers { Scribe, formula_of, typed_problems }
 import ../formulas/parse { parse }

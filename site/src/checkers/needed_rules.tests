@@ -1,10 +1,10 @@
 // Reads the rules that a whole problem needs off its formula, as a tutor would, without working it
 // out. It shares no code with rules.stet or textbook.stet.
+import ../calculus/problem { Problem }
+import ../calculus/rules { Method, Rule }
 import ../formulas/formula { Formula }
 import ../formulas/helpers { formula_of }
 import ../typesetting/plain_text { text_of }
-import ./problem { Problem }
-import ./rules { Method, Rule }
 
 // The text is only there to say which problem failed.
 pub fn expect_just_the_needed_rules(problem: Problem) {
