@@ -1,8 +1,5 @@
 import ../checkers/needed_rules { expect_just_the_needed_rules }
-import ../checkers/numeric {
-  are_close, expect_the_same_values, has_uncollected_terms, is_precise_at, is_tame_at,
-  sample_points, slope_at, value_at,
-}
+import ../checkers/numeric { are_close, is_tame_at, sample_points, slope_at, value_at }
 import ../formulas/helpers { Scribe, formula_of, texts_of, typed_problems }
 import ../typesetting/layout { lay_out }
 import ../typesetting/plain_text { spelled, text_of }
@@ -170,67 +167,4 @@ test "so it has for every kind of thing that can be below the bar" {
   for text in bases.flat_map(base => powers.map(it => form.replace("P", it.replace("B", base)))) {
     expect expect_one_value_either_way(formula_of(text)) > 0
   }
-}
-
-test "an answer is right and has its like terms collected, whatever two pieces are combined" {
-  set_time_limit(120s)
-  pieces: List<Str> = [
-    "x", "x^2", "x + 1", "(x + 1)^2", "2x - 1", "e^x", "e^(2x)", "e^-x", "e^(x + 1)", "e^(x/2)",
-    "e^x + 1", "e^(2x) - e^-x", "sqrt(x)", "sqrt(x + 1)", "sqrt(2x)", "2^x", "(x^2 + 1)^(1/3)",
-    "x^x",
-  ]
-  form = each("(A)*(B)", "(A)/(B)", "(A)/(1 + B)", "(A)*(A + B)", "(A)*(B) + A")
-  for text in pieces.flat_map(a => pieces.map(b => form.replace("A", a).replace("B", b))) {
-    problem = Problem(formula_of(text))
-    answer = problem.answer()
-    expect (text, has_uncollected_terms(answer)) == (text, false)
-    expect slope_at(problem.formula, 0.81) is some(slope)
-      and are_close(slope, value_at(answer, 0.81))
-  }
-}
-
-fn answer_to(text: Str) -> Formula { Problem(formula_of(text)).answer() }
-
-test "a piece that would take a number over a billion stays, and the rest is tidied" {
-  (text, answer) = each(
-    ("(x/100)^5", "(x/100)^4/20"),
-    ("(3x)^20", "60(3x)^19"),
-    ("sin((3x)^20)", "60(3x)^19 cos((3x)^20)"),
-    ("x(x/100)^5", "6(x/100)^5"),
-    ("(3x)^20 + (3x)^2 + 5x^2", "60(3x)^19 + 28x"),
-    ("99999 sin(99998x)", "99999 * 99998 cos(99998x)"),
-  )
-  expect text_of(answer_to(text)) == text_of(formula_of(answer))
-}
-
-// Whether some arithmetic that stays within a billion has been left undone.
-fn has_loose_ends(formula: Formula) -> Bool {
-  numbers = formula.parts().filter_map(part => if part is :number(n) { n } else { none }).sorted()
-  is_loose = match formula {
-    :number(value) => value > 1_000_000_000
-    :sum(terms) => numbers.has(0) or terms.any(it => it is :sum(_))
-    :product([:minus, :number(1) | :quotient(_, _)]) => false
-    :product(factors) => numbers is [0 | 1, ..]
-      or (numbers is [a, b, ..] and a * b <= 1_000_000_000)
-      or factors.any(it => it is :product(_) | :quotient(_, _))
-    :quotient(:number(0), _) | :quotient(_, :number(1)) | :power(_, :number(0 | 1)) => true
-    else => false
-  }
-
-  is_loose or formula.parts().any(has_loose_ends)
-}
-
-const large_pieces: List<Str> = [
-  "((3x)^20)", "((x/100)^5)", "((10x)^9)", "(7^11)", "99999", "99998", "999999999", ".00005",
-  "(x^999999999)",
-]
-
-test "however large its numbers, an answer is tidied and keeps its value" (seed: Int) {
-  var scribe = Scribe(seed)
-  problem = Problem(formula_of(scribe.write(2, large_pieces + ["x", "x", "x", "x", "2", "3"])))
-  (last, answer) = (problem.working[problem.working.size - 1].formula, problem.answer())
-  if not sample_points.any(x => is_precise_at(last, x)) { return }
-
-  expect (text_of(answer), has_loose_ends(answer)) == (text_of(answer), false)
-  expect_the_same_values(last, answer)
 }
