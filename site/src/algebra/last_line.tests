@@ -13,7 +13,7 @@ import ../typesetting/plain_text { text_of }
 import ./fraction { DividesByZero, TooLarge }
 import ./tidy { tidy_or_fail, tidy_or_keep }
 
-test "answers come out as a textbook would give them" {
+test "tidying writes a formula as a textbook would" {
   (untidy, tidied) = each(
     ("3 * cos(x^2) * 2x", "6x cos(x^2)"),
     ("x * x^2 + 0 * sin(x)", "x^3"),
@@ -53,7 +53,7 @@ test "terms that aren't alike are kept apart" {
   expect tidy_or_keep(formula) == formula
 }
 
-test "what can't be worked out is left alone" {
+test "tidying leaves alone what's too large, or divides by zero" {
   formula = formula_of(each("999999999 * 999999999x", "9^999999999", "x/(1 - 1)"))
   expect tidy_or_keep(formula) == formula
 }
@@ -151,7 +151,7 @@ test "a factor that polynomials hide is canceled" {
   expect_answer(text, answer)
 }
 
-test "so it is if their coefficients hold π or a function, or they're polynomials in one" {
+test "a hidden factor is canceled in polynomials that hold π, a function, a root or eˣ" {
   (text, answer) = each(
     ("(x^2 - pi^2)/(x - pi)", "1"),
     ("(x^2 - 1) sin(x)/(x - 1)", "x cos(x) + sin(x) + cos(x)"),
@@ -283,7 +283,7 @@ test "an answer is canceled and keeps its value, whatever two pieces are combine
   }
 }
 
-test "so is the answer to a random formula" (seed: Int) {
+test "the answer to a random formula is canceled and keeps its value" (seed: Int) {
   var scribe = Scribe(seed)
   leaves = pieces.map(piece => "({piece})")
   expect_a_canceled_answer(scribe.write(2, leaves.map(it => it[..])))

@@ -19,7 +19,7 @@ test "the bank has the classics, and nothing that simplifies away" {
   }
 }
 
-test "it leaves out eleven problems that collapse, and no others" {
+test "the bank has 2,472 problems, and no quotient or product that collapses" {
   formulas = Set.of(generate().map(problem => problem.formula))
   collapsing: List<Str> = [
     "sin(x) csc(x)", "cos(x) sec(x)", "tan(x) cot(x)", "(x - 1)/(1 - x)", "(1 - x)/(x - 1)",
@@ -30,7 +30,7 @@ test "it leaves out eleven problems that collapse, and no others" {
   expect formulas.size == 2472
 }
 
-test "no problem's graph is flat" {
+test "no problem in the bank has a flat graph" {
   flat = generate().filter(
     it => sample_points.filter_map(x => slope_at(it.formula, x)).all(slope => are_close(slope, 0.0))
   )
@@ -66,17 +66,17 @@ fn is_slope_of(problem: Problem, answer: Formula) -> Bool {
   verdicts.has(true) and not verdicts.has(false)
 }
 
-test "every problem has a graph, and its answer is that graph's slope" {
+test "every problem in the bank has a graph, and its answer is that graph's slope" {
   expect generate().filter(it => not is_slope_of(it, it.answer())).map(it => text_of(it.formula))
     == []
 }
 
-test "every answer has its like terms collected" {
+test "every answer in the bank has its like terms collected" {
   expect generate().filter(it => has_uncollected_terms(it.answer())).map(it => text_of(it.formula))
     == []
 }
 
-test "every answer is canceled" {
+test "every answer in the bank is canceled" {
   expect generate().filter(it => not is_canceled(it.answer())).map(it => text_of(it.formula)) == []
 }
 
@@ -94,15 +94,15 @@ fn expect_true_lines(problem: Problem) {
   }
 }
 
-test "so is every line on the way to the answer" {
+test "every line of every worked answer in the bank gives the graph's slope" {
   for problem in generate() { expect_true_lines(problem) }
 }
 
-test "every problem lists the rules that it needs, and no others" {
+test "every problem in the bank lists the rules that it needs, and no others" {
   for problem in generate() { expect_just_the_needed_rules(problem) }
 }
 
-test "all that holds of the problems that are worked differently without the quotient rule" {
+test "without the quotient rule, the bank keeps its answers, and has true lines and rules" {
   var count = 0
   bank = generate()
   for place, problem in worked_by(bank, :negative_power) {

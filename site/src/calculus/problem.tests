@@ -83,7 +83,7 @@ test "without the quotient rule, a constant over anything is worked as a negativ
   expect Problem(formula_of(text), method: :quotient_rule).working[0].rules == [Rule.quotient]
 }
 
-test "that's so wherever the working comes to one" {
+test "without the quotient rule, a constant over a formula is rewritten at any depth" {
   (text, answer) = each(
     ("sin(1/(x + 1))", "-cos(1/(x + 1))/(x + 1)^2"),
     ("x - 5/(x + 1)", "1 + 5/(x + 1)^2"),
@@ -111,7 +111,7 @@ test "every short problem lists the rules that it needs, and no others" {
   }
 }
 
-test "so does a longer typed problem" (seed: Int) {
+test "a long random problem lists the rules that it needs, and no others" (seed: Int) {
   var scribe = Scribe(seed)
   leaves = ["x", "x", "x", "x", "0", "1", "2", "e", "pi", ".5", "(1/x)", "log2(x)"]
   for formula in typed_problems(List.filled_by(10, _ => scribe.write(3, leaves))) {
@@ -158,7 +158,7 @@ test "an answer has the same value whichever way it's worked" (seed: Int) {
 }
 
 // Several of these are negative at some of the points, where a root or a power can lose a sign.
-test "so it has for every kind of thing that can be below the bar" {
+test "a constant over any root or power has one value, whichever way it's worked" {
   bases: List<Str> = ["x", "2x", "-x", "x^2", "x^3", "sqrt(x)", "1 - x", "e^x", "x sin(x)", "1/x"]
   powers: List<Str> = [
     "B", "sqrt(B)", "(B)^2", "(B)^-3", "(B)^(3/2)", "(B)^(-1/2)", "(B)^pi", "(B)^x",

@@ -24,7 +24,7 @@ test "a formula with a sloping graph is found to vary, however narrow or far off
   )
 }
 
-test "a formula with no interval of real values isn't" {
+test "a formula with no interval of real values isn't found to vary" {
   expect not surely_varies(
     formula_of(
       each(
@@ -45,7 +45,7 @@ test "a formula with no interval of real values isn't" {
   )
 }
 
-test "nor is a constant in disguise" {
+test "a constant in disguise isn't found to vary" {
   expect not surely_varies(
     formula_of(
       each(
@@ -69,7 +69,7 @@ test "nor is a constant in disguise" {
   )
 }
 
-test "nor is any formula that's divided by itself, or taken from itself" (seed: Int) {
+test "a formula that's divided by itself, or taken from itself, isn't found to vary" (seed: Int) {
   var scribe = Scribe(seed)
   text = scribe.write(3, ["x", "x", "x", "2", "3", "pi"])
   expect not surely_varies(formula_of("({text})/(3 * {text})"))

@@ -11,7 +11,7 @@ test "powers bind tightest, then products, then sums" {
     == :sum([:quotient(:product([:number(2), x]), :number(3)), :number(1)])
 }
 
-test "other spellings mean the same" {
+test "the different spellings of a formula are read alike" {
   (typed, plain) = each(
     ("sin x^2", "sin(x^2)"),
     ("sin 2x cos x", "sin(2*x) * cos(x)"),

@@ -97,7 +97,7 @@ test "a number can't come straight after the variable, e or a bracket, unless it
   expect_before_a_number("{left} ", none)
 }
 
-test "it can come straight after anything else" {
+test "a number can come straight after π, a blank or a superscript" {
   expect_before_a_number(each("pi", "π", "_", "#", "x²", "x^#"), none)
 }
 
@@ -152,7 +152,7 @@ test "square brackets after a root can hold anything but a whole number" (whole:
   }
 }
 
-test "an exponent with π in it can't run into the variable either" {
+test "an exponent with π in it can't run into the variable" {
   expect parse(each("e^πt", "e^pix", "e^-πx", "e^2πt")) fails bare_exponent
 }
 
@@ -164,7 +164,7 @@ test "an inverse that has lost its superscript is refused" {
   expect parse(each("tan−1 x", "sin-1(x)", "cos -1x")) fails lost_superscript
 }
 
-test "what only looks like those is still read" {
+test "what only looks like a run-in exponent or a lost superscript is read" {
   (typed, plain) = each(
     ("e^π x", "(e^pi) * x"),
     ("x^π", "x^(pi)"),

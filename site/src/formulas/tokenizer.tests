@@ -73,7 +73,7 @@ test "a logarithm to any base is a quotient, wherever it stands" (seed: Int, bas
   }
 }
 
-test "any other base is refused" (whole: u32, digit: u8) {
+test "a logarithm's base is refused unless it's a whole number from 2 up" (whole: u32, digit: u8) {
   refusal = Mistake { message: "The base of a logarithm must be a whole number from 2 up." }
   decimals = ".{digit % 9 + 1}"
   for spelling in logarithms {

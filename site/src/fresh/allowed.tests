@@ -200,7 +200,7 @@ fn expect_all_allowed(typed: Formula, filters: Filters) {
   expect sheet_of(picks, filters.untaught).exercises.map(it => it.problem) == problems
 }
 
-test "the checker itself knows what's allowed" {
+test "the checker of fresh problems knows which changes are allowed" {
   (missed, fresh, is_allowed) = each(
     ("sin(x^2)", "3cos(x^9)", true),
     ("sin(x^2)", "tan(x^2)", false),
@@ -213,7 +213,7 @@ test "the checker itself knows what's allowed" {
   expect can_become(formula_of(missed), formula_of(fresh), true, is_term: true) == is_allowed
 }
 
-test "the problems made from a spread of the bank's keep the rules, and have no like terms" {
+test "fresh problems for a fifth of the bank keep the rules, and have no like terms" {
   set_time_limit(5m)
   start = each(0..4)
   for at, missed in generate() {
@@ -233,7 +233,7 @@ test "the problems made from a spread of the bank's keep the rules, and have no 
   }
 }
 
-test "so do those made from a random formula, under random filters" (
+test "fresh problems for a random formula keep the rules, under random filters" (
   seed: Int,
   rule: Rule,
   depth: u8,
@@ -252,9 +252,7 @@ test "so do those made from a random formula, under random filters" (
   }
 }
 
-test "so do those made from a constant over a formula, with the quotient rule or without" (
-  seed: Int,
-) {
+test "fresh problems for a constant over a formula keep the rules, by either method" (seed: Int) {
   set_time_limit(2m)
   var scribe = Scribe(seed)
   text = "{scribe.write(0, ["1", "3", "-2", "pi"])}/{scribe.write(2, ["x", "x", "x", "2", "3", "(1/x)"])}"
@@ -265,11 +263,11 @@ test "so do those made from a constant over a formula, with the quotient rule or
   }
 }
 
-test "so do these, which random formulas turned up" {
+test "fresh problems keep the rules where the variable or a number appears twice" {
   expect_all_allowed(formula_of(each("x x", "pi/(x x) + 1", "arctan(log2(x) - 2)")), Filters {})
 }
 
-test "so do those made from roots, logarithms and powers, which invite disguises" {
+test "fresh problems for roots, logarithms and powers keep the rules, and hide no repeats" {
   set_time_limit(2m)
   form =
     each("sqrt(U)", "(U)^(2/3)", "x (U)^(-1/3)", "ln(U)", "log_2(U)", "ln(ln(U))", "2^(U)", "4^(U)")
@@ -280,7 +278,7 @@ test "so do those made from roots, logarithms and powers, which invite disguises
   }
 }
 
-test "so do those that are deeper than the slider's top" {
+test "fresh problems keep the rules when they're deeper than the slider's top" {
   typed = formula_of(each("ln(sqrt(cos^2(3x) + 1))", "sin(cos(tan(ln(x))))", "e^e^e^e^sin(x^2)"))
   expect_all_allowed(typed, Filters { least_depth: each(1, 4) })
 }

@@ -29,7 +29,7 @@ test "a root is exact if its value is a whole number or a fraction" {
   )
 }
 
-test "or if it's of a power whose exponent it divides, with or without a coefficient" {
+test "a root of a power is exact if it divides the exponent, with or without a coefficient" {
   expect is_exact(
     each(
       "sqrt(x^2)",

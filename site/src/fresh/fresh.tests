@@ -80,7 +80,7 @@ test "sec(x) tan(x) gets neither a constant nor a square" {
 }
 
 // The twelve might leave these out by luck, so each is put to the chooser alone.
-test "what isn't fit to set is refused" {
+test "a proposal that isn't fit to set is refused" {
   (missed, proposed, is_fit) = each(
     ("(3x + 1)/(x + 2)", "(2x + 4)/(x + 2)", false),
     ("(3x + 1)/(x + 2)", "(2x + 5)/(x + 2)", true),
@@ -153,7 +153,7 @@ test "the filters apply before the twelve are chosen" {
   expect offered("(3x + 1)^2 + cos(e^x)", filters: at_depth(3)).size == 12
 }
 
-test "with none, it's known why" {
+test "an empty fresh list has the reason why" {
   (text, filters, why) = each(
     ("e^x cos x", Filters { untaught: [:product, :chain] }, Fresh { missing_rules: [:product] }),
     ("x/(x + 1)", Filters { untaught: [:quotient] }, Fresh { missing_rules: [:quotient] }),
@@ -196,7 +196,7 @@ test "no change makes a root come out exactly" {
   expect roots.has("sqrt(4x)") and not roots.any(it => it.contains("x^2"))
 }
 
-test "but if the missed problem has such a root, its fresh ones may" {
+test "if the missed problem has an exact root, its fresh ones may" {
   expect texts(offered("sqrt(x^2)")).has("sqrt(x^4)")
 }
 

@@ -10,7 +10,7 @@ test "a formula with few variants gets them all" {
     == List.filled_by(8, i => "ln({i + 2}x)") + powers.map(it => "ln({it})")
 }
 
-test "one with billions gets few, and the first change two numbers and keep the signs in order" {
+test "of billions of variants few are drawn, and the first keep their signs in order" {
   made = swapped(formula_of("9x^7 - 8x^5 + 7x^3 - 6x^2 + 5x - 4"))
   expect 100 < made.size <= max_draws
   for text in texts(made[..12]) {

@@ -46,7 +46,7 @@ test "a named blank stands for one expression" {
   expect does_fit(pattern, same) and not does_fit(pattern, different)
 }
 
-test "other blanks are free to differ or agree" {
+test "blanks that don't share a name are free to differ or agree" {
   expect does_fit(
     each("sin(_) cos(_)", "sin(?a) cos(?b)", "sin(#x) cos(#x)"),
     each("sin(2x) cos(3x)", "sin(2x) cos(2x)"),

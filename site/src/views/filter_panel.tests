@@ -10,7 +10,7 @@ test "every rule is listed once, beside a sample that needs it" {
 }
 
 test "an untaught rule removes the problems that need it, until it's taught" with test_tabs {
-  // Of these twelve products, only the one with a plain coefficient does without the product rule.
+  // Of these eleven products, only the one with a plain coefficient does without the product rule.
   tab = search_for("_ csc(x)")
   tab.click("Product rule")
   expect tab.is_visible("1 problem with this shape") and tab.is_visible("13 of 14")

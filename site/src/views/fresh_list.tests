@@ -98,7 +98,7 @@ test "a problem that's in both lists is one entry on the worksheet" {
   expect tab.count("Add e^x sin(x)") == 2 and tab.is_visible("Worksheet (0)")
 }
 
-test "with fewer than three the page says so, and with none it says why" {
+test "with fewer than three fresh problems the page says so, and with none it says why" {
   set_time_limit(120s)
   tab = search_for("e^x cos x")
   tab.click("Constant multiple")

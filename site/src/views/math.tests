@@ -40,7 +40,7 @@ test "every question and answer on a worksheet fits the paper, in any letter" {
   expect_nothing_cut_off(tab)
 }
 
-test "so does a shortlist, and each line of a worked answer" {
+test "a shortlist and each line of a worked answer fit the paper" {
   set_time_limit(5m)
   tab = search_for(each(widest[0], widest[6], "(m^2 + 1)^3 sin(5m)/sqrt(m^4 + 2m^2 + 9)"))
   tab.click(css(".missed [aria-expanded]"))

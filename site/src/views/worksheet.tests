@@ -116,7 +116,7 @@ test "a saved problem that can't be read is reported, and can be removed or clea
   expect tab.count(css(".unreadable")) == 0 and tab.is_disabled("Clear")
 }
 
-test "problems that have left the bank stay on the sheet, and the key and its LaTeX are canceled" {
+test "a saved problem needn't be in the bank, and its key and its LaTeX are canceled" {
   set_time_limit(120s)
   tab = open_tab("/")
   picks = ["sin(x) csc(x)", "(x^2 - 1)/(x - 1)", "x/e^x", "(x/100)^5"].map(

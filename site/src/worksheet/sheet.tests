@@ -29,7 +29,7 @@ test "every problem in the bank can be added, saved and read back" {
   expect_all_to_reach_the_sheet(generate())
 }
 
-test "so can a typed problem, whatever its numbers" (seed: Int) {
+test "a typed problem can be saved and read back, whatever its numbers" (seed: Int) {
   var scribe = Scribe(seed)
   leaves = [
     "x", "x", "0", "1", "e", "pi", ".5", ".123456789", ".000000001", "999999999", "exp(.5)",
@@ -40,7 +40,7 @@ test "so can a typed problem, whatever its numbers" (seed: Int) {
 }
 
 // The texts are all bracketed, so that no refusal of a slip can keep a problem out of this test.
-test "so can any two things that are multiplied, divided or raised" {
+test "any two pieces that are multiplied, divided or raised can be saved and read back" {
   pieces: List<Str> = [
     "x", "e", "pi", "0", "1", "3", ".5", "-2", "x^2", "e^2", "e^x", "2^x", "2^3", "x^-2", "x + 1",
     "(x + 1)^2", "sqrt(3)", "sqrt(x)", "sin(2)", "sin(x)^2", "ln(x)^2",
@@ -50,7 +50,7 @@ test "so can any two things that are multiplied, divided or raised" {
   expect_all_to_reach_the_sheet(texts.map(text => Problem(formula_of(text))))
 }
 
-test "a worksheet that was saved before any slip was refused opens as the same problems" {
+test "saved text that looks like a slip still opens as the same problem" {
   (saved, meant) = each(
     ("e^2 x", "x*(e^2)"),
     ("e^(2x)", "e^(2*x)"),
