@@ -13,9 +13,14 @@ import ./recipes { staples, slots }
 const draws_of_staples = 8
 
 pub fn generate() -> List<Problem> {
+  candidates().filter(is_worth_asking).map(formula => Problem(formula))
+}
+
+// Every formula that the recipes give, once each.
+fn candidates() -> List<Formula> {
   var texts = recipes.recipes.flat_map(fillings).map(text => with_numbers(text, 0))
   for draw in 0..draws_of_staples { texts.append(staples.map(text => with_numbers(text, draw))) }
-  Set.of(texts.map(formula_from)).keys().filter(is_worth_asking).map(formula => Problem(formula))
+  Set.of(texts.map(formula_from)).keys()
 }
 
 // Each problem keeps its place, so the places that a search has found in the bank still hold.

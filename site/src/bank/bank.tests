@@ -30,11 +30,18 @@ test "the bank has 2,472 problems, and no quotient or product that collapses" {
   expect formulas.size == 2472
 }
 
+fn is_flat(formula: Formula) -> Bool {
+  sample_points.filter_map(x => slope_at(formula, x)).all(slope => are_close(slope, 0.0))
+}
+
 test "no problem in the bank has a flat graph" {
-  flat = generate().filter(
-    it => sample_points.filter_map(x => slope_at(it.formula, x)).all(slope => are_close(slope, 0.0))
-  )
-  expect flat.map(it => text_of(it.formula)) == []
+  expect generate().filter(it => is_flat(it.formula)).map(it => text_of(it.formula)) == []
+}
+
+// The bank is filtered by surely_varies, so this looks at the formulas before that.
+test "every recipe's formula whose graph has a slope is found to vary" {
+  overlooked = candidates().filter(it => not is_flat(it) and not surely_varies(it))
+  expect overlooked.map(it => text_of(it)) == []
 }
 
 test "no problem has polynomials with a factor in common on both sides of a bar" {

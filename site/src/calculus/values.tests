@@ -1,6 +1,4 @@
-import ../bank/bank { generate }
 import ../formulas/helpers { Scribe, formula_of }
-import ../typesetting/plain_text { text_of }
 import ./problem { Problem }
 
 test "a formula with a sloping graph is found to vary, however narrow or far off its domain" {
@@ -74,10 +72,6 @@ test "a formula that's divided by itself, or taken from itself, isn't found to v
   text = scribe.write(3, ["x", "x", "x", "2", "3", "pi"])
   expect not surely_varies(formula_of("({text})/(3 * {text})"))
   expect not surely_varies(formula_of("3({text}) + 1 - ({text}) - 2({text})"))
-}
-
-test "every problem in the bank varies" {
-  expect generate().filter(it => not surely_varies(it.formula)).map(it => text_of(it.formula)) == []
 }
 
 fn differ(a: Str, b: Str) -> Bool {
