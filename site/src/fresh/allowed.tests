@@ -148,11 +148,6 @@ fn comes_out(inside: Formula, index: Int) -> Bool {
 
 const named_rules = Rule.all.filter(rule => Int(rule) >= Int(Rule.sine))
 
-// The text is only there to say which problem failed.
-fn expect_of(text: Str, holds: Bool) {
-  expect (if holds { "" } else { text }) == ""
-}
-
 fn expect_all_allowed(typed: Formula, filters: Filters) {
   missed = Problem(
     typed,
@@ -163,16 +158,17 @@ fn expect_all_allowed(typed: Formula, filters: Filters) {
   var stage = 0, values: List<List<F64?>> = [values_of(missed.answer())]
   may_be_exact = has_exact_root(typed)
   for problem in problems {
+    // The text is only there to say which problem failed.
     text = "{text_of(typed)} became {text_of(problem.formula)}"
-    expect_of(text, can_become(missed.formula, problem.formula, true, is_term: true))
-    expect_of(text, repeats_in(problem.formula) >= repeats_in(typed))
-    expect_of(text, has_slope(problem.formula))
-    expect_of(text, answers.add(text_of(problem.answer())))
+    expect (text, can_become(missed.formula, problem.formula, true, is_term: true)) == (text, true)
+    expect (text, repeats_in(problem.formula) >= repeats_in(typed)) == (text, true)
+    expect (text, has_slope(problem.formula)) == (text, true)
+    expect (text, answers.add(text_of(problem.answer()))) == (text, true)
 
     own_values = values_of(problem.answer())
-    expect_of(text, not values.any(earlier => are_same_values(earlier, own_values)))
+    expect (text, values.any(earlier => are_same_values(earlier, own_values))) == (text, false)
     values.push(own_values)
-    expect_of(text, may_be_exact or not has_exact_root(problem.formula))
+    expect (text, may_be_exact or not has_exact_root(problem.formula)) == (text, true)
 
     expect_just_the_needed_rules(problem)
     expect named_rules.all(rule => problem.rules.has(rule) == missed.rules.has(rule))
@@ -192,7 +188,7 @@ fn expect_all_allowed(typed: Formula, filters: Filters) {
       1
     }
 
-    expect_of(text, next >= stage)
+    expect (text, next >= stage) == (text, true)
     stage = next
   }
 
@@ -220,12 +216,11 @@ test "fresh problems for a fifth of the bank keep the rules, and have no like te
     if at % 20 != start { continue }
     expect_all_allowed(missed.formula, Filters {})
     problems = fresh_problems(missed.formula, Filters {}).problems
-    expect_of(text_of(missed.formula), problems.size >= 3)
+    text = text_of(missed.formula)
+    expect (text, problems.size >= 3) == (text, true)
     if numbers_in(missed.formula).size >= 3 {
-      expect_of(
-        text_of(missed.formula),
-        problems[..3].all(it => changes_two(missed.formula, it.formula)),
-      )
+      expect (text, problems[..3].all(it => changes_two(missed.formula, it.formula)))
+        == (text, true)
     }
 
     expect problems.filter(it => has_uncollected_terms(it.formula)).map(it => text_of(it.formula))
