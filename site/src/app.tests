@@ -1,5 +1,5 @@
 import test_tabs { css, open_tab }
-import ./screen { field, search_for, shortlisted, symbols }
+import ./screen { all_listed, field, open_missed_answer, search_for, shortlisted, symbols }
 
 with test_tabs
 
@@ -55,13 +55,8 @@ test "More and Back go through every match once, and a new search starts over" {
   // The recipe F(x)R(x) gives six of these, and M R(x) five. B R(x) gives one more.
   tab.type(field, "_ arcsin(x)")
   expect tab.is_visible("12 problems with this shape") and tab.is_disabled("Back")
-  var seen = shortlisted(tab)
-  for _ in 0..3 {
-    tab.click("More")
-    seen.append(shortlisted(tab))
-  }
-
-  expect Set.of(seen).size == 12 and tab.is_disabled("More")
+  seen = all_listed(tab, ".results")
+  expect seen.size == 12 and tab.is_disabled("More")
   tab.click("Back")
   expect tab.texts(css(".range")) == ["7–9"] and shortlisted(tab) == seen[6..9]
   expect tab.texts(css(".results .label")) == ["7.", "8.", "9."]
@@ -143,7 +138,7 @@ test "the page fits a phone, where the filters fold away" {
   set_time_limit(120s)
   tab = search_for("(x^2 + 1)^3 sin(5x)/sqrt(x^4 + 2x^2 + 9)")
   tab.resize(360, 740)
-  tab.click(css(".missed [aria-expanded]"))
+  open_missed_answer(tab)
   expect not tab.overflows_horizontally(css("html")) and not tab.is_visible("Inverse trig")
 
   tab.click("14 of 14 rules taught, depth 1 to 4 or more")

@@ -1,6 +1,6 @@
 import test_tabs { BrowserTab, css, open_tab }
 import ../calculus/problem { Problem }
-import ../screen { search_for, shortlisted, symbols }
+import ../screen { all_listed, missed_lines, open_missed_answer, search_for, shortlisted, symbols }
 
 test "every rule is listed once, beside a sample that needs it" {
   expect topics.flat_map(topic => topic.rules) == Rule.all
@@ -61,25 +61,14 @@ test "the top of the slider says that it's 4 or more" {
   expect describe(Range { low, high }) == text
 }
 
-// This goes on to the last page.
-fn all_listed(tab: BrowserTab) -> List<Text> {
-  var seen = shortlisted(tab)
-  while not tab.is_disabled("More") {
-    tab.click("More")
-    seen.append(shortlisted(tab))
-  }
-
-  seen
-}
-
 test "constants over formulas are all listed, with the quotient rule or without" with test_tabs {
   set_time_limit(120s)
   (pattern, count) = each(("#/sqrt(_)", 13), ("#/_^#", 19))
   tab = search_for(pattern)
-  usual = all_listed(tab)
+  usual = all_listed(tab, ".results")
   tab.click("Quotient rule")
   expect tab.is_visible("{count} problems with this shape") and tab.count(css(".held")) == 0
-  expect usual.size == count and all_listed(tab) == usual
+  expect usual.size == count and all_listed(tab, ".results") == usual
 }
 
 fn open_every_answer(tab: BrowserTab) {
@@ -99,10 +88,10 @@ test "both lists and the missed problem change method with the quotient rule's t
   expect shortlisted(tab) == ["7/(x^2 + 1)^5", "7/(x^3 + 2)^2", "3/(x^2 - 1)^3"]
   expect symbols(tab, ".missed .question mfrac > *") == ["1", "(x2+1)3"]
   expect tab.count(css(".question mfrac")) == 7 and tab.texts(css(".missed .depth")) == ["Depth 2"]
-  tab.click(css(".missed [aria-expanded]"))
+  open_missed_answer(tab)
   open_every_answer(tab)
-  expect symbols(tab, ".missed .line")[1] == "=ddx[(x2+1)−3]"
-  expect symbols(tab, ".missed .line").last() == "=−6x(x2+1)4"
+  expect missed_lines(tab)[1] == "=ddx[(x2+1)−3]"
+  expect missed_lines(tab).last() == "=−6x(x2+1)4"
   expect tab.texts(css(".working li:nth-child(2) small")) == [Text("Algebra")].repeat(7)
   expect not tab.has_text(css("main"), "Quotient rule")
 

@@ -1,5 +1,5 @@
 import test_tabs { BrowserTab, css, open_tab }
-import ../screen { field, search_for, shortlisted, symbols }
+import ../screen { all_listed, field, search_for, shortlisted, symbols }
 
 with test_tabs
 
@@ -9,18 +9,6 @@ const back = "Back to earlier fresh problems"
 fn shown(tab: BrowserTab) -> List<Text> { tab.texts(css(".fresh h3")) }
 
 fn note(tab: BrowserTab) -> List<Text> { tab.texts(css(".fresh .held")) }
-
-// This goes on to the last page.
-fn all_twelve(tab: BrowserTab) -> List<Text> {
-  var seen = shown(tab)
-  for _ in 0..3 {
-    tab.click(more)
-    seen.append(shown(tab))
-  }
-
-  expect Set.of(seen).size == 12 and tab.is_disabled(more)
-  seen
-}
 
 test "the page opens on fresh problems above the bank's, with answers hidden and no highlights" {
   set_time_limit(120s)
@@ -41,8 +29,8 @@ test "each list has its own Back and More, and a new formula or filter starts ov
   set_time_limit(120s)
   tab = open_tab("/")
   expect tab.is_disabled(back)
-  seen = all_twelve(tab)
-  expect tab.texts(css(".range")) == ["10–12", "1–3"]
+  seen = all_listed(tab, ".fresh")
+  expect seen.size == 12 and tab.texts(css(".range")) == ["10–12", "1–3"]
   tab.click("More")
   tab.click(back)
   expect tab.texts(css(".range")) == ["7–9", "4–6"] and shown(tab) == seen[6..9]
@@ -73,12 +61,13 @@ test "a pattern or a constant has no fresh list" {
 test "another order and letter get the same twelve after a reload, and one can be added" {
   set_time_limit(120s)
   tab = search_for("(3x^2 + 1) e^(2x)")
-  expected = all_twelve(tab).map(text => text.replace("x", "t"))
+  expected = all_listed(tab, ".fresh").map(text => text.replace("x", "t"))
+  expect expected.size == 12
   tab.type(field, "f(t) = e^(2t) (1 + 3t^2)")
-  expect all_twelve(tab) == expected
+  expect all_listed(tab, ".fresh") == expected
   tab.reload()
   tab.click("Add {expected[0]}")
-  expect all_twelve(tab) == expected
+  expect all_listed(tab, ".fresh") == expected
 
   tab.reload()
   tab.click("Worksheet (1)")
@@ -129,9 +118,10 @@ test "a problem of depth 5 gets twelve while the slider reaches its top" {
   tab = search_for("ln(sqrt(cos^2(3x) + 1))")
   expect tab.texts(css(".missed .depth")) == ["Depth 5"]
   expect tab.texts(css(".fresh .depth")) == ["Depth 5", "Depth 5", "Depth 5"]
-  widest = all_twelve(tab)
+  widest = all_listed(tab, ".fresh")
+  expect widest.size == 12
   tab.type("Least depth", "4")
-  expect all_twelve(tab) == widest
+  expect all_listed(tab, ".fresh") == widest
 
   tab.type("Least depth", "1")
   tab.type("Most depth", "3")

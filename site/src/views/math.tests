@@ -2,7 +2,7 @@ import json
 import test_tabs { BrowserTab, css, open_tab }
 import ../calculus/problem { Problem }
 import ../formulas/helpers { Scribe, typed_problems }
-import ../screen { lay_out_on_paper, search_for }
+import ../screen { lay_out_on_paper, missed_lines, open_missed_answer, search_for }
 import ../worksheet/sheet { Pick }
 
 with test_tabs
@@ -43,7 +43,7 @@ test "every question and answer on a worksheet fits the paper, in any letter" {
 test "a shortlist and each line of a worked answer fit the paper" {
   set_time_limit(5m)
   tab = search_for(each(widest[0], widest[6], "(m^2 + 1)^3 sin(5m)/sqrt(m^4 + 2m^2 + 9)"))
-  tab.click(css(".missed [aria-expanded]"))
-  expect tab.count(css(".line")) > 2
+  open_missed_answer(tab)
+  expect missed_lines(tab).size > 2
   expect_nothing_cut_off(tab)
 }

@@ -1,5 +1,5 @@
 import test_tabs { BrowserTab, css }
-import ../screen { field, search_for, shortlisted, symbols }
+import ../screen { field, missed_answer, search_for, shortlisted, symbols }
 
 with test_tabs
 
@@ -21,15 +21,13 @@ test "a logarithm with a base is shown, searched for and worked out as a quotien
     expect tab.texts(css(".missed .rule")) == ["Constant multiple", "Natural log"]
   }
 
-  tab.click(css(".missed [aria-expanded]"))
-  expect symbols(tab, ".missed li:last-child mfrac > *") == ["1", "xln(10)"]
+  expect missed_answer(tab, parts: "mfrac > *") == ["1", "xln(10)"]
 }
 
 test "a logarithm of a sum needs the chain rule, whatever its base" {
   set_time_limit(120s)
   tab = search_for("log_2(t^2 + 1)")
-  tab.click(css(".missed [aria-expanded]"))
-  expect symbols(tab, ".missed li:last-child mfrac > *") == ["2t", "(t2+1)ln(2)"]
+  expect missed_answer(tab, parts: "mfrac > *") == ["2t", "(t2+1)ln(2)"]
 
   tab.click("Chain rule")
   expect tab.count(css(".missed .problem")) == 0
@@ -93,8 +91,7 @@ test "a wave that's written as sin B(x - C) is the sine of all of that" {
   tab = search_for("3 sin(2(x - pi/4))")
   expected = offer(tab)
   tab.type(field, "3 sin 2(x - pi/4)")
-  tab.click(css(".missed [aria-expanded]"))
-  expect symbols(tab, ".missed li:last-child .line") == ["=6cos(2(x−π4))"]
+  expect missed_answer(tab) == ["=6cos(2(x−π4))"]
   expect offer(tab) == expected and tab.texts(css(".missed .rule")).has("Chain rule")
 }
 
@@ -108,16 +105,10 @@ test "a capital isn't the same variable as its small letter" {
   expect shortlisted(tab) == ["2 sin(R)", "sin(R)/5", "R + sin(R)"]
 }
 
-// The last line of the worked answer to the problem that was typed.
-fn answer(tab: BrowserTab) -> List<Text> {
-  if tab.count(css(".missed .line")) == 0 { tab.click(css(".missed [aria-expanded]")) }
-  symbols(tab, ".missed li:last-child .line")
-}
-
 test "a derivative in one letter of a formula in another is refused" {
   set_time_limit(120s)
   tab = search_for("d/dy y^2")
-  expect answer(tab) == ["=2y"]
+  expect missed_answer(tab) == ["=2y"]
   for (typed, named, other) in [
     ("d/dx y^2", 'x', 'y'),
     ("dy/dx = y^2", 'x', 'y'),
@@ -141,7 +132,7 @@ test "a name that agrees with the formula, or names no variable, is dropped" {
   expect expected[0] == "357 problems with this shape" and expected[1..].all(it => it.has('t'))
   for typed in ["f(t) = t^3", "dV/dt = t^3", "y = t^3", "g'(t) = d/dt t^3"] {
     tab.type(field, typed)
-    expect offer(tab) == expected and answer(tab) == ["=3t2"]
+    expect offer(tab) == expected and missed_answer(tab) == ["=3t2"]
   }
 
   tab.type(field, "r(theta) = sin(θ^2)")
@@ -151,7 +142,7 @@ test "a name that agrees with the formula, or names no variable, is dropped" {
 test "a formula with no letter of its own is shown in the one that's named" {
   set_time_limit(120s)
   tab = search_for("d/dt 5")
-  expect answer(tab) == ["=0"] and shortlisted(tab) == ["5/t", "t^5", "5 cos(t)"]
+  expect missed_answer(tab) == ["=0"] and shortlisted(tab) == ["5/t", "t^5", "5 cos(t)"]
   for (typed, letter) in [("d/dθ sin(_)", 'θ'), ("f(t) = sin(_)", 't'), ("y = sin(_)", 'x')] {
     tab.type(field, typed)
     expect offer(tab) == [
@@ -166,14 +157,14 @@ test "a formula with no letter of its own is shown in the one that's named" {
 test "an exponent that runs into the variable is refused, until it has brackets" {
   set_time_limit(120s)
   tab = search_for("e^(2x)")
-  expect tab.is_visible("25 problems with this shape") and answer(tab) == ["=2e2x"]
+  expect tab.is_visible("25 problems with this shape") and missed_answer(tab) == ["=2e2x"]
   for typed in ["e^2x", "e^-2t", "3^2x sin x", "e^0.5theta", "e^#x", "e^πt", "e^2pix"] {
     tab.type(field, typed)
     expect is_refused(tab, "Put brackets around the whole exponent, as in e^(2x) or e^(2)x.")
   }
 
   tab.type(field, "e^(πt)")
-  expect answer(tab) == ["=πeπt"]
+  expect missed_answer(tab) == ["=πeπt"]
 }
 
 test "lost superscripts, spaced digits and cube roots are refused, with how to write them" {
@@ -211,7 +202,7 @@ test "a number with an exponent, after one or at the start of an argument is sti
     (`log_{2}3x`, "=1xln(2)"),
   ] {
     tab.type(field, typed)
-    expect answer(tab) == [expected]
+    expect missed_answer(tab) == [expected]
   }
 }
 

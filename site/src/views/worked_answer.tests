@@ -1,5 +1,7 @@
 import test_tabs { css, open_tab }
-import ../screen { field, search_for, shortlisted, symbols }
+import ../screen {
+  field, missed_answer, missed_lines, open_missed_answer, search_for, shortlisted, symbols,
+}
 
 with test_tabs
 
@@ -38,8 +40,7 @@ test "a new search or page hides the answers again" {
 test "the missed problem is worked out too, unless it needs an untaught rule" {
   set_time_limit(120s)
   tab = search_for("ln(11x + 13)")
-  tab.click("Answer to ln(11x + 13)")
-  expect symbols(tab, ".missed li:last-child mfrac > *") == ["11", "11x+13"]
+  expect missed_answer(tab, parts: "mfrac > *") == ["11", "11x+13"]
 
   tab.click("Quotient rule")
   tab.click("Natural log")
@@ -57,8 +58,8 @@ test "a typed problem that collapses is still worked out, and its last line is c
     ("(3x)^20", "=60(3x)19"),
   ] {
     tab.type(field, typed)
-    tab.click(css(".missed [aria-expanded]"))
-    expect symbols(tab, ".line").last() == last
+    open_missed_answer(tab)
+    expect missed_answer(tab) == [last]
   }
 }
 
@@ -72,10 +73,10 @@ test "a pattern has no answer of its own, and nor has a huge formula" {
 test "a constant over a multiple of a power is worked the same, whatever the quotient rule's tick" {
   set_time_limit(120s)
   tab = search_for("3/(4x^2)")
-  tab.click(css(".missed [aria-expanded]"))
+  open_missed_answer(tab)
   for _ in 0..2 {
     expect tab.texts(css(".missed .needs li")) == ["Constant multiple", "Power rule", "Depth 1"]
-    expect symbols(tab, ".line")
+    expect missed_lines(tab)
       == ["ddx[34x2]", "=ddx[34⋅x−2]", "=34⋅ddx[x−2]", "=34⋅(−2x−3)", "=−32x3"]
     expect tab.count(css(".fresh .problem")) == 3
     tab.click("Quotient rule")
@@ -85,14 +86,14 @@ test "a constant over a multiple of a power is worked the same, whatever the quo
 test "the missed problem's open answer follows the quotient rule's tick, and stays a fraction" {
   set_time_limit(120s)
   tab = search_for("5/(t + 1)")
-  tab.click(css(".missed [aria-expanded]"))
+  open_missed_answer(tab)
   usual = symbols(tab, ".missed")
   expect tab.texts(css(".working small"))[0] == "Quotient rule"
 
   tab.click("Quotient rule")
   expect symbols(tab, ".missed .question mfrac > *") == ["5", "t+1"]
-  expect symbols(tab, ".line")[..2] == ["ddt[5t+1]", "=ddt[5(t+1)−1]"]
-  expect symbols(tab, ".line").last() == "=−5(t+1)2"
+  expect missed_lines(tab)[..2] == ["ddt[5t+1]", "=ddt[5(t+1)−1]"]
+  expect missed_lines(tab).last() == "=−5(t+1)2"
   expect tab.texts(css(".missed .depth")) == ["Depth 1"]
   expect not tab.has_text(css(".missed"), "Quotient rule")
 
