@@ -154,3 +154,24 @@ test "nothing that's clicked or typed at random breaks the page" {
 test "a card shows a negative power of the variable where a square would go" {
   expect symbols(search_for("x^-1 + x + x^3"), ".missed .question") == ["x3+x−1+x"]
 }
+
+test "the README's example goes from a missed problem to a printed worksheet, as it's shown" {
+  set_time_limit(120s)
+  tab = search_for("sin(t^2)")
+  tab.click("Product rule")
+  tab.click("Quotient rule")
+  expect tab.texts(css(".fresh h3")) == ["cos(t^4)", "sin(t^3)", "cos(t^2)"]
+  expect tab.is_visible("22 problems with this shape") and shortlisted(tab)[0] == "6 sin(t^2)"
+  expect tab.texts(css(".held"))
+    == ["11 matches are held back for what’s not yet taught: Product rule · Quotient rule."]
+  tab.click("Answer to sin(t^3)")
+  expect symbols(tab, ".line").last() == "=3t2cos(t3)"
+
+  for problem in ["cos(t^4)", "sin(t^3)", "6 sin(t^2)"] { tab.click("Add {problem}") }
+  tab.click("Worksheet (3)")
+  tab.click("Include the answers")
+  expect not tab.is_disabled("Print")
+  tab.set_printing(true)
+  expect symbols(tab, ".questions .formula") == ["cos(t4)", "sin(t3)", "6sin(t2)"]
+  expect symbols(tab, ".answers .formula") == ["−4t3sin(t4)", "3t2cos(t3)", "12tcos(t2)"]
+}
