@@ -35,8 +35,9 @@ fn tidy_and_cancel_or_fail(formula: Formula) -> Formula fails TooLarge | Divides
 }
 
 // This ends because each step takes something off both sides of a bar, and none puts it back: a
-// number gets smaller, two powers become one, or a degree drops. That's why sums are only collected
-// between passes, since collecting can make a new fraction. This argument is tested, not proved.
+// number gets smaller, two powers become one, or a degree drops. A root is only rewritten so that
+// the same step can cancel a power against it. None of this is proved, but the sweeps in
+// last_line.tests would hang if it were false for their formulas.
 fn canceled(formula: Formula) -> Formula {
   if one_step_on(formula) is some(next) { canceled(next) } else { formula }
 }
